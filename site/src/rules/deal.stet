@@ -1,0 +1,102 @@
+// The three ways in which a client pays. Here `work` is a number of hours, without any meetings.
+import json { Json }
+import ./units { Cents, Hours, Price, SomeHours }
+
+// `offered` is the most work that the client has this month.
+pub data Hourly is Json { rate: Price, offered: SomeHours }
+
+pub data Milestone is Json { name: Text, hours: SomeHours, fee: Price }
+
+// A monthly fee that covers `included` hours. The client has up to `extra_offered` more, and an
+// `extra_rate` of zero means that those go unpaid.
+pub data Retainer is Json {
+  fee: Price,
+  included: SomeHours,
+  extra_rate: Price,
+  extra_offered: Hours,
+}
+
+// Milestones are worked on in order.
+pub type Deal = hourly(Hourly) | milestones(List<Milestone>) | retainer(Retainer)
+pub Deal is Json
+
+pub fn total_hours(milestones: [Milestone]) -> Int { milestones.sum(it => it.hours) }
+
+pub fn total_fees(milestones: [Milestone]) -> Cents { milestones.sum(it => it.fee) }
+
+// Counts the milestones, from the first, whose hours are all covered.
+pub fn count_finished(milestones: [Milestone], work: Hours) -> Size {
+  claim result <= milestones.size
+  claim total_hours(milestones[..result]) <= work
+  claim result == milestones.size or total_hours(milestones[..result + 1]) > work
+
+  var covered = 0
+  for at, milestone in milestones {
+    if covered + milestone.hours > work { return at }
+    covered += milestone.hours
+  }
+
+  milestones.size
+}
+
+pub fn Retainer.extra_hours(self, work: Hours) -> Hours { max(work - @included, 0) }
+
+pub fn Deal.pay(self, work: Hours) -> Cents {
+  match self {
+    :hourly(hourly) => hourly.rate * work
+    :milestones(milestones) => total_fees(milestones[..count_finished(milestones, work)])
+    :retainer(retainer) => retainer.fee + retainer.extra_rate * retainer.extra_hours(work)
+  }
+}
+
+// The most work that there is to do.
+pub fn Deal.offered(self) -> Int {
+  match self {
+    :hourly(hourly) => hourly.offered
+    :milestones(milestones) => total_hours(milestones)
+    :retainer(retainer) => retainer.included + retainer.extra_offered
+  }
+}
+
+// The part of `work` that some fee or rate pays for.
+pub fn Deal.paid_hours(self, work: Hours) -> Int {
+  match self {
+    :hourly(hourly) => if hourly.rate == 0 { 0 } else { work }
+    :milestones(milestones) => total_hours(milestones[..count_finished(milestones, work)])
+    :retainer(retainer) => if retainer.extra_rate == 0 {
+      min(work, retainer.included)
+    } else {
+      work
+    }
+  }
+}
+
+// While a milestone is even an hour short, the pay is exactly the fees of those before it.
+pub proof fn a_milestone_pays_only_when_covered(
+  milestones: List<Milestone>,
+  at: Size,
+  work: Hours,
+) {
+  require at < milestones.size
+  require milestones[..at].sum(it => it.hours) <= work < milestones[..at + 1].sum(it => it.hours)
+  claim Deal.milestones(milestones).pay(work) == milestones[..at].sum(it => it.fee)
+}
+
+pub proof fn a_finished_project_pays_in_full(milestones: List<Milestone>, work: Hours) {
+  require work >= milestones.sum(it => it.hours)
+  claim Deal.milestones(milestones).pay(work) == milestones.sum(it => it.fee)
+}
+
+pub proof fn included_hours_are_never_billed_again(retainer: Retainer, work: Hours) {
+  spec pay = Deal.retainer(retainer).pay(work)
+  claim if work <= retainer.included { pay == retainer.fee }
+  claim if work > retainer.included {
+    pay == retainer.fee + (work - retainer.included) * retainer.extra_rate
+  }
+}
+
+// Whatever the deal, she never owes a client money, and never loses any by working more.
+pub proof fn more_work_never_pays_less(deal: Deal, less: Hours, more: Hours) {
+  require less <= more
+  claim 0 <= deal.pay(less) <= deal.pay(more)
+}
