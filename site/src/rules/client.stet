@@ -1,0 +1,91 @@
+// One client, and what the hours that she gives them earn.
+import json { Json }
+import ./deal { Deal, Milestone, count_finished, total_hours }
+import ./units { Cents, Days, Hours, hours_in_longest_month }
+
+pub type Color = blue | orange | violet | green | rose | gold | teal | red | olive | slate
+
+pub Color is Json
+
+pub data Client is Json {
+  name: Text,
+  color: Color = :blue,
+  deal: Deal,
+  // The unpaid meetings of any month in which she works for them.
+  meetings: Hours = 0,
+  // The work that she has promised, without the meetings.
+  promised: Hours = 0,
+  // An invoice is due after `terms` days, and they pay it `days_late` after that.
+  terms: Days = 0,
+  days_late: Days = 0,
+  // All the time that she gives them. The meetings come out of it first, and the rest is work.
+  hours: Hours = 0,
+}
+
+pub fn Client.work_in(self, hours: Hours) -> Hours { max(hours - @meetings, 0) }
+
+pub fn Client.work(self) -> Hours { @work_in(@hours) }
+
+pub fn Client.pay_for(self, hours: Hours) -> Cents { @deal.pay(@work_in(hours)) }
+
+pub fn Client.pay(self) -> Cents { @pay_for(@hours) }
+
+pub fn Client.meeting_hours(self) -> Hours { min(@hours, @meetings) }
+
+pub fn Client.paid_hours(self) -> Int { @deal.paid_hours(@work()) }
+
+// Work that earns nothing, such as that on an unfinished milestone.
+pub fn Client.unpaid_work(self) -> Int { @work() - @paid_hours() }
+
+// The time that it would take to do all the work that they have.
+pub fn Client.most_hours(self) -> Hours { min(@meetings + @deal.offered(), hours_in_longest_month) }
+
+// The time that it takes to keep her word. A monthly fee has bought the hours that it includes, so
+// those are promised too.
+pub fn Client.promised_hours(self) -> Int {
+  claim if @promised > 0 { result >= @meetings + @promised }
+  claim if @deal is :retainer(retainer) { result >= @meetings + retainer.included }
+
+  work = if @deal is :retainer(retainer) { max(@promised, retainer.included) } else { @promised }
+  if work == 0 { 0 } else { @meetings + work }
+}
+
+// The part of their hours that's promised, and so can't be taken.
+pub fn Client.reserved_hours(self) -> Hours { min(@hours, @promised_hours()) }
+
+pub fn Client.hours_short(self) -> Int { @promised_hours() - @reserved_hours() }
+
+// What one more hour with a client would go to.
+pub type NextHour =
+  | no_more_work
+  | meeting
+  | billed(Cents)
+  | included_in_fee
+  | finishes(Milestone)
+  | toward(milestone: Milestone, hours_left: Int)
+
+pub fn NextHour.earns(self) -> Cents {
+  match self {
+    :billed(rate) => rate
+    :finishes(milestone) => milestone.fee
+    :no_more_work | :meeting | :included_in_fee | :toward(_, _) => 0
+  }
+}
+
+pub fn Client.next_hour(self) -> NextHour {
+  claim (result is :no_more_work) == (@hours >= @most_hours())
+  claim if @hours < @most_hours() { result.earns() == @pay_for(@hours + 1) - @pay() }
+
+  if @hours >= @most_hours() { return :no_more_work }
+  if @hours < @meetings { return :meeting }
+  match @deal {
+    :hourly(hourly) => :billed(hourly.rate)
+    :retainer(retainer) if @work() < retainer.included => :included_in_fee
+    :retainer(retainer) => :billed(retainer.extra_rate)
+    :milestones(milestones) => {
+      at = count_finished(milestones, @work())
+      hours_left = total_hours(milestones[..at + 1]) - @work()
+      if hours_left == 1 { :finishes(milestones[at]) } else { :toward(milestones[at], hours_left) }
+    }
+  }
+}

@@ -1,0 +1,28 @@
+import ./fixtures { hourly, project, retained }
+
+test "meetings come out of a client's hours first, and earn nothing" {
+  client = Client { ..hourly(100, 10, hours: 7), meetings: 3 }
+  expect client.pay() == 400_00 and client.pay_for(3) == 0
+  expect client.most_hours() == 13
+  expect Client { ..client, hours: 2 }.next_hour() == :meeting
+  expect Client { ..client, hours: 3 }.next_hour() == :billed(100_00)
+  expect Client { ..client, hours: 13 }.next_hour() == :no_more_work
+}
+
+test "hours on an unfinished milestone are unpaid work" {
+  client = Client { ..project([(5, 400), (6, 700)], hours: 9), meetings: 1 }
+  expect (client.meeting_hours(), client.paid_hours(), client.unpaid_work()) == (1, 5, 3)
+  expect client.next_hour() is :toward(_, 3)
+  expect Client { ..client, hours: 11 }.next_hour().earns() == 700_00
+}
+
+test "the last included hour is free, and the one after it is billed" {
+  expect retained(900, 10, 80, hours: 9).next_hour() == :included_in_fee
+  expect retained(900, 10, 80, hours: 10).next_hour() == :billed(80_00)
+}
+
+test "a promise brings its meetings with it, and a monthly fee's hours are promised" {
+  expect Client { ..hourly(50, 10), meetings: 2 }.promised_hours() == 0
+  expect Client { ..hourly(50, 10, promised: 4), meetings: 2 }.promised_hours() == 6
+  expect Client { ..retained(900, 10, 80, hours: 5), meetings: 2 }.hours_short() == 7
+}

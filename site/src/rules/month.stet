@@ -1,0 +1,49 @@
+// A month's hours, and how they're divided among the clients.
+import json { Json }
+import time { YearMonth }
+import ./client { Client }
+import ./units { Cents, Hours, SomeHours }
+
+pub type Month {
+  pub period: YearMonth,
+  pub readonly capacity: SomeHours,
+  pub readonly clients: List<Client> = [],
+}
+  // She's never booked for more hours than the month has.
+  claim @clients.sum(it => it.hours) <= @capacity
+  // Nor for work that a client doesn't have.
+  claim every client in @clients { client.hours <= client.most_hours() }
+
+pub Month is Json
+
+// Returns none if the clients' hours don't fit.
+pub fn Month.of(period: YearMonth, capacity: SomeHours, clients: [Client]) -> Month? {
+  if clients.sum(it => it.hours) > capacity { return none }
+  if clients.any(it => it.hours > it.most_hours()) { return none }
+  Month { period, capacity, clients }
+}
+
+pub fn Month.used_hours(self) -> Hours { @clients.sum(it => it.hours) }
+
+pub fn Month.free_hours(self) -> Hours { @capacity - @used_hours() }
+
+pub fn Month.hours_short(self) -> Int { @clients.sum(it => it.hours_short()) }
+
+pub fn Month.pay(self) -> Cents { @clients.sum(it => it.pay()) }
+
+// The most that a client can have without taking hours from another.
+pub fn Month.reach(self, at: Size) -> Hours {
+  require at < @clients.size
+
+  min(@clients[at].hours + @free_hours(), @clients[at].most_hours())
+}
+
+// Gives a client as near to `wanted` hours as there's room for.
+pub fn Month.slide(edit self, at: Size, wanted: Int) {
+  require at < @clients.size
+  claim @clients.size == old @clients.size and @capacity == old @capacity
+  claim if 0 <= wanted <= old @reach(at) { @clients[at].hours == wanted }
+  claim every other in 0..@clients.size { other == at or @clients[other] == old @clients[other] }
+
+  @clients[at].hours = wanted.clamp(0, @reach(at))
+}
