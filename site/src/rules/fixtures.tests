@@ -24,3 +24,52 @@ pub fn retained(fee: Int, included: Int, extra_rate: Int, hours: Int = 0) -> Cli
 pub fn month_of(capacity: Int, clients: [Client]) -> Month {
   Month.of(april, capacity, clients) else panic("the test's clients don't fit in its month")
 }
+
+type Small = Int where 0 <= it <= 5
+
+// Generated months are built from these, so that they're small enough to search by brute force.
+pub data Sketch {
+  kind: Small,
+  a: Small,
+  b: Small,
+  c: Small,
+  meetings: Small,
+  promised: Small,
+  hours: Small,
+}
+
+fn Sketch.client(self) -> Client {
+  plain = match @kind % 3 {
+    0 => hourly(@a * 10, @b + 1)
+    1 => project([(@a + 1, @b * 25), (@c % 3 + 1, @c * 15)])
+    else => retained(@a * 40, @b + 1, @c * 10)
+  }
+
+  Client {
+    ..plain,
+    meetings: @meetings % 3,
+    promised: min(@promised, plain.deal.offered()),
+    days_late: @c * 7,
+  }
+}
+
+// Only the first four sketches are used.
+pub fn sketched_month(sketches: [Sketch], size: u8) -> Month {
+  var month = month_of(Int(size) % 30 + 1, sketches[..min(sketches.size, 4)].map(it => it.client()))
+  for at in 0..month.clients.size { month.slide(at, sketches[at].hours * 2 - 1) }
+
+  month
+}
+
+// Every way to give the clients at most `budget` hours.
+pub fn all_divisions(clients: [Client], budget: Int) -> List<List<Client>> {
+  first = clients.first() else return [[]]
+  var found = List<List<Client>>()
+  for hours in 0..=min(first.most_hours(), budget) {
+    for rest in all_divisions(clients[1..], budget - hours) {
+      found.push([Client { ..first, hours }] + rest)
+    }
+  }
+
+  found
+}
