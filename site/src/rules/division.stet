@@ -27,10 +27,11 @@ fn options_of(client: Client, freedom: Freedom) -> Options {
   List.filled_by(freedom.most(client) - least + 1, more => score_of(client, least + more))
 }
 
-fn score_of(client: Client, hours: Hours) -> Score {
+// What would be gained by giving a client `hours`, in place of those that they have.
+pub fn score_of(client: Client, hours: Hours) -> Score {
   Score {
-    promised_hours: min(hours, client.promised_hours()),
-    pay: client.pay_for(hours),
+    promised_hours: min(hours, client.promised_hours()) - client.reserved_hours(),
+    pay: client.pay_for(hours) - client.pay(),
     hours_changed: (hours - client.hours).abs(),
   }
 }

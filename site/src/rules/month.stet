@@ -2,6 +2,7 @@
 import json { Json }
 import time { YearMonth }
 import ./client { Client }
+import ./division { divide }
 import ./units { Cents, Hours, SomeHours }
 
 pub type Month {
@@ -46,4 +47,9 @@ pub fn Month.slide(edit self, at: Size, wanted: Int) {
   claim every other in 0..@clients.size { other == at or @clients[other] == old @clients[other] }
 
   @clients[at].hours = wanted.clamp(0, @reach(at))
+}
+
+// The same month, with its unpromised hours put where they do most good.
+pub fn Month.at_its_best(self) -> Month {
+  Month { ..self, clients: divide(@clients, @capacity, :keep_promised) }
 }

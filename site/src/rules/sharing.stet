@@ -6,7 +6,7 @@
 // shares that pay the same, the one that changes less wins.
 pub data Score { promised_hours: Int = 0, pay: Int = 0, hours_changed: Int = 0 }
 
-fn Score.plus(self, other: Score) -> Score {
+pub fn Score.plus(self, other: Score) -> Score {
   Score {
     promised_hours: @promised_hours + other.promised_hours,
     pay: @pay + other.pay,
@@ -14,7 +14,7 @@ fn Score.plus(self, other: Score) -> Score {
   }
 }
 
-fn Score.beats(self, other: Score) -> Bool {
+pub fn Score.beats(self, other: Score) -> Bool {
   if @promised_hours != other.promised_hours { return @promised_hours > other.promised_hours }
   if @pay != other.pay { return @pay > other.pay }
   @hours_changed < other.hours_changed

@@ -1,0 +1,102 @@
+// Ways to move hours that keep more of her promises, or else earn more.
+import ./client { Client }
+import ./division { score_of }
+import ./month { Month }
+import ./sharing { Score }
+import ./units { Hours }
+
+// Other files can't build one of these, so the claims cover all that the page can suggest.
+pub type Suggestion { pub readonly before: Month, pub readonly after: Month }
+  // It never exceeds the hours in the month.
+  claim @after.capacity == @before.capacity
+  claim @after.clients.sum(it => it.hours) <= @before.capacity
+  // It never takes promised hours.
+  claim @after.clients.size == @before.clients.size
+  claim every at in 0..@before.clients.size { is_fair(@before.clients[at], @after.clients[at]) }
+
+// Only the hours change, and a client who loses some still gets all the work that was promised,
+// and all that their monthly fee includes.
+spec fn is_fair(before: Client, after: Client) -> Bool {
+  work = after.hours - after.meetings
+  keeps_promise = after.promised == 0 or work >= after.promised
+  keeps_included = if after.deal is :retainer(retainer) { work >= retainer.included } else { true }
+  after == Client { ..before, hours: after.hours }
+    and (after.hours >= before.hours or (keeps_promise and keeps_included))
+}
+
+pub fn Suggestion.gain(self) -> Int { @after.pay() - @before.pay() }
+
+pub fn Suggestion.promised_hours_covered(self) -> Int {
+  @before.hours_short() - @after.hours_short()
+}
+
+fn Suggestion.helps(self) -> Bool { (@promised_hours_covered(), @gain()) > (0, 0) }
+
+pub data Change { before: Client, after: Client }
+
+pub fn Change.hours(self) -> Int { @after.hours - @before.hours }
+
+// The clients whose hours change, from the one who gains most to the one who loses most.
+pub fn changes_between(before: Month, after: Month) -> List<Change> {
+  require before.clients.size == after.clients.size
+
+  List
+    .filled_by(before.clients.size, at => Change {
+      before: before.clients[at],
+      after: after.clients[at],
+    })
+    .filter(it => it.hours() != 0)
+    .sorted_by(it => -it.hours())
+}
+
+// Rearranges the whole month at once. It's none if the month can't be improved.
+pub fn best_month(month: Month) -> Suggestion? {
+  claim if result is some(suggestion) { suggestion.before == month }
+
+  suggestion = Suggestion { before: month, after: month.at_its_best() }
+  if suggestion.helps() { suggestion } else { none }
+}
+
+// The best move to each client, for those who have one that helps. The best of them comes first.
+pub fn single_moves(month: Month) -> List<Suggestion> {
+  claim every suggestion in result { suggestion.before == month }
+
+  var found = List<Suggestion>()
+  for to in 0..month.clients.size {
+    suggestion = suggest(month, best_move(month, to))
+    if suggestion.helps() { found.push(suggestion) }
+  }
+
+  found.sorted_by(it => (-it.promised_hours_covered(), -it.gain()))
+}
+
+// One client gets more hours. Free hours are used first, and the rest are `taken` from another.
+data Move { to: Size, given: Hours, from: Size, taken: Hours }
+
+fn suggest(month: Month, move: Move) -> Suggestion {
+  donor = month.clients[move.from]
+  var after = month
+  after.slide(move.from, max(donor.hours - move.taken, donor.reserved_hours()))
+  after.slide(move.to, after.clients[move.to].hours + move.given)
+  Suggestion { before: month, after }
+}
+
+fn best_move(month: Month, to: Size) -> Move {
+  (receiver, free) = (month.clients[to], month.free_hours())
+  var best = Move { to, given: 0, from: to, taken: 0 }
+  var best_score = Score {}
+  for from, donor in month.clients {
+    spare = if from == to { 0 } else { donor.hours - donor.reserved_hours() }
+    for given in 1..=min(free + spare, receiver.most_hours() - receiver.hours) {
+      taken = max(given - free, 0)
+      score = effect(receiver, given).plus(effect(donor, -taken))
+      if score.beats(best_score) {
+        (best, best_score) = (Move { to, given, from, taken }, score)
+      }
+    }
+  }
+
+  best
+}
+
+fn effect(client: Client, more_hours: Int) -> Score { score_of(client, client.hours + more_hours) }
