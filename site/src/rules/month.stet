@@ -53,3 +53,16 @@ pub fn Month.slide(edit self, at: Size, wanted: Int) {
 pub fn Month.at_its_best(self) -> Month {
   Month { ..self, clients: divide(@clients, @capacity, :keep_promised) }
 }
+
+pub fn Month.remove(edit self, at: Size) {
+  require at < @clients.size
+
+  _ = @clients.remove(at)
+}
+
+// Puts up to `hours` of the free time into the best work there is, and takes none from anyone.
+pub fn Month.fill(edit self, hours: Hours) {
+  proved require hours <= @free_hours()
+
+  @clients = divide(@clients, @used_hours() + hours, :only_add)
+}

@@ -1,0 +1,58 @@
+// Tests a month by taking a client away, and refilling their time with the others' spare work.
+import ./client { Client }
+import ./month { Month }
+import ./units { Cents }
+
+// The position of the client who pays most. Of two who pay the same, it's the earlier.
+pub fn biggest_client(month: Month) -> Size? {
+  claim (result is none) == month.clients.is_empty()
+  claim if result is some(at) {
+    at < month.clients.size
+      and every other in month.clients { other.pay() <= month.clients[at].pay() }
+  }
+
+  if month.clients.is_empty() { return none }
+  var biggest: Size = 0
+  for at, client in month.clients {
+    if client.pay() > month.clients[biggest].pay() { biggest = at }
+  }
+
+  biggest
+}
+
+// `emptied` is the month just after the client has gone.
+pub data Loss { client: Client, emptied: Month, refilled: Month }
+
+pub fn lose(month: Month, at: Size) -> Loss {
+  require at < month.clients.size
+  claim result.client == month.clients[at] and result.emptied.clients == month.clients.without(at)
+
+  // Hours that were free already aren't used, since that would hide part of the cost.
+  claim result.refilled.used_hours() <= month.used_hours()
+
+  // The others keep their terms, and every hour that they had.
+  claim result.refilled.clients.size == result.emptied.clients.size
+  claim every other in 0..result.emptied.clients.size {
+    (before, after) = (result.emptied.clients[other], result.refilled.clients[other])
+    after == Client { ..before, hours: after.hours } and after.hours >= before.hours
+  }
+
+  client = month.clients[at]
+  var emptied = month
+  emptied.remove(at)
+  var refilled = emptied
+  refilled.fill(client.hours)
+  Loss { client, emptied, refilled }
+}
+
+pub fn lose_biggest(month: Month) -> Loss? { lose(month, try biggest_client(month)) }
+
+pub fn Loss.recovered(self) -> Cents { @refilled.pay() - @emptied.pay() }
+
+// It's negative if the other work pays better than the client did.
+pub fn Loss.cost(self) -> Cents { @client.pay() - @recovered() }
+
+// The client's hours for which no paid work was found.
+pub fn Loss.idle_hours(self) -> Int {
+  @emptied.used_hours() + @client.hours - @refilled.used_hours()
+}

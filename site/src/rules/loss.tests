@@ -1,0 +1,23 @@
+import ./fixtures { hourly, month_of, project, retained }
+
+test "the biggest client is the one who pays most, and not the one with most hours" {
+  expect biggest_client(month_of(40, [hourly(10, 30, hours: 30), hourly(90, 9, hours: 4)])) == 1
+  expect biggest_client(month_of(40, [hourly(10, 9, hours: 2), hourly(20, 9, hours: 1)])) == 0
+  expect lose_biggest(month_of(40, [])) is none
+}
+
+test "the time is refilled only with work that's on offer and can be finished" {
+  clients = [retained(2000, 10, 0, hours: 10), hourly(50, 9, hours: 5), project([(11, 5000)])]
+  loss = lose(month_of(100, clients), 0)
+  expect loss.refilled.clients.map(it => it.hours) == [9, 0]
+  expect (loss.recovered(), loss.cost(), loss.idle_hours()) == (200_00, 1800_00, 6)
+}
+
+test "losing an only client costs all of their pay" {
+  loss = lose(month_of(10, [hourly(50, 9, hours: 5)]), 0)
+  expect (loss.cost(), loss.idle_hours()) == (250_00, 5)
+}
+
+test "losing a client can leave her better off" {
+  expect lose(month_of(10, [hourly(50, 9, hours: 5), hourly(60, 9)]), 0).cost() == -50_00
+}
