@@ -1,0 +1,20 @@
+import ./fixtures { hourly, project, retained }
+
+test "meetings and lateness both wear a rate down" {
+  client = Client { ..hourly(100, 20, hours: 10), meetings: 2, terms: 30, days_late: 73 }
+  expect paper_rate(client) == 100_00
+  expect true_rate([client], 0) == 80_00
+  expect cost_of_waiting(client, 10) == 16_00 and true_rate([client], 10) == 78_40
+}
+
+test "so do an unfinished milestone and unpaid extra hours" {
+  stalled = project([(5, 400), (10, 2000)], hours: 8)
+  expect paper_rate(stalled) == 80_00 and true_rate([stalled], 0) == 50_00
+  generous = retained(900, 10, 0, hours: 12)
+  expect paper_rate(generous) == 90_00 and true_rate([generous], 0) == 75_00
+}
+
+test "a month's rate is weighted by hours, and there's none without any" {
+  expect true_rate([hourly(100, 9, hours: 1), hourly(20, 9, hours: 3)], 0) == 40_00
+  expect true_rate([hourly(100, 9)], 0) is none
+}
