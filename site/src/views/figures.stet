@@ -1,0 +1,57 @@
+// The four figures that sum up the month.
+import ../plan
+import ../rules/loss { lose_biggest }
+import ../rules/rates { true_rate }
+import ./words { hours, money, money_or_dash }
+
+pub view Figures() {
+  <dl class="figures">
+    <Figure label="The month pays" value={money(plan.month.pay())}>
+      "from {plan.month.clients.count(it => it.pay() > 0).with_noun("client", "clients")}"
+    </Figure>
+    <Figure
+      label="True hourly rate"
+      value={money_or_dash(true_rate(plan.month.clients, plan.interest))}
+    >
+      "over all {hours(plan.month.used_hours())}, paid or not"
+    </Figure>
+    <BestNextHour/>
+    <BiggestRisk/>
+  </dl>
+}
+
+view BestNextHour() {
+  live best =
+    plan.month.clients.filter(it => it.next_hour().earns() > 0).max_by(it => it.next_hour().earns())
+
+  <Figure label="Best next hour" value={money(@best?.next_hour().earns() else 0)}>
+    match @best {
+      none => "no single hour would add to your pay"
+      some(client) if plan.month.free_hours() == 0 => "with {client.name}, if you free one"
+      some(client) => "with {client.name}"
+    }
+  </Figure>
+}
+
+view BiggestRisk() {
+  live loss = lose_biggest(plan.month)
+
+  <Figure
+    label="Cost of losing your biggest"
+    value={money_or_dash(@loss.map(it => max(it.cost(), 0)))}
+  >
+    if @loss is some(loss) {
+      "{loss.client.name}, after refilling the time"
+    } else {
+      "nobody to lose yet"
+    }
+  </Figure>
+}
+
+pub view Figure(label: Str, value: Str, children: view()) {
+  <div class="figure">
+    <dt>{label}</dt>
+    <dd class="value">{value}</dd>
+    <dd class="muted">children()</dd>
+  </div>
+}

@@ -1,0 +1,16 @@
+// How figures are written.
+import locale
+import time { YearMonth }
+import ../rules/units { Cents }
+
+// Cents are shown only if there are some.
+pub fn money(amount: Cents) -> Text {
+  locale.money(F64(amount) / 100.0, "USD", decimals: if amount % 100 == 0 { 0 } else { 2 })
+}
+
+pub fn money_or_dash(amount: Cents?) -> Text { amount.map(it => money(it)) else "–" }
+
+// The space is one that doesn't break.
+pub fn hours(count: Int) -> Text { "{count}\u{a0}h" }
+
+pub fn month_name(period: YearMonth) -> Text { locale.date(period.first_day(), :month_and_year) }
