@@ -64,3 +64,15 @@ h3 { font: 600 1rem / 1.3 var(--font-sans); }
 }
 .legend li { display: flex; align-items: center; gap: 0.35rem; margin: 0; }
 .legend i { width: 0.8rem; height: 0.8rem; border-radius: 3px; }
+
+.dot { display: inline-block; width: 0.6rem; height: 0.6rem; margin-right: 0.4rem; border-radius: 50%; background: var(--tint); }
+
+/* The planner. The strip of hours stays in view, since every slider draws on it. */
+.planner { display: grid; grid-template-columns: minmax(0, 1fr) 25rem; align-items: start; gap: 1rem; }
+.planner > .full { grid-column: 1 / -1; }
+
+@media (max-width: 64rem) { .planner { grid-template-columns: minmax(0, 1fr); } }
+@media (min-width: 44rem) and (min-height: 40rem) {
+  html { scroll-padding-top: 10rem; }
+  .month { position: sticky; top: 0; z-index: 5; box-shadow: 0 6px 14px -10px #0006; }
+}

@@ -1,8 +1,5 @@
 import widgets/tooltips
-import ./plan
-import ./views/figures { Figures }
-import ./views/hours_bar { HoursBar, HoursLegend }
-import ./views/words { month_name }
+import ./views/planner { Planner }
 
 view Page() {
   <div class="page">
@@ -13,14 +10,7 @@ view Page() {
       </hgroup>
     </header>
     <main>
-      <Figures/>
-      <section class="card month">
-        <header>
-          <h2>{month_name(plan.month.period)}</h2>
-          <HoursLegend month={plan.month}/>
-        </header>
-        <HoursBar month={plan.month} label="The month's hours"/>
-      </section>
+      <Planner/>
     </main>
     <tooltips.Tooltips/>
   </div>

@@ -11,3 +11,5 @@ fn this_month() -> YearMonth {
   now = Clock.now()
   (locale.local_date(now) else time.date(now)).year_month()
 }
+
+pub fn slide(at: Size, hours: Int) { @month.slide(at, hours) }

@@ -7,3 +7,10 @@ pub fn open_sample() -> BrowserTab { open_tab("/") }
 pub fn read(tab: BrowserTab, selector: Str) -> List<Text> {
   tab.texts(css(selector)).map(it => it.replace("\u{a0}", " "))
 }
+
+pub fn month_pay(tab: BrowserTab) -> Text { read(tab, ".figure .value")[0] }
+
+// Each client's hours, in order, as in "48 27 23".
+pub fn client_hours(tab: BrowserTab) -> Text {
+  read(tab, ".client .earnings b").join(" ").replace(" h", "")
+}

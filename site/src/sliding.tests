@@ -1,0 +1,62 @@
+import test_tabs { css }
+import ./reading { client_hours, month_pay, open_sample, read }
+
+with test_tabs
+
+test "each client shows their pay, their true rate and what the next hour earns" {
+  tab = open_sample()
+  expect read(tab, ".client .pay") == ["$4,800", "$1,300", "$1,540", "$1,080", "$850", "$1,265"]
+  expect read(tab, ".tint-violet .earnings p") == ["$1,540", "for 23 h", "$66.19/h true"]
+  expect read(tab, ".next-hour") == [
+    "Next hour $70. They have 8 h more at that rate.",
+    "Next hour $0. 6 h more finishes Packaging, for $1,200.",
+    "Next hour $110. They have 4 h more at that rate.",
+    "Next hour $0. They don't pay for more hours.",
+    "Next hour $0. 15 h more finishes Interior, for $900.",
+    "Next hour $55. They have 3 h more at that rate.",
+  ]
+}
+
+test "a milestone pays nothing until its last hour" {
+  tab = open_sample()
+  tab.type("Hours for Fern & Field", "15")
+  tab.type("Hours for Juniper Coffee", "32")
+  expect month_pay(tab) == "$10,835" and read(tab, ".figure .value")[2] == "$1,200"
+  expect read(tab, ".tint-orange .next-hour") == ["Next hour $1,200. It finishes Packaging."]
+  tab.click("One hour more for Juniper Coffee")
+  expect month_pay(tab) == "$12,035"
+}
+
+test "only the hours past a monthly fee are billed, and falling short of it is flagged" {
+  tab = open_sample()
+  tab.click("One hour less for Harbor Bank")
+  expect month_pay(tab) == "$10,835"
+  expect read(tab, ".tint-blue .outlook p")
+    == ["Next hour $0. The monthly fee already covers it.", "1 h short of your promise"]
+  tab.type("Hours for Harbor Bank", "50")
+  expect month_pay(tab) == "$10,975" and tab.count(css(".client .badge")) == 0
+}
+
+test "a slider stops when the month is full, however often it's pushed" {
+  tab = open_sample()
+  for _ in 0..2 {
+    tab.type("Hours for Paper Moon", "29")
+    expect tab.value("Hours for Paper Moon") == "18"
+  }
+
+  expect client_hours(tab) == "48 27 23 20 18 24"
+  expect tab.is_disabled("One hour more for Otto Cycles")
+  expect tab.is_visible("The month is full. Slide one client down to give another more.")
+}
+
+test "dragging a thumb moves the hours, and can't pass the end of the month" {
+  tab = open_sample()
+  width = tab.bounding_box("Hours for Juniper Coffee").width
+  tab.point_at("Hours for Juniper Coffee", width * 0.6, 14.0)
+  tab.pointer_down()
+  tab.point_at("Hours for Juniper Coffee", 1.0, 14.0)
+  expect client_hours(tab) == "48 0 23 20 14 24"
+  tab.point_at("Hours for Juniper Coffee", width - 1.0, 14.0)
+  tab.pointer_up()
+  expect tab.value("Hours for Juniper Coffee") == "31"
+}

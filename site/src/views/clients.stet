@@ -1,0 +1,97 @@
+// The list of clients, where the hours are divided.
+import icons { Icon }
+import ../plan
+import ../rules/client { Client }
+import ../rules/deal { Deal }
+import ../rules/rates { true_rate }
+import ../rules/units { Hours }
+import ./pay_slider { PaySlider }
+import ./words { hours, money }
+
+pub view Clients() {
+  <section class="card">
+    <header>
+      <h2>"Your clients"</h2>
+      <p class="hint" role="status">
+        if plan.month.free_hours() == 0 {
+          <b>"The month is full. Slide one client down to give another more."</b>
+        } else {
+          <Icon name={icons.lock}/> "marks the hours that you've promised"
+        }
+      </p>
+    </header>
+    <ul class="clients">
+      for at, client in plan.month.clients key at {
+        <ClientRow at={at} client={client} reach={plan.month.reach(at)}/>
+      }
+    </ul>
+  </section>
+}
+
+view ClientRow(at: Size, client: Client, reach: Hours) {
+  <li class="client tint-{client.color.name}">
+    <div class="who">
+      <h3><i class="dot"></i>{client.name}</h3>
+      <p>{describe_deal(client.deal)}</p>
+      <p>{describe_habit(client)}</p>
+    </div>
+    <div class="controls">
+      <button
+        class="icon small"
+        aria-label="One hour less for {client.name}"
+        disabled={client.hours == 0}
+        on.click={plan.slide(at, client.hours - 1)}
+      >
+        <Icon name={icons.minus}/>
+      </button>
+      <PaySlider client={client} reach={reach} on.slide={plan.slide(at, value)}/>
+      <button
+        class="icon small"
+        aria-label="One hour more for {client.name}"
+        disabled={client.hours == reach}
+        on.click={plan.slide(at, client.hours + 1)}
+      >
+        <Icon name={icons.plus}/>
+      </button>
+    </div>
+    <div class="outlook">
+      <p class="next-hour">
+        <b>"Next hour {money(client.next_hour().earns())}. "</b>{explain_next_hour(client)}
+      </p>
+      if client.hours_short() > 0 {
+        <p class="badge danger">"{hours(client.hours_short())} short of your promise"</p>
+      }
+    </div>
+    <div class="earnings">
+      <p class="pay">{money(client.pay())}</p>
+      <p>"for " <b>{hours(client.hours)}</b></p>
+      if true_rate([client], plan.interest) is some(rate) { <p>"{money(rate)}/h true"</p> }
+    </div>
+  </li>
+}
+
+fn describe_deal(deal: Deal) -> Text {
+  match deal {
+    :hourly(hourly) => "By the hour, up to {hours(hourly.offered)}"
+    :milestones(milestones) => milestones.size.with_noun("milestone", "milestones")
+    :retainer(retainer) => "Monthly fee for {hours(retainer.included)}"
+  }
+}
+
+fn describe_habit(client: Client) -> Text {
+  if client.days_late == 0 { return "Pays on time" }
+  "Pays {client.days_late.with_noun("day", "days")} late"
+}
+
+fn explain_next_hour(client: Client) -> Text {
+  match client.next_hour() {
+    :no_more_work => "They have no more work this month."
+    :meeting => "It goes to unpaid meetings."
+    :included_in_fee => "The monthly fee already covers it."
+    :billed(0) => "They don't pay for more hours."
+    :billed(_) => "They have {hours(client.most_hours() - client.hours)} more at that rate."
+    :finishes(milestone) => "It finishes {milestone.name}."
+    :toward(milestone, left) =>
+      "{hours(left)} more finishes {milestone.name}, for {money(milestone.fee)}."
+  }
+}

@@ -1,0 +1,90 @@
+// A client's slider. Above the track is the shape of their pay, which is flat through meetings,
+// steps up at each milestone and slopes wherever hours are billed.
+import icons { Icon }
+import ../rules/client { Client }
+import ../rules/units { Hours }
+import ./words { hours, money }
+
+// `reach` is as far as the month's free hours would go.
+pub view PaySlider(client: Client, reach: Hours, on.slide: Int) {
+  live most = client.most_hours()
+
+  fn percent(count: Int) -> F64 { 100.0 * F64(min(count, @most)) / F64(max(@most, 1)) }
+
+  <div class="slider">
+    <svg viewBox="0 0 {max(@most, 1)} 100" preserveAspectRatio="none" aria-hidden="true">
+      <polygon class="possible" points="0,100 {pay_curve(client, @most)} {@most},100"/>
+      <polyline class="possible" points={pay_curve(client, @most)}/>
+      <polygon class="earned" points="0,100 {pay_curve(client, client.hours)} {client.hours},100"/>
+      <polyline class="earned" points={pay_curve(client, client.hours)}/>
+    </svg>
+    <div class="track">
+      <span class="hatched" style.width="{percent(client.meeting_hours())}%"></span>
+      <span class="solid" style.width="{percent(client.paid_hours())}%"></span>
+      <span class="pale" style.width="{percent(client.unpaid_work())}%"></span>
+      <span class="in-reach" style.width="{percent(reach - client.hours)}%"></span>
+    </div>
+    if client.promised_hours() > 0 {
+      <span class="promise" style.left="{percent(client.promised_hours())}%">
+        <Icon name={icons.lock}/>
+      </span>
+    }
+    <input
+      type="range"
+      aria-label="Hours for {client.name}"
+      aria-valuetext="{client.hours} hours, paying {money(client.pay())}"
+      min="0"
+      max={@most}
+      value={Int(client.hours)}
+      on.input={on.slide(value)}
+    />
+    <ol class="stretches">
+      for at, stretch in stretches(client) key at {
+        <li
+          style.width="{percent(stretch.hours)}%"
+          data-tip="{stretch.label}, {hours(stretch.hours)}"
+        >
+          <span>{stretch.label}</span>
+        </li>
+      }
+    </ol>
+  </div>
+}
+
+data Stretch { label: Text, hours: Int }
+
+fn stretches(client: Client) -> List<Stretch> {
+  work: List<Stretch> = match client.deal {
+    :hourly(hourly) => [Stretch { label: "{money(hourly.rate)} an hour", hours: hourly.offered }]
+    :milestones(all) =>
+      all.map(it => Stretch { label: "{it.name} {money(it.fee)}", hours: it.hours })
+    :retainer(retainer) => {
+      extra = if retainer.extra_rate == 0 {
+        "Unpaid extras"
+      } else {
+        "{money(retainer.extra_rate)}/h"
+      }
+
+      [
+        Stretch { label: "Included in the {money(retainer.fee)} fee", hours: retainer.included },
+        Stretch { label: extra, hours: retainer.extra_offered },
+      ]
+    }
+  }
+
+  ([Stretch { label: "Meetings", hours: client.meetings }] + work).filter(it => it.hours > 0)
+}
+
+// The pay at each hour up to `end`, as points. Nothing is at 100, and the client's most is at 0.
+fn pay_curve(client: Client, end: Hours) -> Text {
+  top = max(client.pay_for(client.most_hours()), 1)
+  var points = List<Text>(), last_y = 100.0
+  for x in 0..=end {
+    y = 100.0 - 100.0 * F64(client.pay_for(x)) / F64(top)
+    if client.deal is :milestones(_) and y != last_y { points.push("{x},{last_y.to_fixed(1)}") }
+    points.push("{x},{y.to_fixed(1)}")
+    last_y = y
+  }
+
+  points.join(" ")
+}
