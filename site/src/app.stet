@@ -1,17 +1,64 @@
+import icons { Icon }
+import widgets/shortcuts { Command }
 import widgets/tooltips
+import ./plan
 import ./views/planner { Planner }
 
+type Shortcut = undo | redo
+
+const commands = [
+  Command { id: Shortcut.undo, label: "Undo", keys: "mod+z" },
+  Command { id: Shortcut.redo, label: "Redo", keys: "mod+shift+z" },
+]
+
 view Page() {
-  <div class="page">
+  var listener = shortcuts.Listener()
+
+  fn run_shortcut(key: KeyEvent) {
+    match @listener.press(key, commands) {
+      some(:undo) => plan.step_back()
+      some(:redo) => plan.step_forward()
+      none => {}
+    }
+  }
+
+  <div class="page" on.keydown={run_shortcut(event)}>
     <header class="masthead">
       <hgroup>
         <h1>"Six Clients, " <em>"One Month"</em></h1>
         <p>"Slide your hours among your clients, and see what they really pay, and when."</p>
       </hgroup>
+      <div class="row toolbar"><UndoButtons/></div>
     </header>
     <main>
+      if plan.is_unreadable {
+        <p class="alert warning" role="alert">
+          "The plan that this browser kept couldn't be read, so this is the sample."
+        </p>
+      }
       <Planner/>
     </main>
     <tooltips.Tooltips/>
   </div>
+}
+
+view UndoButtons() {
+  <button
+    class="ghost icon"
+    aria-label="Undo"
+    data-tip="Undo"
+    disabled={not plan.can_undo}
+    on.click={plan.step_back()}
+  >
+    <Icon name={icons.undo_2}/>
+  </button>
+  <button
+    class="ghost icon"
+    aria-label="Redo"
+    data-tip="Redo"
+    disabled={not plan.can_redo}
+    on.click={plan.step_forward()}
+  >
+    <Icon name={icons.redo_2}/>
+  </button>
 }

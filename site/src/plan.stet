@@ -1,10 +1,25 @@
-// The page's state. Every change to it goes through this file.
+// The month that's being planned. Every change to it is kept in the browser, and can be undone.
 import locale
+import storage
 import time { YearMonth }
+import extra/undo
+import ./rules/month { Month }
 import ./rules/sample { sample_month }
 import ./rules/units { Percent }
 
-pub var month = sample_month(this_month())
+var opened_in = this_month()
+var history = undo.History<Month>.new()
+
+// The client whose slider is being dragged. A whole drag is one step to undo.
+var dragged: Size? = none
+
+// Undo would erase what another tab has done, so a change there ends the history here.
+live stored = storage.slot("plan", sample_month(@opened_in), on.outside_change: forget_history())
+
+pub live month = @stored.value
+pub live is_unreadable = @stored.is_unreadable
+pub live can_undo = @history.can_undo()
+pub live can_redo = @history.can_redo()
 pub var interest: Percent = 12
 
 fn this_month() -> YearMonth {
@@ -12,4 +27,44 @@ fn this_month() -> YearMonth {
   (locale.local_date(now) else time.date(now)).year_month()
 }
 
-pub fn slide(at: Size, hours: Int) { @month.slide(at, hours) }
+fn forget_history() {
+  end_drag()
+  @history.clear()
+}
+
+pub fn change_to(next: Month) {
+  end_drag()
+  if next == @month { return }
+  @history.record(@month)
+  @stored.set(next)
+}
+
+fn after_sliding(at: Size, hours: Int) -> Month {
+  var next = @month
+  next.slide(at, hours)
+  next
+}
+
+pub fn set_hours(at: Size, hours: Int) { change_to(after_sliding(at, hours)) }
+
+pub fn drag(at: Size, hours: Int) {
+  next = after_sliding(at, hours)
+  if next == @month { return }
+  if @dragged != at { @history.record(@month) }
+  @dragged = at
+  @stored.set(next)
+}
+
+pub fn end_drag() { @dragged = none }
+
+pub fn step_back() {
+  end_drag()
+  var shown = copy @month
+  if @history.undo(edit shown) { @stored.set(shown) }
+}
+
+pub fn step_forward() {
+  end_drag()
+  var shown = copy @month
+  if @history.redo(edit shown) { @stored.set(shown) }
+}

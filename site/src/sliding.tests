@@ -49,7 +49,7 @@ test "a slider stops when the month is full, however often it's pushed" {
   expect tab.is_visible("The month is full. Slide one client down to give another more.")
 }
 
-test "dragging a thumb moves the hours, and can't pass the end of the month" {
+test "a drag moves the hours as far as the month allows, and is one step to undo" {
   tab = open_sample()
   width = tab.bounding_box("Hours for Juniper Coffee").width
   tab.point_at("Hours for Juniper Coffee", width * 0.6, 14.0)
@@ -59,4 +59,6 @@ test "dragging a thumb moves the hours, and can't pass the end of the month" {
   tab.point_at("Hours for Juniper Coffee", width - 1.0, 14.0)
   tab.pointer_up()
   expect tab.value("Hours for Juniper Coffee") == "31"
+  tab.click("Undo")
+  expect tab.value("Hours for Juniper Coffee") == "27" and tab.is_disabled("Undo")
 }

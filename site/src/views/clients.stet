@@ -40,16 +40,21 @@ view ClientRow(at: Size, client: Client, reach: Hours) {
         class="icon small"
         aria-label="One hour less for {client.name}"
         disabled={client.hours == 0}
-        on.click={plan.slide(at, client.hours - 1)}
+        on.click={plan.set_hours(at, client.hours - 1)}
       >
         <Icon name={icons.minus}/>
       </button>
-      <PaySlider client={client} reach={reach} on.slide={plan.slide(at, value)}/>
+      <PaySlider
+        client={client}
+        reach={reach}
+        on.slide={plan.drag(at, value)}
+        on.release={plan.end_drag()}
+      />
       <button
         class="icon small"
         aria-label="One hour more for {client.name}"
         disabled={client.hours == reach}
-        on.click={plan.slide(at, client.hours + 1)}
+        on.click={plan.set_hours(at, client.hours + 1)}
       >
         <Icon name={icons.plus}/>
       </button>

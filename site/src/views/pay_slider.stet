@@ -6,7 +6,7 @@ import ../rules/units { Hours }
 import ./words { hours, money }
 
 // `reach` is as far as the month's free hours would go.
-pub view PaySlider(client: Client, reach: Hours, on.slide: Int) {
+pub view PaySlider(client: Client, reach: Hours, on.slide: Int, on.release) {
   live most = client.most_hours()
 
   fn percent(count: Int) -> F64 { 100.0 * F64(min(count, @most)) / F64(max(@most, 1)) }
@@ -37,6 +37,9 @@ pub view PaySlider(client: Client, reach: Hours, on.slide: Int) {
       max={@most}
       value={Int(client.hours)}
       on.input={on.slide(value)}
+      on.change={on.release()}
+      on.pointerup={on.release()}
+      on.pointercancel={on.release()}
     />
     <ol class="stretches">
       for at, stretch in stretches(client) key at {
