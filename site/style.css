@@ -69,6 +69,7 @@ h3 { font: 600 1rem / 1.3 var(--font-sans); }
 
 /* The planner. The strip of hours stays in view, since every slider draws on it. */
 .planner { display: grid; grid-template-columns: minmax(0, 1fr) 25rem; align-items: start; gap: 1rem; }
+.advice { display: grid; grid-template-columns: repeat(auto-fit, minmax(min(22rem, 100%), 1fr)); gap: 1rem; }
 .planner > .full { grid-column: 1 / -1; }
 
 @media (max-width: 64rem) { .planner { grid-template-columns: minmax(0, 1fr); } }

@@ -5,6 +5,7 @@ import time { YearMonth }
 import extra/undo
 import ./rules/month { Month }
 import ./rules/sample { sample_month }
+import ./rules/suggestions { Suggestion }
 import ./rules/units { Percent }
 
 var opened_in = this_month()
@@ -67,4 +68,9 @@ pub fn step_forward() {
   end_drag()
   var shown = copy @month
   if @history.redo(edit shown) { @stored.set(shown) }
+}
+
+// A suggestion is only known to be fair for the month that it was made from.
+pub fn accept(suggestion: Suggestion) {
+  if suggestion.before == @month { change_to(suggestion.after) }
 }

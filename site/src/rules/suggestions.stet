@@ -85,7 +85,8 @@ fn best_move(month: Month, to: Size) -> Move {
   (receiver, free) = (month.clients[to], month.free_hours())
   var best = Move { to, given: 0, from: to, taken: 0 }
   var best_score = Score {}
-  for from, donor in month.clients {
+  for from in donors_in_order(month) {
+    donor = month.clients[from]
     spare = if from == to { 0 } else { donor.hours - donor.reserved_hours() }
     for given in 1..=min(free + spare, receiver.most_hours() - receiver.hours) {
       taken = max(given - free, 0)
@@ -97,6 +98,13 @@ fn best_move(month: Month, to: Size) -> Move {
   }
 
   best
+}
+
+// The first of several equally good donors is used. Milestone clients go last, since hours toward a
+// milestone may yet pay.
+fn donors_in_order(month: Month) -> List<Size> {
+  positions: List<Size> = List.filled_by(month.clients.size, at => at)
+  positions.sorted_by(at => month.clients[at].deal is :milestones(_))
 }
 
 fn effect(client: Client, more_hours: Int) -> Score { score_of(client, client.hours + more_hours) }

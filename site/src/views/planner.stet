@@ -3,6 +3,7 @@ import ../plan
 import ./clients { Clients }
 import ./figures { Figures }
 import ./hours_bar { HoursBar, HoursLegend }
+import ./moves { Moves }
 import ./words { month_name }
 
 pub view Planner() {
@@ -10,6 +11,7 @@ pub view Planner() {
   <div class="planner">
     <MonthStrip/>
     <Clients/>
+    <div class="advice"><Moves/></div>
   </div>
 }
 

@@ -14,3 +14,11 @@ pub fn money_or_dash(amount: Cents?) -> Text { amount.map(it => money(it)) else 
 pub fn hours(count: Int) -> Text { "{count}\u{a0}h" }
 
 pub fn month_name(period: YearMonth) -> Text { locale.date(period.first_day(), :month_and_year) }
+
+pub fn signed_money(amount: Cents) -> Text { "{sign(amount)}{money(amount.abs())}" }
+
+pub fn signed_hours(count: Int) -> Text { "{sign(count)}{hours(count.abs())}" }
+
+fn sign(number: Int) -> Str {
+  if number < 0 { "−" } else if number > 0 { "+" } else { "" }
+}

@@ -1,0 +1,52 @@
+import test_tabs
+import ./reading { client_hours, month_pay, open_sample, read }
+
+with test_tabs
+
+test "each move says what it takes and gains, and then does just that" {
+  tab = open_sample()
+  expect read(tab, ".move h3")
+    == ["Give Juniper Coffee 6 h", "Give Harbor Bank 8 h", "Give Northlight Labs 4 h"]
+  expect read(tab, ".move .gain") == ["+$1,200", "+$560", "+$440"]
+  expect read(tab, ".move p") == [
+    "Takes 4 h of free time and 2 h from Fern & Field.",
+    "Takes 4 h of free time and 4 h from Fern & Field.",
+    "Takes 4 h of free time.",
+  ]
+  tab.click("Move hours to Harbor Bank")
+  expect client_hours(tab) == "56 27 23 16 14 24" and month_pay(tab) == "$11,395"
+  tab.click("Undo")
+  expect month_pay(tab) == "$10,835"
+}
+
+test "a double click makes one move" {
+  test_tabs.browser_only()
+  tab = open_sample()
+  tab.double_click("Move hours to Juniper Coffee")
+  expect client_hours(tab) == "48 33 23 18 14 24"
+}
+
+test "the best month leaves nothing to suggest" {
+  tab = open_sample()
+
+  // It adds $1,200, 8 hours at $70 and 4 at $110, and gives up 9 hours at $55.
+  expect read(tab, ".best .gain") == ["+$1,705"]
+  expect read(tab, ".best li") == [
+    "Harbor Bank +8 h",
+    "Juniper Coffee +6 h",
+    "Northlight Labs +4 h",
+    "Fern & Field −5 h",
+    "Otto Cycles −9 h",
+  ]
+  tab.click("Use the best month")
+  expect client_hours(tab) == "56 33 27 15 14 15" and month_pay(tab) == "$12,540"
+  expect read(tab, ".moves p") == ["No move would earn more and still keep your promises."]
+}
+
+test "mending a promise comes before earning more" {
+  tab = open_sample()
+  tab.type("Hours for Fern & Field", "7")
+  expect read(tab, ".move p")[0] == "Takes 8 h of free time. Covers 8 h that you promised."
+  tab.click("Move hours to Fern & Field")
+  expect client_hours(tab) == "48 27 23 15 14 24"
+}
