@@ -1,5 +1,6 @@
 // The screen on which a month is planned.
 import ../plan
+import ./arrivals { Arrivals }
 import ./clients { Clients }
 import ./figures { Figures }
 import ./hours_bar { HoursBar, HoursLegend }
@@ -11,7 +12,7 @@ pub view Planner() {
   <div class="planner">
     <MonthStrip/>
     <Clients/>
-    <div class="advice"><Moves/></div>
+    <div class="advice"><Moves/><Arrivals/></div>
   </div>
 }
 

@@ -1,6 +1,7 @@
 // How figures are written.
 import locale
 import time { YearMonth }
+import ../rules/cash { Day, date_of }
 import ../rules/units { Cents }
 
 // Cents are shown only if there are some.
@@ -21,4 +22,8 @@ pub fn signed_hours(count: Int) -> Text { "{sign(count)}{hours(count.abs())}" }
 
 fn sign(number: Int) -> Str {
   if number < 0 { "−" } else if number > 0 { "+" } else { "" }
+}
+
+pub fn day_name(period: YearMonth, day: Day) -> Text {
+  locale.date(date_of(period, day), :month_and_day)
 }

@@ -1,0 +1,37 @@
+import test_tabs { css }
+import ./reading { open_sample, read }
+
+with test_tabs
+
+// The tests' clock is in March 2027.
+test "payments are listed as they arrive, with a total for each month" {
+  tab = open_sample()
+  expect read(tab, ".payment .when") == ["Mar 8", "Mar 26", "Apr 10", "Apr 17", "May 15", "Jun 4"]
+  expect read(tab, ".payment .amount") == ["$1,080", "$1,300", "$4,800", "$1,265", "$850", "$1,540"]
+  expect read(tab, ".payment .what")[1..4]
+    == ["Juniper Coffee Logo", "Harbor Bank monthly fee", "Otto Cycles 23 h"]
+  expect read(tab, ".intakes dt") == ["Mar", "Apr", "May", "Jun"]
+  expect read(tab, ".intakes dd") == ["$2,380", "$6,065", "$850", "$1,540"]
+}
+
+test "hours past a monthly fee get an invoice of their own" {
+  tab = open_sample()
+  tab.type("Hours for Harbor Bank", "50")
+  expect read(tab, ".payment.tint-blue b") == ["Apr 10", "$4,800", "May 10", "$140"]
+}
+
+test "a timeline puts the invoice, the due date and the payment on their days" {
+  tab = open_sample()
+  timeline = ".tint-violet .timeline"
+  expect tab.name_of(css(timeline)) == "Invoiced Mar 31, due Apr 30, expected Jun 4"
+
+  // March to June is 122 days.
+  whole = tab.bounding_box(css(timeline))
+  for (part, edge, day) in [
+    (".waiting", 0.0, 31.0), (".waiting", 1.0, 61.0), (".overdue", 0.0, 61.0),
+    (".overdue", 1.0, 96.0), (".paid", 0.5, 96.0),
+  ] {
+    drawn = tab.bounding_box(css("{timeline} {part}"))
+    expect ((drawn.x + edge * drawn.width - whole.x) / whole.width * 122.0).round() == day
+  }
+}
