@@ -1,4 +1,4 @@
-import test_tabs
+import test_tabs { css }
 import ./reading { client_hours, month_pay, open_sample, read }
 
 with test_tabs
@@ -20,10 +20,13 @@ test "each move says what it takes and gains, and then does just that" {
 }
 
 test "a double click makes one move" {
-  test_tabs.browser_only()
   tab = open_sample()
+  first = tab.bounding_box("Move hours to Juniper Coffee")
   tab.double_click("Move hours to Juniper Coffee")
   expect client_hours(tab) == "48 33 23 18 14 24"
+
+  // The danger is real, since the next move's button has come to the same place.
+  expect tab.bounding_boxes(css(".move button"))[0].overlaps(first)
 }
 
 test "the best month leaves nothing to suggest" {
