@@ -77,3 +77,7 @@ h3 { font: 600 1rem / 1.3 var(--font-sans); }
   html { scroll-padding-top: 10rem; }
   .month { position: sticky; top: 0; z-index: 5; box-shadow: 0 6px 14px -10px #0006; }
 }
+
+/* A short number in the middle of a sentence. */
+.inline-field { display: flex; flex-wrap: wrap; align-items: center; gap: 0.4rem; font-size: 0.85rem; font-weight: 400; }
+.inline-field input { width: 3.6rem; padding-inline: 0.3rem; font-weight: 600; text-align: center; }

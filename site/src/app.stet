@@ -1,8 +1,8 @@
-import icons { Icon }
 import widgets/shortcuts { Command }
 import widgets/tooltips
 import ./plan
 import ./views/planner { Planner }
+import ./views/toolbar { Toolbar }
 
 type Shortcut = undo | redo
 
@@ -28,7 +28,7 @@ view Page() {
         <h1>"Six Clients, " <em>"One Month"</em></h1>
         <p>"Slide your hours among your clients, and see what they really pay, and when."</p>
       </hgroup>
-      <div class="row toolbar"><UndoButtons/></div>
+      <Toolbar/>
     </header>
     <main>
       if plan.is_unreadable {
@@ -40,25 +40,4 @@ view Page() {
     </main>
     <tooltips.Tooltips/>
   </div>
-}
-
-view UndoButtons() {
-  <button
-    class="ghost icon"
-    aria-label="Undo"
-    data-tip="Undo"
-    disabled={not plan.can_undo}
-    on.click={plan.step_back()}
-  >
-    <Icon name={icons.undo_2}/>
-  </button>
-  <button
-    class="ghost icon"
-    aria-label="Redo"
-    data-tip="Redo"
-    disabled={not plan.can_redo}
-    on.click={plan.step_forward()}
-  >
-    <Icon name={icons.redo_2}/>
-  </button>
 }

@@ -6,7 +6,6 @@ import extra/undo
 import ./rules/month { Month }
 import ./rules/sample { sample_month }
 import ./rules/suggestions { Suggestion }
-import ./rules/units { Percent }
 
 var opened_in = this_month()
 var history = undo.History<Month>.new()
@@ -21,7 +20,6 @@ pub live month = @stored.value
 pub live is_unreadable = @stored.is_unreadable
 pub live can_undo = @history.can_undo()
 pub live can_redo = @history.can_redo()
-pub var interest: Percent = 12
 
 fn this_month() -> YearMonth {
   now = Clock.now()

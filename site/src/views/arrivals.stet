@@ -2,7 +2,7 @@
 import locale
 import ../plan
 import ../rules/cash { Charge, Day, Intake, Payment, intakes, payments }
-import ./words { day_name, hours, money }
+import ./words { day_name, hours, money, percent_of }
 
 pub view Arrivals() {
   live expected = payments(plan.month)
@@ -34,7 +34,7 @@ pub view Arrivals() {
 }
 
 view Timeline(payment: Payment, months: List<Intake>) {
-  fn percent(days: Day) -> F64 { 100.0 * F64(days) / F64(months.last()?.last_day else 1) }
+  fn percent(days: Day) -> F64 { percent_of(days, months.last()?.last_day else 0) }
 
   <li class="payment tint-{payment.client.color.name}" data-tip={history(payment)}>
     <p>

@@ -1,6 +1,7 @@
 // The list of clients, where the hours are divided.
 import icons { Icon }
 import ../plan
+import ../preferences
 import ../rules/client { Client }
 import ../rules/deal { Deal }
 import ../rules/rates { true_rate }
@@ -70,7 +71,7 @@ view ClientRow(at: Size, client: Client, reach: Hours) {
     <div class="earnings">
       <p class="pay">{money(client.pay())}</p>
       <p>"for " <b>{hours(client.hours)}</b></p>
-      if true_rate([client], plan.interest) is some(rate) { <p>"{money(rate)}/h true"</p> }
+      if true_rate([client], preferences.interest) is some(rate) { <p>"{money(rate)}/h true"</p> }
     </div>
   </li>
 }

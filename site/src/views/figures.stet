@@ -1,5 +1,6 @@
 // The four figures that sum up the month.
 import ../plan
+import ../preferences
 import ../rules/loss { lose_biggest }
 import ../rules/rates { true_rate }
 import ./words { hours, money, money_or_dash }
@@ -11,7 +12,7 @@ pub view Figures() {
     </Figure>
     <Figure
       label="True hourly rate"
-      value={money_or_dash(true_rate(plan.month.clients, plan.interest))}
+      value={money_or_dash(true_rate(plan.month.clients, preferences.interest))}
     >
       "over all {hours(plan.month.used_hours())}, paid or not"
     </Figure>

@@ -3,13 +3,13 @@
 import icons { Icon }
 import ../rules/client { Client }
 import ../rules/units { Hours }
-import ./words { hours, money }
+import ./words { hours, money, percent_of }
 
 // `reach` is as far as the month's free hours would go.
 pub view PaySlider(client: Client, reach: Hours, on.slide: Int, on.release) {
   live most = client.most_hours()
 
-  fn percent(count: Int) -> F64 { 100.0 * F64(min(count, @most)) / F64(max(@most, 1)) }
+  fn percent(count: Int) -> F64 { percent_of(min(count, @most), @most) }
 
   <div class="slider">
     <svg viewBox="0 0 {max(@most, 1)} 100" preserveAspectRatio="none" aria-hidden="true">

@@ -5,6 +5,7 @@ import ./clients { Clients }
 import ./figures { Figures }
 import ./hours_bar { HoursBar, HoursLegend }
 import ./moves { Moves }
+import ./rate_table { RateTable }
 import ./words { month_name }
 
 pub view Planner() {
@@ -13,6 +14,7 @@ pub view Planner() {
     <MonthStrip/>
     <Clients/>
     <div class="advice"><Moves/><Arrivals/></div>
+    <RateTable/>
   </div>
 }
 

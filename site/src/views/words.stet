@@ -1,12 +1,17 @@
 // How figures are written.
 import locale
 import time { YearMonth }
+import ../preferences
 import ../rules/cash { Day, date_of }
 import ../rules/units { Cents }
 
 // Cents are shown only if there are some.
 pub fn money(amount: Cents) -> Text {
-  locale.money(F64(amount) / 100.0, "USD", decimals: if amount % 100 == 0 { 0 } else { 2 })
+  locale.money(
+    F64(amount) / 100.0,
+    preferences.currency.code,
+    decimals: if amount % 100 == 0 { 0 } else { 2 },
+  )
 }
 
 pub fn money_or_dash(amount: Cents?) -> Text { amount.map(it => money(it)) else "–" }
@@ -26,4 +31,8 @@ fn sign(number: Int) -> Str {
 
 pub fn day_name(period: YearMonth, day: Day) -> Text {
   locale.date(date_of(period, day), :month_and_day)
+}
+
+pub fn percent_of(part: Int, whole: Int) -> F64 {
+  if whole == 0 { 0.0 } else { 100.0 * F64(part) / F64(whole) }
 }

@@ -1,0 +1,32 @@
+import test_tabs { css }
+import ./reading { month_pay, open_sample, read }
+
+with test_tabs
+
+test "clients are ranked by their true rate, beside what wears it down" {
+  tab = open_sample()
+  expect read(tab, ".rates tbody tr > :first-child") == [
+    "Harbor Bank", "Northlight Labs", "Paper Moon", "Fern & Field", "Otto Cycles", "Juniper Coffee",
+  ]
+  expect read(tab, ".rates tbody tr:nth-child(2) > *")[1..6]
+    == ["$110", "9 h", "0 h", "$17.72", "$66.19"]
+  expect read(tab, ".rates tbody tr:nth-child(6) > *")[1..6]
+    == ["$92.86", "3 h", "10 h", "$0", "$48.15"]
+}
+
+test "the bars share a scale, whose end is Harbor's $120" {
+  tab = open_sample()
+  expect tab.attribute(css(".rate-bar.tint-green .pale"), "style") == "width: 75%;"
+  expect tab.attribute(css(".rate-bar.tint-green .solid"), "style") == "width: 45%;"
+}
+
+test "the cost of late money and the currency are hers to choose, and are kept" {
+  tab = open_sample()
+  tab.type("Yearly cost of late money", "0")
+  tab.press("enter")
+  tab.click("More")
+  tab.click("Currency")
+  tab.click("Euros")
+  tab.reload()
+  expect month_pay(tab) == "€10,835" and read(tab, ".figure .value")[1] == "€69.46"
+}
