@@ -1,4 +1,5 @@
 import widgets/shortcuts { Command }
+import widgets/toasts
 import widgets/tooltips
 import ./plan
 import ./views/planner { Planner }
@@ -38,6 +39,7 @@ view Page() {
       }
       <Planner/>
     </main>
+    <toasts.ToastList/>
     <tooltips.Tooltips/>
   </div>
 }

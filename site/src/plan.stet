@@ -5,7 +5,8 @@ import time { YearMonth }
 import extra/undo
 import ./rules/month { Month }
 import ./rules/sample { sample_month }
-import ./rules/suggestions { Suggestion }
+import ./rules/suggestions { Change, Suggestion, changes_between }
+import ./rules/units { SomeHours }
 
 var opened_in = this_month()
 var history = undo.History<Month>.new()
@@ -71,4 +72,19 @@ pub fn step_forward() {
 // A suggestion is only known to be fair for the month that it was made from.
 pub fn accept(suggestion: Suggestion) {
   if suggestion.before == @month { change_to(suggestion.after) }
+}
+
+// Returns the hours that had to go.
+pub fn resize(capacity: SomeHours) -> List<Change> {
+  var next = copy @month
+  next.resize(capacity)
+  cuts = changes_between(@month, next)
+  change_to(next)
+  cuts
+}
+
+pub fn shift_period(months: Int) {
+  var next = copy @month
+  next.period = next.period.plus_months(months) else return
+  change_to(next)
 }

@@ -66,3 +66,12 @@ pub fn Month.fill(edit self, hours: Hours) {
 
   @clients = divide(@clients, @used_hours() + hours, :only_add)
 }
+
+// If the hours no longer fit, those that she can best spare go, and promised ones go last.
+pub fn Month.resize(edit self, capacity: SomeHours) {
+  claim @capacity == capacity
+  claim if old @used_hours() <= capacity { @clients == old @clients }
+
+  if @used_hours() > capacity { @clients = divide(@clients, capacity, :only_take) }
+  @capacity = capacity
+}

@@ -3,10 +3,9 @@ import ../plan
 import ./arrivals { Arrivals }
 import ./clients { Clients }
 import ./figures { Figures }
-import ./hours_bar { HoursBar, HoursLegend }
+import ./month_strip { MonthStrip }
 import ./moves { Moves }
 import ./rate_table { RateTable }
-import ./words { month_name }
 
 pub view Planner() {
   <Figures/>
@@ -16,14 +15,4 @@ pub view Planner() {
     <div class="advice"><Moves/><Arrivals/></div>
     <RateTable/>
   </div>
-}
-
-view MonthStrip() {
-  <section class="card month full">
-    <header>
-      <h2>{month_name(plan.month.period)}</h2>
-      <HoursLegend month={plan.month}/>
-    </header>
-    <HoursBar month={plan.month} label="The month's hours"/>
-  </section>
 }

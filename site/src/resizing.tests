@@ -1,0 +1,39 @@
+import test_tabs { BrowserTab }
+import ./reading { client_hours, month_pay, open_sample, read }
+
+with test_tabs
+
+fn set_capacity(tab: BrowserTab, text: Str) {
+  tab.type("Hours in the month", text)
+  tab.press("enter")
+}
+
+test "a shorter month gives up its unpaid work first, and says what went" {
+  tab = open_sample()
+  set_capacity(tab, "140")
+  expect client_hours(tab) == "48 17 23 15 14 23" and month_pay(tab) == "$10,780"
+  expect read(tab, ".toast")[0].contains("10 h from Juniper Coffee")
+}
+
+test "a month that's too short for her promises says by how much" {
+  tab = open_sample()
+  set_capacity(tab, "100")
+  expect read(tab, ".settled")[0].starts_with("You've promised 20 h more than the month has.")
+}
+
+test "a half-typed or impossible number of hours changes nothing" {
+  tab = open_sample()
+  tab.type("Hours in the month", "1")
+  for text in ["", "0", "745", "7.5", "lots"] { set_capacity(tab, text) }
+
+  expect client_hours(tab) == "48 27 23 20 14 24" and tab.is_disabled("Undo")
+}
+
+test "the payment dates follow the month" {
+  tab = open_sample()
+  tab.click("Previous month")
+  expect read(tab, ".period h2") == ["February 2027"]
+  expect read(tab, ".tint-violet .when") == ["May 4"]
+  tab.click("Next month")
+  expect read(tab, ".period h2") == ["March 2027"]
+}

@@ -1,0 +1,46 @@
+// Which month it is, how many hours it has and who has them.
+import icons { Icon }
+import locale
+import widgets/toasts
+import ../plan
+import ../rules/units { SomeHours }
+import ./hours_bar { HoursBar, HoursLegend }
+import ./words { hours, money, month_name }
+
+pub view MonthStrip() {
+  <section class="card month full">
+    <header>
+      <div class="period">
+        <button
+          class="ghost icon small"
+          aria-label="Previous month"
+          on.click={plan.shift_period(-1)}
+        >
+          <Icon name={icons.chevron_left}/>
+        </button>
+        <h2>{month_name(plan.month.period)}</h2>
+        <button class="ghost icon small" aria-label="Next month" on.click={plan.shift_period(1)}>
+          <Icon name={icons.chevron_right}/>
+        </button>
+      </div>
+      <label class="inline-field">
+        <input
+          inputmode="numeric"
+          aria-label="Hours in the month"
+          value={plan.month.capacity}
+          on.change={resize(value)}
+        />
+        <span>"hours, earning " <b>{money(plan.month.pay())}</b></span>
+      </label>
+      <HoursLegend month={plan.month}/>
+    </header>
+    <HoursBar month={plan.month} label="The month's hours"/>
+  </section>
+}
+
+fn resize(capacity: SomeHours) {
+  cuts = plan.resize(capacity).map(it => "{hours(-it.hours())} from {it.after.name}")
+  if not cuts.is_empty() {
+    toasts.show("To fit, this took {locale.list(cuts)}.", duration: 10s)
+  }
+}
