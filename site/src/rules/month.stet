@@ -75,3 +75,22 @@ pub fn Month.resize(edit self, capacity: SomeHours) {
   if @used_hours() > capacity { @clients = divide(@clients, capacity, :only_take) }
   @capacity = capacity
 }
+
+pub fn Month.position_of(self, name: Str) -> Size? { @clients.find_where(it => it.name == name) }
+
+// A new client starts with as much of their promise as the free hours cover.
+pub fn Month.add(edit self, client: Client) {
+  @clients.push(Client { ..client, hours: 0 })
+  @slide(@clients.size - 1, client.promised_hours())
+}
+
+// Changes a client's terms. They keep the same amount of work if there's room, so that an extra
+// meeting doesn't undo a finished milestone.
+pub fn Month.revise(edit self, at: Size, client: Client) {
+  require at < @clients.size
+
+  work = @clients[at].work()
+  wanted = if work > 0 { client.meetings + work } else { min(@clients[at].hours, client.meetings) }
+  @clients[at] = Client { ..client, hours: 0 }
+  @slide(at, wanted)
+}

@@ -15,3 +15,20 @@ test "a stored month that's overbooked can't be read" {
   expect json.try_decode<Month>(text) == month
   expect json.try_decode<Month>(text.replace(`"capacity":20`, `"capacity":14`)) is none
 }
+
+test "a new client's promise is met from free hours only" {
+  var month = month_of(20, [hourly(50, 30, hours: 15)])
+  month.add(hourly(90, 30, promised: 3))
+  month.add(hourly(90, 30, promised: 8))
+  expect month.clients.map(it => it.hours) == [15, 3, 2]
+}
+
+test "new terms keep the same work, as far as it still fits" {
+  var month = month_of(20, [hourly(50, 30, hours: 15)])
+  month.revise(0, Client { ..hourly(50, 30), meetings: 2 })
+  expect month.clients[0].hours == 17
+  month.revise(0, Client { ..hourly(50, 30), meetings: 9 })
+  expect month.clients[0].hours == 20
+  month.revise(0, hourly(50, 4))
+  expect month.clients[0].hours == 4
+}

@@ -1,0 +1,20 @@
+import ./fixtures { april, hourly, project }
+import ./sample { sample_month }
+
+test "opening a client's form and saving it changes none of their terms" {
+  for client in sample_month(april).clients {
+    expect Entry.of(client).client() == Client { ..client, hours: 0 }
+    expect problem_with(client, []) is none
+  }
+}
+
+test "terms that can't be met are refused" {
+  expect problem_with(project([]), []) == "Add at least one milestone."
+  expect problem_with(hourly(50, 8, promised: 8), []) is none
+  expect problem_with(hourly(50, 8, promised: 9), []) is not none
+  expect problem_with(Client { ..hourly(50, 744), meetings: 1 }, []) is not none
+}
+
+test "names that differ only in case are the same" {
+  expect problem_with(Client { ..hourly(50, 8), name: "HOURLY" }, [hourly(60, 9)]) is not none
+}
