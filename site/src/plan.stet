@@ -3,6 +3,7 @@ import locale
 import storage
 import time { YearMonth }
 import extra/undo
+import ./rules/client { Client }
 import ./rules/month { Month }
 import ./rules/sample { sample_month }
 import ./rules/suggestions { Change, Suggestion, changes_between }
@@ -86,5 +87,25 @@ pub fn resize(capacity: SomeHours) -> List<Change> {
 pub fn shift_period(months: Int) {
   var next = copy @month
   next.period = next.period.plus_months(months) else return
+  change_to(next)
+}
+
+// `replacing` is the client's name before this edit. If another tab has removed them since, they're
+// added again.
+pub fn put_client(client: Client, replacing: Str?) {
+  var next = copy @month
+  if replacing is some(name) and next.position_of(name) is some(at) {
+    next.revise(at, client)
+  } else {
+    next.add(client)
+  }
+
+  change_to(next)
+}
+
+pub fn remove_client(name: Str) {
+  var next = copy @month
+  at = next.position_of(name) else return
+  next.remove(at)
   change_to(next)
 }

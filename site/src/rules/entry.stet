@@ -4,7 +4,7 @@ import ./client { Client, Color }
 import ./deal { Deal, Hourly, Milestone, Retainer }
 import ./units { Days, Hours, Price, SomeHours, hours_in_longest_month, max_price }
 
-type Money = Decimal(2)
+pub type Money = Decimal(2)
 pub type Amount = Money where 0 <= it.units <= max_price, "Use an amount from 0 to 10 million."
 pub type Name = Text where not unicode.trim(it).is_empty(), "Give it a name."
 

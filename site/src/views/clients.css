@@ -10,9 +10,13 @@
 p { margin: 0; font-size: 0.8rem; }
 p:not(.badge) { color: var(--muted-foreground); }
 b { color: var(--foreground); font-weight: 600; }
-.hint { display: flex; align-items: center; gap: 0.3rem; }
+.hint { display: grid; margin: -0.4rem 0 0.6rem; }
+.hint p { grid-area: 1 / 1; }
+.unseen { visibility: hidden; }
 
 .who { grid-area: who; }
+.who h3 { margin: 0 0 0.15rem; }
+.who button { font-size: 0.8rem; }
 .controls { grid-area: controls; display: flex; align-items: start; gap: 0.4rem; }
 .controls button { flex: none; margin-top: 36px; border-radius: 50%; translate: 0 -50%; margin-bottom: -1rem; }
 .outlook { grid-area: outlook; display: flex; flex-wrap: wrap; align-items: center; gap: 0.2rem 0.6rem; padding-left: 2.65rem; }

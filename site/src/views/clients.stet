@@ -6,35 +6,68 @@ import ../rules/client { Client }
 import ../rules/deal { Deal }
 import ../rules/rates { true_rate }
 import ../rules/units { Hours }
+import ./client_form { ClientForm }
 import ./pay_slider { PaySlider }
 import ./words { hours, money }
 
+type Form = closed | adding | editing(Client)
+
 pub view Clients() {
+  var open_form = Form.closed
+
   <section class="card">
     <header>
       <h2>"Your clients"</h2>
-      <p class="hint" role="status">
-        if plan.month.free_hours() == 0 {
-          <b>"The month is full. Slide one client down to give another more."</b>
-        } else {
-          <Icon name={icons.lock}/> "marks the hours that you've promised"
-        }
-      </p>
+      <button class="small" on.click={@open_form = :adding}>
+        <Icon name={icons.plus}/>"Add a client"
+      </button>
     </header>
+    if plan.month.clients.is_empty() {
+      <p class="empty">
+        "Add your first client, and say how they pay. Then slide them some hours."
+      </p>
+    } else {
+      <Hint is_full={plan.month.free_hours() == 0}/>
+    }
     <ul class="clients">
       for at, client in plan.month.clients key at {
-        <ClientRow at={at} client={client} reach={plan.month.reach(at)}/>
+        <ClientRow
+          at={at}
+          client={client}
+          reach={plan.month.reach(at)}
+          on.edit={@open_form = :editing(client)}
+        />
       }
     </ul>
   </section>
+  match @open_form {
+    :closed => {}
+    :adding => <ClientForm original={none} on.close={@open_form = :closed}/>
+    :editing(client) => <ClientForm original={client} on.close={@open_form = :closed}/>
+  }
 }
 
-view ClientRow(at: Size, client: Client, reach: Hours) {
+// Both hints always take up room, so that the sliders don't jump in the middle of a drag.
+view Hint(is_full: Bool) {
+  <div class="hint" role="status">
+    <p class.unseen={is_full}>
+      "The line above a slider is the client's pay, and "
+      <Icon name={icons.lock}/>
+      " marks the hours that you've promised."
+    </p>
+    <p class.unseen={not is_full}>
+      <b>"The month is full. Slide one client down to give another more."</b>
+    </p>
+  </div>
+}
+
+view ClientRow(at: Size, client: Client, reach: Hours, on.edit) {
   <li class="client tint-{client.color.name}">
     <div class="who">
       <h3><i class="dot"></i>{client.name}</h3>
       <p>{describe_deal(client.deal)}</p>
       <p>{describe_habit(client)}</p>
+      <button class="link" aria-label="Edit {client.name}" on.click={on.edit()}>"Edit"</button>
     </div>
     <div class="controls">
       <button

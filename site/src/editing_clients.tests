@@ -1,0 +1,102 @@
+import test_tabs { BrowserTab, css, role }
+import ./reading { client_hours, month_pay, open_sample, read }
+
+with test_tabs
+
+fn fill(tab: BrowserTab, entries: [(Str, Str)]) {
+  for (label, text) in entries { tab.type(label, text) }
+}
+
+fn begin_client(tab: BrowserTab, deal: Str) {
+  tab.click("Add a client")
+  fill(tab, [("Name", " Kiln "), ("They pay", deal)])
+}
+
+test "an hourly client is added with their promised hours" {
+  tab = open_sample()
+  begin_client(tab, "By the hour")
+  fill(tab, [("Hourly rate", "62.50"), ("Hours of work available", "9")])
+  fill(tab, [("Hours of work promised", "3"), ("Hours of unpaid meetings", "1")])
+  fill(tab, [("Days until an invoice is due", "10"), ("Days late, as a rule", "2")])
+  tab.click("Save client")
+  expect client_hours(tab) == "48 27 23 20 14 24 4" and month_pay(tab) == "$11,022.50"
+  expect tab.name_of(css(".tint-teal .timeline")) == "Invoiced Mar 31, due Apr 10, expected Apr 12"
+}
+
+test "milestones are added and removed, and there has to be one" {
+  tab = open_sample()
+  begin_client(tab, "By the finished milestone")
+  tab.click("Save client")
+  expect tab.texts(role(:alert)) == ["Add at least one milestone."]
+  for number in 1..=2 {
+    tab.click("Add a milestone")
+    tab.type("Milestone {number}", "Part {number}")
+    tab.type("Hours of milestone {number}", "{number}")
+    tab.type("Fee for milestone {number}", "{number}00")
+  }
+
+  tab.click("Remove milestone 1")
+  tab.click("Save client")
+  expect read(tab, ".tint-teal .next-hour") == ["Next hour $0. 2 h more finishes Part 2, for $200."]
+}
+
+test "a client can be renamed and moved to a monthly fee" {
+  tab = open_sample()
+  tab.click("Edit Otto Cycles")
+  expect tab.value("Hourly rate") == "55.00"
+  fill(tab, [("Name", "Otto"), ("They pay", "A monthly fee"), ("Monthly fee", "1000")])
+  fill(tab, [
+    ("Hours included", "20"),
+    ("Rate for extra hours", "40"),
+    ("Extra hours available", "2"),
+  ])
+  tab.click("Save client")
+  expect tab.value("Hours for Otto") == "23" and read(tab, ".tint-gold .pay") == ["$1,080"]
+}
+
+test "a form with a mistake in it saves nothing" {
+  tab = open_sample()
+  for (label, text) in [
+    ("Name", " "),
+    ("Name", "harbor bank"),
+    ("Hourly rate", "-5"),
+    ("Hourly rate", ""),
+    ("Hours of work promised", "27"),
+    ("Days late, as a rule", "soon"),
+  ] {
+    tab.click("Edit Otto Cycles")
+    tab.type(label, text)
+    tab.click("Save client")
+    expect tab.count(css("dialog .field-error, dialog .alert")) == 1
+    tab.click("Cancel")
+  }
+
+  expect tab.is_disabled("Undo")
+}
+
+test "a form that's abandoned starts afresh" {
+  tab = open_sample()
+  begin_client(tab, "A monthly fee")
+  tab.press("escape")
+  tab.click("Add a client")
+  expect tab.value("Name") == ""
+}
+
+test "a removed client comes back with Undo" {
+  tab = open_sample()
+  tab.click("Edit Juniper Coffee")
+  tab.click("Remove client")
+  expect client_hours(tab) == "48 23 20 14 24"
+  tab.click("Undo")
+  expect client_hours(tab) == "48 27 23 20 14 24"
+}
+
+test "an edit reaches the right client after another tab has removed one" {
+  (first, second) = (open_sample(), open_sample())
+  first.click("Edit Northlight Labs")
+  first.type("Hourly rate", "100")
+  second.click("Edit Harbor Bank")
+  second.click("Remove client")
+  first.click("Save client")
+  expect read(second, ".client .pay") == ["$1,300", "$1,400", "$1,080", "$850", "$1,265"]
+}

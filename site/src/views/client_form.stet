@@ -1,0 +1,159 @@
+// The dialog in which a client is added or edited.
+import editing { Draft }
+import icons { Icon }
+import widgets/dialog
+import widgets/toasts
+import ../plan
+import ../rules/client { Client, Color }
+import ../rules/entry { DealEntry, Entry, MilestoneEntry, RetainerEntry, problem_with }
+
+// `original` is none for a new client. A stray click outside doesn't throw away what's been typed.
+pub view ClientForm(original: Client?, on.close) {
+  var draft = Draft.of(original.map(it => Entry.of(it))).preset((edit new) => if original is none {
+    new.color.set(unused_color())
+    new.terms.set(30)
+  })
+
+  var problem: Text? = none
+  live title = if original is some(client) { "Edit {client.name}" } else { "New client" }
+
+  fn save(entry: Entry) {
+    client = entry.client()
+    @problem = problem_with(client, plan.month.clients.filter(it => it.name != original?.name))
+    if @problem is not none { return }
+    plan.put_client(client, original?.name)
+    on.close()
+  }
+
+  fn remove(name: Str) {
+    plan.remove_client(name)
+    toasts.show("Removed {name}. Undo brings them back.")
+    on.close()
+  }
+
+  <dialog.AlertDialog class="client-form" role="dialog" aria-label={@title} on.close={on.close()}>
+    <form edits={edit @draft} key={@title} on.submit={save(form)} on.input={@problem = none}>
+      <h2>{@title}</h2>
+      <div class="fields">
+        <label>"Name" <input value={edit @draft.name} autofocus/></label>
+        <label>
+          "Color"
+          <select value={edit @draft.color}>
+            for color in Color.all { <option value={color.name}>{color.name}</option> }
+          </select>
+        </label>
+      </div>
+      <DealFields deal={edit @draft.deal}/>
+      <div class="fields">
+        <label>
+          "Hours of work promised"
+          <input inputmode="numeric" placeholder="0" value={edit @draft.promised}/>
+        </label>
+        <label>
+          "Hours of unpaid meetings"
+          <input inputmode="numeric" placeholder="0" value={edit @draft.meetings}/>
+        </label>
+        <label>
+          "Days until an invoice is due"
+          <input inputmode="numeric" placeholder="0" value={edit @draft.terms}/>
+        </label>
+        <label>
+          "Days late, as a rule"
+          <input inputmode="numeric" placeholder="0" value={edit @draft.days_late}/>
+        </label>
+      </div>
+      if @problem is some(problem) { <p class="alert danger" role="alert">{problem}</p> }
+      <footer>
+        if original is some(client) {
+          <button type="button" class="ghost danger remove" on.click={remove(client.name)}>
+            "Remove client"
+          </button>
+        }
+        <button type="button" on.click={on.close()}>"Cancel"</button>
+        <button class="primary">"Save client"</button>
+      </footer>
+    </form>
+  </dialog.AlertDialog>
+}
+
+fn unused_color() -> Color {
+  Color.all.min_by(color => plan.month.clients.count(it => it.color == color)) else :blue
+}
+
+view DealFields(edit deal: Draft<DealEntry>) {
+  <div class="deal">
+    <label>
+      "They pay"
+      <select value={edit @deal}>
+        <option value="" disabled>"Choose…"</option>
+        <option value="hourly">"By the hour"</option>
+        <option value="milestones">"By the finished milestone"</option>
+        <option value="retainer">"A monthly fee"</option>
+      </select>
+    </label>
+    if @deal.hourly.is_on() {
+      <div class="fields">
+        <label>"Hourly rate" <input inputmode="decimal" value={edit @deal.hourly.rate}/></label>
+        <label>
+          "Hours of work available" <input inputmode="numeric" value={edit @deal.hourly.offered}/>
+        </label>
+      </div>
+    }
+    if @deal.milestones.is_on() { <MilestoneFields rows={edit @deal.milestones}/> }
+    if @deal.retainer.is_on() { <RetainerFields retainer={edit @deal.retainer}/> }
+  </div>
+}
+
+view MilestoneFields(edit rows: Draft<List<MilestoneEntry>>) {
+  for at, row in @rows {
+    <div class="milestone">
+      <label>"Milestone {at + 1}" <input value={edit @rows[at].name}/></label>
+      <label>
+        "Hours"
+        <input
+          aria-label="Hours of milestone {at + 1}"
+          inputmode="numeric"
+          value={edit @rows[at].hours}
+        />
+      </label>
+      <label>
+        "Fee"
+        <input
+          aria-label="Fee for milestone {at + 1}"
+          inputmode="decimal"
+          value={edit @rows[at].fee}
+        />
+      </label>
+      <button
+        type="button"
+        class="ghost icon"
+        aria-label="Remove milestone {at + 1}"
+        on.click={_ = @rows.remove(at)}
+      >
+        <Icon name={icons.x}/>
+      </button>
+    </div>
+  }
+  <div class="row">
+    <button type="button" class="small" on.click={@rows.add().id.set(Random.below(1 << 50))}>
+      "Add a milestone"
+    </button>
+    <small class="muted">"They're worked on in order."</small>
+  </div>
+}
+
+view RetainerFields(edit retainer: Draft<RetainerEntry>) {
+  <div class="fields">
+    <label>"Monthly fee" <input inputmode="decimal" value={edit @retainer.fee}/></label>
+    <label>"Hours included" <input inputmode="numeric" value={edit @retainer.included}/></label>
+    <label>
+      "Rate for extra hours"
+      <input inputmode="decimal" placeholder="Unpaid" value={edit @retainer.extra_rate}/>
+    </label>
+    <label>
+      "Extra hours available"
+      <input inputmode="numeric" placeholder="0" value={edit @retainer.extra_offered}/>
+    </label>
+  </div>
+  <small class="muted">"The included hours always count as promised."</small>
+}
