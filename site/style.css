@@ -81,3 +81,5 @@ h3 { font: 600 1rem / 1.3 var(--font-sans); }
 /* A short number in the middle of a sentence. */
 .inline-field { display: flex; flex-wrap: wrap; align-items: center; gap: 0.4rem; font-size: 0.85rem; font-weight: 400; }
 .inline-field input { width: 3.6rem; padding-inline: 0.3rem; font-weight: 600; text-align: center; }
+
+.screens { margin-top: 0.6rem; }

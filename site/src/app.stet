@@ -1,9 +1,16 @@
 import widgets/shortcuts { Command }
+import widgets/tabs
 import widgets/toasts
 import widgets/tooltips
 import ./plan
 import ./views/planner { Planner }
+import ./views/stress_test { StressTest }
 import ./views/toolbar { Toolbar }
+
+table Screen  | title: Str {
+  planner     | "Plan"
+  stress_test | "Stress test"
+}
 
 type Shortcut = undo | redo
 
@@ -13,6 +20,7 @@ const commands = [
 ]
 
 view Page() {
+  var screen = Screen.planner
   var listener = shortcuts.Listener()
 
   fn run_shortcut(key: KeyEvent) {
@@ -37,7 +45,22 @@ view Page() {
           "The plan that this browser kept couldn't be read, so this is the sample."
         </p>
       }
-      <Planner/>
+      <tabs.Tabs
+        id="screens"
+        class="screens"
+        aria-label="Screens"
+        items={Screen.all}
+        selected={@screen}
+        on.select={@screen = value}
+      >
+        view label(item) { {item.title} }
+      </tabs.Tabs>
+      <tabs.Panel id="screens">
+        match @screen {
+          :planner => <Planner/>
+          :stress_test => <StressTest month={plan.month} title="The current plan"/>
+        }
+      </tabs.Panel>
     </main>
     <toasts.ToastList/>
     <tooltips.Tooltips/>

@@ -1,0 +1,32 @@
+import test_tabs { css }
+import ./reading { client_hours, open_sample, read }
+
+with test_tabs
+
+test "the biggest client is removed, and their hours refilled" {
+  tab = open_sample()
+  tab.click("Stress test")
+  expect read(tab, ".outcome h2") == ["Losing Harbor Bank would cost $1,495"]
+  expect read(tab, ".outcome .value") == ["$10,835", "−$4,800", "+$3,305", "$9,340"]
+  expect read(tab, ".outcome dd.muted")
+    == ["for 156 h", "44% of the month", "in 40 h of their 48 h", "for 148 h"]
+  expect read(tab, ".refill li") == [
+    "Juniper Coffee +18 h, +$1,800", "Paper Moon +15 h, +$900", "Northlight Labs +4 h, +$440",
+    "Otto Cycles +3 h, +$165", "No paid work fits the other 8 h",
+  ]
+  expect read(tab, "[aria-label='Hours after refilling'] b") == ["45", "27", "20", "29", "27", "12"]
+}
+
+test "any client can be tried, and the plan is left alone" {
+  tab = open_sample()
+  tab.click("Use the best month")
+  tab.click("Stress test")
+
+  // What's left on offer is 12 hours at $55, Interior's 15 for $900 and Signage's 12 for $600.
+  expect read(tab, ".risk b")
+    == ["costs $3,200", "costs $940", "costs $420", "costs $180", "costs $140", "gains $130"]
+  tab.click(css(".risk.tint-gold"))
+  expect read(tab, ".outcome h2") == ["Other work would beat Otto Cycles by $130"]
+  tab.click("Plan")
+  expect client_hours(tab) == "56 33 27 15 14 15"
+}

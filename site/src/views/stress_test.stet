@@ -1,0 +1,111 @@
+// What becomes of a month if a client leaves. It begins with the biggest, and any can be chosen.
+import ../rules/loss { Loss, biggest_client, lose }
+import ../rules/month { Month }
+import ../rules/suggestions { changes_between }
+import ../rules/units { Cents, divide_rounded }
+import ./figures { Figure }
+import ./hours_bar { HoursBar }
+import ./words { hours, money, percent_of, signed_hours, signed_money }
+
+pub view StressTest(month: Month, title: Str) {
+  var chosen_name = ""
+  live losses = List.filled_by(month.clients.size, at => lose(month, at))
+  live chosen = if month.position_of(@chosen_name) is some(at) {
+    some(at)
+  } else {
+    biggest_client(month)
+  }
+
+  <div class="stress-test">
+    if @chosen is some(at) {
+      <Outcome month={month} title={title} loss={@losses[at]}/>
+      <Risks losses={@losses} chosen={month.clients[at].name} on.choose={@chosen_name = value}/>
+    } else {
+      <p class="card empty">"This month has no clients to lose."</p>
+    }
+  </div>
+}
+
+view Outcome(month: Month, title: Str, loss: Loss) {
+  <section class="card outcome">
+    <p class="muted">{title}</p>
+    <h2>{verdict(loss)}</h2>
+    <dl class="figures">
+      <Figure label="As planned" value={money(month.pay())}>
+        "for {hours(month.used_hours())}"
+      </Figure>
+      <Figure label="Lost" value={signed_money(-loss.client.pay())}>
+        "{divide_rounded(100 * loss.client.pay(), max(month.pay(), 1))}% of the month"
+      </Figure>
+      <Figure label="Won back" value={signed_money(loss.recovered())}>
+        "in {hours(loss.client.hours - loss.idle_hours())} of their {hours(loss.client.hours)}"
+      </Figure>
+      <Figure label="You'd earn" value={money(loss.refilled.pay())}>
+        "for {hours(loss.refilled.used_hours())}"
+      </Figure>
+    </dl>
+    <h3>"As planned"</h3>
+    <HoursBar month={month} label="Hours as planned"/>
+    <h3>"Without {loss.client.name}, and refilled"</h3>
+    <HoursBar month={loss.refilled} label="Hours after refilling"/>
+    <Refill loss={loss}/>
+  </section>
+}
+
+pub fn verdict(loss: Loss) -> Text {
+  (name, cost) = (loss.client.name, loss.cost())
+  if cost > 0 { return "Losing {name} would cost {money(cost)}" }
+  if cost == 0 { return "Losing {name} would cost nothing" }
+  "Other work would beat {name} by {money(-cost)}"
+}
+
+view Refill(loss: Loss) {
+  <ul class="refill">
+    for at, change in changes_between(loss.emptied, loss.refilled) key at {
+      <li class="tint-{change.after.color.name}">
+        <i class="dot"></i>"{change.after.name} {signed_hours(change.hours())}, "
+        <b>{signed_money(change.after.pay() - change.before.pay())}</b>
+      </li>
+    }
+    if loss.idle_hours() > 0 {
+      <li>"No paid work fits the other {hours(loss.idle_hours())}"</li>
+    }
+  </ul>
+}
+
+view Risks(losses: List<Loss>, chosen: Str, on.choose: Text) {
+  live top_pay = losses.map(it => it.client.pay()).max() else 0
+
+  <section class="card">
+    <header>
+      <h2>"Try losing another"</h2>
+      <ul class="legend">
+        <li><i class="solid"></i>"gone for good"</li>
+        <li><i class="pale"></i>"won back with other work"</li>
+      </ul>
+    </header>
+    for at, loss in losses.sorted_by(it => -it.client.pay()) key at {
+      <Risk
+        loss={loss}
+        top_pay={@top_pay}
+        aria-pressed={loss.client.name == chosen}
+        on.click={on.choose(loss.client.name)}
+      />
+    }
+  </section>
+}
+
+view Risk(loss: Loss, top_pay: Cents, ...button) {
+  live gone = max(loss.cost(), 0)
+
+  <button class="plain risk tint-{loss.client.color.name}" ...>
+    <span><i class="dot"></i>{loss.client.name}</span>
+    <span class="risk-bar">
+      <span class="solid" style.width="{percent_of(@gone, top_pay)}%"></span>
+      <span class="pale" style.width="{percent_of(loss.client.pay() - @gone, top_pay)}%"></span>
+    </span>
+    <b>
+      if loss.cost() >= 0 { "costs {money(loss.cost())}" } else { "gains {money(-loss.cost())}" }
+    </b>
+  </button>
+}
