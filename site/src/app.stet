@@ -3,8 +3,9 @@ import widgets/tabs
 import widgets/toasts
 import widgets/tooltips
 import ./plan
+import ./shelf
 import ./views/planner { Planner }
-import ./views/stress_test { StressTest }
+import ./views/saved_months { SavedMonths }
 import ./views/toolbar { Toolbar }
 
 table Screen  | title: Str {
@@ -21,6 +22,7 @@ const commands = [
 
 view Page() {
   var screen = Screen.planner
+  var tested_name = ""
   var listener = shortcuts.Listener()
 
   fn run_shortcut(key: KeyEvent) {
@@ -37,12 +39,17 @@ view Page() {
         <h1>"Six Clients, " <em>"One Month"</em></h1>
         <p>"Slide your hours among your clients, and see what they really pay, and when."</p>
       </hgroup>
-      <Toolbar/>
+      <Toolbar on.save={(@screen, @tested_name) = (:stress_test, value)}/>
     </header>
     <main>
       if plan.is_unreadable {
         <p class="alert warning" role="alert">
           "The plan that this browser kept couldn't be read, so this is the sample."
+        </p>
+      }
+      if shelf.is_unreadable {
+        <p class="alert warning" role="alert">
+          "The saved months in this browser couldn't be read."
         </p>
       }
       <tabs.Tabs
@@ -58,7 +65,7 @@ view Page() {
       <tabs.Panel id="screens">
         match @screen {
           :planner => <Planner/>
-          :stress_test => <StressTest month={plan.month} title="The current plan"/>
+          :stress_test => <SavedMonths chosen={edit @tested_name} on.open={@screen = :planner}/>
         }
       </tabs.Panel>
     </main>

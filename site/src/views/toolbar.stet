@@ -3,9 +3,20 @@ import icons { Icon }
 import widgets/menus
 import ../plan
 import ../preferences { Currency }
+import ./save_form { SaveForm }
 
-pub view Toolbar() {
-  <div class="row toolbar"><UndoButtons/><MoreMenu/></div>
+// `on.save` gives the name of the month that has just been saved.
+pub view Toolbar(on.save: Text) {
+  var is_saving = false
+
+  <div class="row toolbar">
+    <UndoButtons/>
+    <MoreMenu/>
+    <button class="primary" on.click={@is_saving = true}>"Save month"</button>
+  </div>
+  if @is_saving {
+    <SaveForm on.save={on.save(value)} on.close={@is_saving = false}/>
+  }
 }
 
 view MoreMenu() {

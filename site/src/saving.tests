@@ -1,0 +1,67 @@
+import test_tabs { BrowserTab, css, role }
+import ./reading { month_pay, open_sample, read }
+
+with test_tabs
+
+fn save_as(tab: BrowserTab, name: Str, button: Str = "Save") {
+  tab.click("Save month")
+  tab.type("Name", name)
+  tab.click(button)
+}
+
+test "each saved month keeps its own figures and test, and can be opened again" {
+  tab = open_sample()
+  save_as(tab, "Draft")
+  tab.click("Plan")
+  tab.click("Use the best month")
+  save_as(tab, "Best")
+  expect read(tab, ".outcome > p") == ["Best"]
+  tab.reload()
+  tab.click("Stress test")
+  expect read(tab, ".saved .pay") == ["$12,540", "$10,835"]
+  expect read(tab, ".saved .verdict")
+    == ["Losing Harbor Bank would cost $3,200", "Losing Harbor Bank would cost $1,495"]
+  tab.click(css(".risk.tint-gold"))
+  tab.click(css(".saved:last-child .summary"))
+  expect read(tab, ".outcome h2") == ["Losing Harbor Bank would cost $1,495"]
+  tab.click("Open Draft")
+  expect month_pay(tab) == "$10,835"
+  tab.click("Undo")
+  expect month_pay(tab) == "$12,540"
+}
+
+test "a month needs a name, and replaces another only when the button says so" {
+  tab = open_sample()
+  tab.click("Save month")
+  expect tab.value("Name") == "March 2027"
+  tab.type("Name", "  ")
+  expect tab.is_disabled("Save")
+  tab.click("Cancel")
+  save_as(tab, "Draft")
+  save_as(tab, "Draft ", button: "Replace it")
+  expect read(tab, ".saved b") == ["Draft"]
+}
+
+test "restoring a deleted month doesn't overwrite a newer one of the same name" {
+  tab = open_sample()
+  save_as(tab, "Draft")
+  tab.click("Delete Draft")
+  expect read(tab, ".saved b").is_empty() and read(tab, ".outcome > p") == ["The current plan"]
+  save_as(tab, "Draft")
+  tab.click("Restore")
+  expect read(tab, ".saved b") == ["Draft (restored)", "Draft"]
+}
+
+test "two tabs that are saving at once keep both months" {
+  (first, second) = (open_sample(), open_sample())
+  first.click("Save month")
+  save_as(second, "Other")
+  first.click("Save")
+  expect read(second, ".saved b") == ["March 2027", "Other"]
+}
+
+test "saved months that can't be read are reported" {
+  tab = open_sample()
+  tab.store(:local, "saved-months", "damaged")
+  expect tab.has_text(role(:alert), "saved months")
+}
