@@ -73,9 +73,15 @@ h3 { font: 600 1rem / 1.3 var(--font-sans); }
 .planner > .full { grid-column: 1 / -1; }
 
 @media (max-width: 64rem) { .planner { grid-template-columns: minmax(0, 1fr); } }
-@media (min-width: 44rem) and (min-height: 40rem) {
+@media screen and (min-height: 40rem) {
   html { scroll-padding-top: 10rem; }
   .month { position: sticky; top: 0; z-index: 5; box-shadow: 0 6px 14px -10px #0006; }
+}
+@media (max-width: 44rem) {
+  /* The month's name scrolls out of view, which leaves more room for the sliders. */
+  .month { top: -3rem; }
+  .hours-legend { gap: 0.2rem 0.5rem; font-size: 0.68rem; }
+  .hours-legend li { gap: 0.2rem; }
 }
 
 /* A short number in the middle of a sentence. */

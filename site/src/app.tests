@@ -23,7 +23,7 @@ test "the strip draws each kind of hour to scale" {
   tab = open_sample()
   expect read(tab, ".hours-bar p") == [
     "48 Harbor Bank", "27 Juniper Coffee", "23 Northlight Labs", "20 Fern & Field", "14 Paper Moon",
-    "24 Otto Cycles", "4 free",
+    "24 Otto Cycles", "4",
   ]
   for (part, size) in [("", 27), (".hatched", 3), (".solid", 14), (".pale", 10)] {
     expect tab.attribute(css(".hours-bar .tint-orange {part}"), "style") == "flex-grow: {size};"

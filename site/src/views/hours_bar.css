@@ -13,3 +13,8 @@ p {
   white-space: nowrap;
 }
 b { color: var(--foreground); }
+
+/* A narrow part loses its name, and then its number, so that neither is cut to something else. */
+.hours-bar li { container-type: inline-size; }
+@container (max-width: 3.2rem) { p { margin-right: 0; } p span { display: none; } }
+@container (max-width: 0.9rem) { p { visibility: hidden; } }

@@ -17,13 +17,13 @@ pub view HoursBar(month: Month, label: Str) {
           <span class="solid" style.flex-grow={client.paid_hours()}></span>
           <span class="pale" style.flex-grow={client.unpaid_work()}></span>
         </div>
-        <p><b>"{client.hours} "</b> {client.name}</p>
+        <p><b>"{client.hours} "</b> <span>{client.name}</span></p>
       </li>
     }
     if month.free_hours() > 0 {
       <li style.flex-grow={month.free_hours()} data-tip="{hours(month.free_hours())} free">
         <div class="strip free"></div>
-        <p><b>"{month.free_hours()} "</b> "free"</p>
+        <p><b>"{month.free_hours()} "</b> <span>"free"</span></p>
       </li>
     }
   </ul>

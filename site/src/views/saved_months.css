@@ -1,4 +1,4 @@
-.saved-months { display: grid; grid-template-columns: 20rem minmax(0, 1fr); align-items: start; gap: 1rem; }
+.saved-months { display: grid; grid-template-columns: 20rem minmax(0, 1fr); align-items: start; gap: 1rem; margin-top: 1.1rem; }
 @media (max-width: 60rem) { .saved-months { grid-template-columns: minmax(0, 1fr); } }
 
 ul { display: grid; gap: 0.6rem; margin: 0; padding: 0; outline: none; list-style: none; }

@@ -1,0 +1,26 @@
+import test_tabs { css }
+import ./reading { open_sample }
+
+with test_tabs
+
+test "both screens and the form fit a phone, even with a long name and a large fee" {
+  tab = open_sample()
+  tab.resize(360, 740)
+  tab.click("Edit Juniper Coffee")
+  tab.type("Name", "Juniper".repeat(12))
+  tab.type("Fee for milestone 1", "9999999.99")
+  expect not tab.overflows_horizontally(css("dialog"))
+  tab.click("Save client")
+  expect not tab.overflows_horizontally(css("html"))
+  tab.click("Stress test")
+  expect not tab.overflows_horizontally(css("html"))
+}
+
+test "a field's message doesn't push the others aside" {
+  tab = open_sample()
+  tab.click("Edit Juniper Coffee")
+  tab.type("Hours of milestone 2", "x")
+  tab.click("Save client")
+  expect tab.count(css(".field-error")) == 1
+  expect tab.bounding_box("Fee for milestone 2").x == tab.bounding_box("Fee for milestone 1").x
+}
