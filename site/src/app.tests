@@ -29,3 +29,21 @@ test "the strip draws each kind of hour to scale" {
     expect tab.attribute(css(".hours-bar .tint-orange {part}"), "style") == "flex-grow: {size};"
   }
 }
+
+test "a month with no clients says what to do, and the sample can come back" {
+  tab = open_sample()
+  tab.click("Clear all")
+  expect read(tab, ".figure .value") == ["$0", "–", "$0", "–"]
+  expect tab.is_visible("There's nothing to invoice yet.")
+  expect tab.is_visible("Moves will appear here once you have clients.")
+  tab.click("Stress test")
+  expect tab.is_visible("This month has no clients to lose.")
+  tab.click("Plan")
+  tab.click("Load the sample")
+  expect read(tab, ".figure .value")[0] == "$10,835"
+}
+
+test "random use never breaks the page" {
+  set_time_limit(120s)
+  open_sample().run_random_steps(200)
+}

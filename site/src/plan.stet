@@ -109,3 +109,7 @@ pub fn remove_client(name: Str) {
   next.remove(at)
   change_to(next)
 }
+
+pub fn remove_all_clients() { change_to(Month.empty(@month.period, @month.capacity)) }
+
+pub fn load_sample() { change_to(sample_month(@month.period)) }

@@ -17,6 +17,8 @@ pub type Month {
 
 pub Month is Json
 
+pub fn Month.empty(period: YearMonth, capacity: SomeHours) -> Month { Month { period, capacity } }
+
 // Returns none if the clients' hours don't fit.
 pub fn Month.of(period: YearMonth, capacity: SomeHours, clients: [Client]) -> Month? {
   if clients.sum(it => it.hours) > capacity { return none }

@@ -1,3 +1,6 @@
+.card > header { column-gap: 0.4rem; }
+h2 { margin-right: auto; }
+
 .clients { margin: 0; padding: 0; list-style: none; container-type: inline-size; }
 .client {
   display: grid;

@@ -1,5 +1,6 @@
 // The list of clients, where the hours are divided.
 import icons { Icon }
+import widgets/toasts
 import ../plan
 import ../preferences
 import ../rules/client { Client }
@@ -18,6 +19,11 @@ pub view Clients() {
   <section class="card">
     <header>
       <h2>"Your clients"</h2>
+      if plan.month.clients.is_empty() {
+        <button class="ghost small" on.click={plan.load_sample()}>"Load the sample"</button>
+      } else {
+        <button class="ghost small" on.click={clear_all()}>"Clear all"</button>
+      }
       <button class="small" on.click={@open_form = :adding}>
         <Icon name={icons.plus}/>"Add a client"
       </button>
@@ -45,6 +51,11 @@ pub view Clients() {
     :adding => <ClientForm original={none} on.close={@open_form = :closed}/>
     :editing(client) => <ClientForm original={client} on.close={@open_form = :closed}/>
   }
+}
+
+fn clear_all() {
+  plan.remove_all_clients()
+  toasts.show("Removed every client. Undo brings them back.")
 }
 
 // Both hints always take up room, so that the sliders don't jump in the middle of a drag.
