@@ -35,3 +35,12 @@ test "a timeline puts the invoice, the due date and the payment on their days" {
     expect ((drawn.x + edge * drawn.width - whole.x) / whole.width * 122.0).round() == day
   }
 }
+
+test "a payment that's a year away shows its year" {
+  tab = open_sample()
+  tab.click("Edit Northlight Labs")
+  tab.type("Days late, as a rule", "365")
+  tab.click("Save client")
+  expect read(tab, ".tint-violet .when") == ["Apr 29, 2028"]
+  expect read(tab, ".intakes dt")[11..] == ["Feb", "Mar 2028", "Apr 2028"]
+}

@@ -1,5 +1,5 @@
-.intakes { display: grid; grid-template-columns: repeat(auto-fit, minmax(4.2rem, 1fr)); row-gap: 0.4rem; margin: 0 0 0.6rem; }
-.intakes div { padding-left: 0.4rem; border-left: 1px solid var(--input); }
+.intakes { display: flex; flex-wrap: wrap; row-gap: 0.4rem; margin: 0 0 0.6rem; }
+.intakes div { flex: 1 0 4.2rem; padding: 0 0.4rem; border-left: 1px solid var(--input); white-space: nowrap; }
 dt { color: var(--muted-foreground); font-size: 0.75rem; }
 dd { margin: 0; font: 500 1.15rem / 1.2 var(--font-heading); }
 

@@ -1,8 +1,7 @@
 // When the money arrives, as a total for each calendar month and a timeline for each payment.
-import locale
 import ../plan
 import ../rules/cash { Charge, Day, Intake, Payment, intakes, payments }
-import ./words { day_name, hours, money, percent_of }
+import ./words { day_name, hours, money, percent_of, short_month_name }
 
 pub view Arrivals() {
   live expected = payments(plan.month)
@@ -16,7 +15,7 @@ pub view Arrivals() {
       <dl class="intakes">
         for intake in @months {
           <div>
-            <dt>{locale.month_name(intake.period.month, short: true)}</dt>
+            <dt>{short_month_name(plan.month.period, intake.period)}</dt>
             <dd>{money(intake.amount)}</dd>
           </div>
         }

@@ -29,8 +29,18 @@ fn sign(number: Int) -> Str {
   if number < 0 { "−" } else if number > 0 { "+" } else { "" }
 }
 
-pub fn day_name(period: YearMonth, day: Day) -> Text {
-  locale.date(date_of(period, day), :month_and_day)
+// A date needs its year only once the months have come round again.
+pub fn day_name(planned: YearMonth, day: Day) -> Text {
+  date = date_of(planned, day)
+  locale.date(
+    date,
+    if planned.months_until(date.year_month()) < 12 { :month_and_day } else { :medium },
+  )
+}
+
+pub fn short_month_name(planned: YearMonth, period: YearMonth) -> Text {
+  name = locale.month_name(period.month, short: true)
+  if planned.months_until(period) < 12 { name } else { "{name} {period.year}" }
 }
 
 pub fn percent_of(part: Int, whole: Int) -> F64 {
