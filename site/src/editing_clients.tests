@@ -100,3 +100,18 @@ test "an edit reaches the right client after another tab has removed one" {
   first.click("Save client")
   expect read(second, ".client .pay") == ["$1,300", "$1,400", "$1,080", "$850", "$1,265"]
 }
+
+test "two tabs that edit one client keep both changes" {
+  (first, second) = (open_sample(), open_sample())
+  first.click("Edit Northlight Labs")
+  first.type("Hourly rate", "100")
+  second.click("Edit Northlight Labs")
+  second.type("Days late, as a rule", "1")
+  second.click("Save client")
+
+  // The first press is stopped, to point out the other tab's change.
+  first.click("Save client")
+  expect first.value("Days late, as a rule") == "1"
+  first.click("Save client")
+  expect read(second, ".payment.tint-violet b") == ["May 1", "$1,400"]
+}

@@ -1,5 +1,7 @@
 // The dialog in which a client is added or edited.
+import calls
 import editing { Draft }
+import form_state
 import icons { Icon }
 import widgets/dialog
 import widgets/toasts
@@ -9,13 +11,16 @@ import ../rules/entry { DealEntry, Entry, MilestoneEntry, RetainerEntry, problem
 
 // `original` is none for a new client. A stray click outside doesn't throw away what's been typed.
 pub view ClientForm(original: Client?, on.close) {
-  var draft = Draft.of(original.map(it => Entry.of(it))).preset((edit new) => if original is none {
+  live saved = original.map(it => Entry.of(latest(it)))
+  var draft = Draft.of(@saved).preset((edit new) => if original is none {
     new.color.set(unused_color())
     new.terms.set(30)
   })
 
   var problem: Text? = none
   live title = if original is some(client) { "Edit {client.name}" } else { "New client" }
+
+  fn save_edit(change: calls.Edit<Entry>) { save(form_state.typed(change)) }
 
   fn save(entry: Entry) {
     client = entry.client()
@@ -32,7 +37,12 @@ pub view ClientForm(original: Client?, on.close) {
   }
 
   <dialog.AlertDialog class="client-form" role="dialog" aria-label={@title} on.close={on.close()}>
-    <form edits={edit @draft} key={@title} on.submit={save(form)} on.input={@problem = none}>
+    <form
+      edits={edit @draft}
+      key={@title}
+      on.submit={if @saved is none { save(form) } else { save_edit(form) }}
+      on.input={@problem = none}
+    >
       <h2>{@title}</h2>
       <div class="fields">
         <label>"Name" <input value={edit @draft.name} autofocus/></label>
@@ -74,6 +84,11 @@ pub view ClientForm(original: Client?, on.close) {
       </footer>
     </form>
   </dialog.AlertDialog>
+}
+
+// The form follows this, so saving it doesn't undo what another tab has changed meanwhile.
+fn latest(client: Client) -> Client {
+  plan.month.clients.first_where(it => it.name == client.name) else client
 }
 
 fn unused_color() -> Color {
