@@ -68,8 +68,8 @@ h3 { font: 600 1rem / 1.3 var(--font-sans); }
 .dot { display: inline-block; width: 0.6rem; height: 0.6rem; margin-right: 0.4rem; border-radius: 50%; background: var(--tint); }
 
 /* The planner. The strip of hours stays in view, since every slider draws on it. */
-.planner { display: grid; grid-template-columns: minmax(0, 1fr) 25rem; align-items: start; gap: 1rem; }
-.advice { display: grid; grid-template-columns: repeat(auto-fit, minmax(min(22rem, 100%), 1fr)); gap: 1rem; }
+.planner { display: grid; grid-template-columns: minmax(0, 1fr) 25rem; gap: 1rem; }
+.advice { display: grid; grid-template-columns: repeat(auto-fit, minmax(min(22rem, 100%), 1fr)); align-content: start; gap: 1rem; }
 .planner > .full { grid-column: 1 / -1; }
 
 @media (max-width: 64rem) { .planner { grid-template-columns: minmax(0, 1fr); } }

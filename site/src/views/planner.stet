@@ -3,6 +3,7 @@ import ../plan
 import ./arrivals { Arrivals }
 import ./clients { Clients }
 import ./figures { Figures }
+import ./method { Method }
 import ./month_strip { MonthStrip }
 import ./moves { Moves }
 import ./rate_table { RateTable }
@@ -14,5 +15,6 @@ pub view Planner() {
     <Clients/>
     <div class="advice"><Moves/><Arrivals/></div>
     <RateTable/>
+    <Method/>
   </div>
 }

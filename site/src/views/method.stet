@@ -1,0 +1,34 @@
+// The assumptions behind the figures.
+pub view Method() {
+  <details class="card full method">
+    <summary>"How these figures are worked out"</summary>
+    <dl>
+      <Point title="Hours">
+        "Meetings come out of a client's hours first, and the rest is work. A client with no hours has no meetings."
+      </Point>
+      <Point title="Pay">
+        "Milestones are done in order, and each pays nothing until all its hours are covered. "
+        "A monthly fee is owed in full, and only the hours past those that it includes are billed."
+      </Point>
+      <Point title="True rate">
+        "It's the pay, less interest for the days that it's late, over every hour that you spend."
+      </Point>
+      <Point title="Dates">
+        "A monthly fee is invoiced on the first day, and hours on the last. "
+        "A milestone is invoiced when it's finished, with the work spread evenly over the month."
+      </Point>
+      <Point title="Suggestions">
+        "They cover your promises first, and then go for the most pay, whenever that arrives. "
+        "You can slide below a promise, but a suggestion never will."
+      </Point>
+      <Point title="Losing a client">
+        "The biggest is the one who pays most. Their hours go to the best work that your other clients have. "
+        "To count a prospect, add their hourly or milestone work and give it no hours."
+      </Point>
+    </dl>
+  </details>
+}
+
+view Point(title: Str, children: view()) {
+  <div><dt>{title}</dt><dd>children()</dd></div>
+}
