@@ -15,6 +15,7 @@ test "the biggest client is removed, and their hours refilled" {
     "Otto Cycles +3 h, +$165", "No paid work fits the other 8 h",
   ]
   expect read(tab, "[aria-label='Hours after refilling'] b") == ["45", "27", "20", "29", "27", "12"]
+  expect read(tab, ".caveat")[0].starts_with("Suggested moves would add $1,705 to this month")
 }
 
 test "any client can be tried, and the plan is left alone" {
@@ -25,6 +26,7 @@ test "any client can be tried, and the plan is left alone" {
   // What's left on offer is 12 hours at $55, Interior's 15 for $900 and Signage's 12 for $600.
   expect read(tab, ".risk b")
     == ["costs $3,200", "costs $940", "costs $420", "costs $180", "costs $140", "gains $130"]
+  expect read(tab, ".caveat").is_empty()
   tab.click(css(".risk.tint-gold"))
   expect read(tab, ".outcome h2") == ["Other work would beat Otto Cycles by $130"]
   tab.click("Plan")

@@ -1,5 +1,6 @@
 .stress-test { display: grid; grid-template-columns: minmax(0, 1fr); gap: 1rem; }
 .outcome > p { margin: 0; font-size: 0.85rem; }
+.outcome > .caveat { margin-top: 0.8rem; }
 .outcome h2 { margin: 0.1rem 0 0; font-size: clamp(1.4rem, 3vw, 1.9rem); }
 h3 { margin: 1rem 0 0.35rem; font-size: 0.82rem; }
 

@@ -1,7 +1,7 @@
 // What becomes of a month if a client leaves. It begins with the biggest, and any can be chosen.
 import ../rules/loss { Loss, biggest_client, lose }
 import ../rules/month { Month }
-import ../rules/suggestions { changes_between }
+import ../rules/suggestions { best_month, changes_between }
 import ../rules/units { Cents, divide_rounded }
 import ./figures { Figure }
 import ./hours_bar { HoursBar }
@@ -49,7 +49,20 @@ view Outcome(month: Month, title: Str, loss: Loss) {
     <h3>"Without {loss.client.name}, and refilled"</h3>
     <HoursBar month={loss.refilled} label="Hours after refilling"/>
     <Refill loss={loss}/>
+    <Caveat month={month}/>
   </section>
+}
+
+// Without this, a badly planned month would look like a safe one.
+view Caveat(month: Month) {
+  live missed = best_month(month)?.gain() else 0
+
+  if @missed > 0 {
+    <p class="muted caveat">
+      "Suggested moves would add {money(@missed)} to this month without losing anyone. "
+      "Until you make them, a client can look cheaper to lose than they are."
+    </p>
+  }
 }
 
 pub fn verdict(loss: Loss) -> Text {
