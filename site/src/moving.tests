@@ -34,6 +34,7 @@ test "the best month leaves nothing to suggest" {
 
   // It adds $1,200, 8 hours at $70 and 4 at $110, and gives up 9 hours at $55.
   expect read(tab, ".best .gain") == ["+$1,705"]
+  expect read(tab, ".best p") == ["Pays $12,540 in 160 h."]
   expect read(tab, ".best li") == [
     "Harbor Bank +8 h",
     "Juniper Coffee +6 h",

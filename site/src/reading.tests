@@ -14,3 +14,9 @@ pub fn month_pay(tab: BrowserTab) -> Text { read(tab, ".figure .value")[0] }
 pub fn client_hours(tab: BrowserTab) -> Text {
   read(tab, ".client .earnings b").join(" ").replace(" h", "")
 }
+
+// How wide a part of a drawing is, if the `whole` stands for `total`.
+pub fn measure(tab: BrowserTab, whole: Str, part: Str, total: F64) -> F64 {
+  share = tab.bounding_box(css("{whole} {part}")).width / tab.bounding_box(css(whole)).width
+  (share * total).round()
+}

@@ -15,10 +15,11 @@ test "each saved month keeps its own figures and test, and can be opened again" 
   tab.click("Plan")
   tab.click("Use the best month")
   save_as(tab, "Best")
-  expect read(tab, ".outcome > p") == ["Best"]
+  expect read(tab, ".outcome > p:first-child") == ["Best"]
   tab.reload()
   tab.click("Stress test")
   expect read(tab, ".saved .pay") == ["$12,540", "$10,835"]
+  expect read(tab, ".saved .muted") == ["March 2027 · $78.09/h true", "March 2027 · $69.21/h true"]
   expect read(tab, ".saved .verdict")
     == ["Losing Harbor Bank would cost $3,200", "Losing Harbor Bank would cost $1,495"]
   tab.click(css(".risk.tint-gold"))
@@ -46,7 +47,8 @@ test "restoring a deleted month doesn't overwrite a newer one of the same name" 
   tab = open_sample()
   save_as(tab, "Draft")
   tab.click("Delete Draft")
-  expect read(tab, ".saved b").is_empty() and read(tab, ".outcome > p") == ["The current plan"]
+  expect read(tab, ".saved b").is_empty()
+    and read(tab, ".outcome > p:first-child") == ["The current plan"]
   save_as(tab, "Draft")
   tab.click("Restore")
   expect read(tab, ".saved b") == ["Draft (restored)", "Draft"]

@@ -1,5 +1,5 @@
 import test_tabs { css }
-import ./reading { client_hours, month_pay, open_sample, read }
+import ./reading { client_hours, measure, month_pay, open_sample, read }
 
 with test_tabs
 
@@ -61,4 +61,29 @@ test "a drag moves the hours as far as the month allows, and is one step to undo
   expect tab.value("Hours for Juniper Coffee") == "31"
   tab.click("Undo")
   expect tab.value("Hours for Juniper Coffee") == "27" and tab.is_disabled("Undo")
+}
+
+test "each client's terms are spelled out" {
+  tab = open_sample()
+  expect read(tab, ".who p")[..6] == [
+    "Monthly fee for 40 h",
+    "Pays 10 days late",
+    "3 milestones",
+    "Pays on time",
+    "By the hour, up to 18 h",
+    "Pays 35 days late",
+  ]
+  expect read(tab, ".tint-blue .stretches span")
+    == ["Meetings", "Included in the $4,800 fee", "$70/h"]
+  expect read(tab, ".tint-rose .stretches span") == ["Meetings", "Cover $850", "Interior $900"]
+  expect read(tab, ".tint-violet .stretches span") == ["Meetings", "$110 an hour"]
+}
+
+test "a slider draws its hours and its promise to scale" {
+  tab = open_sample()
+  slider = ".tint-orange .slider"
+  parts = [".hatched", ".solid", ".pale", ".in-reach", ".stretches li:last-child"]
+  expect parts.map(part => measure(tab, slider, part, 45.0)) == [3.0, 14.0, 10.0, 4.0, 12.0]
+  (whole, lock) = (tab.bounding_box(css(slider)), tab.bounding_box(css("{slider} .promise")))
+  expect ((lock.x + lock.width / 2.0 - whole.x) / whole.width * 45.0).round() == 17.0
 }

@@ -1,5 +1,5 @@
 import test_tabs { css }
-import ./reading { client_hours, open_sample, read }
+import ./reading { client_hours, measure, open_sample, read }
 
 with test_tabs
 
@@ -31,4 +31,13 @@ test "any client can be tried, and the plan is left alone" {
   expect read(tab, ".outcome h2") == ["Other work would beat Otto Cycles by $130"]
   tab.click("Plan")
   expect client_hours(tab) == "56 33 27 15 14 15"
+}
+
+test "a client's bar splits their pay into what's gone and what's won back" {
+  tab = open_sample()
+  tab.click("Stress test")
+
+  // These are in hundreds of dollars.
+  expect measure(tab, ".tint-blue .risk-bar", ".solid", 48.0) == 15.0
+  expect measure(tab, ".tint-blue .risk-bar", ".pale", 48.0) == 33.0
 }
