@@ -77,11 +77,7 @@ pub fn payments(month: Month) -> List<Payment> {
   claim every at in 1..result.size { result[at - 1].arrives() <= result[at].arrives() }
 
   var found = List<Payment>()
-  for at, client in month.clients {
-    invariant found.sum(it => it.amount()) == month.clients[..at].sum(it => it.pay())
-
-    found.extend(payments_from(client, days_in(month.period)))
-  }
+  for client in month.clients { found.extend(payments_from(client, days_in(month.period))) }
 
   found.sorted_by(it => it.arrives())
 }

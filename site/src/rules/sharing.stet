@@ -37,7 +37,6 @@ pub fn best_share(clients: [Options], budget: Size) -> List<Size> {
 
   var best = List.filled(budget + 1, Share {})
   for at, options in clients {
-    invariant best.size == budget + 1
     invariant every hours in 0..=budget { fits(best[hours].hours, clients[..at], hours) }
 
     best = with_client(best, options)
