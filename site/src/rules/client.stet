@@ -26,9 +26,62 @@ pub fn Client.work_in(self, hours: Hours) -> Hours { max(hours - @meetings, 0) }
 
 pub fn Client.work(self) -> Hours { @work_in(@hours) }
 
-pub fn Client.pay_for(self, hours: Hours) -> Cents { @deal.pay(@work_in(hours)) }
+// What the brief says that they owe for `hours` of her time. It calls none of the code that it
+// checks.
+pub spec fn Client.owes(self, hours: Int) -> Int {
+  work = hours - @meetings
+  match @deal {
+    :hourly(hourly) => hourly.rate * max(work, 0)
+    :milestones(all) => range_list(0, all.size).sum(at => fee_if_covered(all, at, work))
+    :retainer(retainer) => retainer.fee + retainer.extra_rate * max(work - retainer.included, 0)
+  }
+}
 
-pub fn Client.pay(self) -> Cents { @pay_for(@hours) }
+// A milestone is covered once the work is enough for it and for all those before it.
+pub spec fn fee_if_covered(milestones: [Milestone], at: Int, work: Int) -> Int {
+  require 0 <= at < milestones.size
+
+  if milestones[..at + 1].sum(it => it.hours) <= work { milestones[at].fee } else { 0 }
+}
+
+pub fn Client.pay_for(self, hours: Hours) -> Cents {
+  claim result == @owes(hours)
+
+  proof if @deal is :milestones(all) {
+    finished = count_finished(all, @work_in(hours))
+    prove every at in 0..all.size {
+      fee_if_covered(all, at, hours - @meetings) == if at < finished { all[at].fee } else { 0 }
+    }
+
+    prove every count in 0..=all.size {
+      range_list(0, count).sum(at => fee_if_covered(all, at, hours - @meetings))
+        == all[..min(count, finished)].sum(it => it.fee)
+    }
+  }
+
+  @deal.pay(@work_in(hours))
+}
+
+pub fn Client.pay(self) -> Cents {
+  claim result == @owes(@hours)
+
+  @pay_for(@hours)
+}
+
+// Meetings earn nothing by themselves, and the same work pays the same however many come with it.
+// So they count toward neither a milestone nor a fee's included hours.
+pub proof fn meetings_are_unpaid(client: Client) {
+  spec monthly_fee = if client.deal is :retainer(retainer) { retainer.fee } else { 0 }
+  claim if client.hours <= client.meetings { client.pay() == monthly_fee }
+  claim if client.hours >= client.meetings {
+    client.pay() == Client { ..client, meetings: 0, hours: client.hours - client.meetings }.pay()
+  }
+}
+
+pub proof fn more_time_never_pays_less(client: Client, less: Hours, more: Hours) {
+  require less <= more
+  claim 0 <= client.pay_for(less) <= client.pay_for(more)
+}
 
 pub fn Client.meeting_hours(self) -> Hours { min(@hours, @meetings) }
 
@@ -36,6 +89,13 @@ pub fn Client.paid_hours(self) -> Int { @deal.paid_hours(@work()) }
 
 // Work that earns nothing, such as that on an unfinished milestone.
 pub fn Client.unpaid_work(self) -> Int { @work() - @paid_hours() }
+
+// Each hour is a meeting, paid work or unpaid work, and dropping the unpaid work costs her nothing.
+pub proof fn every_hour_is_accounted_for(client: Client) {
+  claim client.paid_hours() >= 0 and client.unpaid_work() >= 0
+  claim client.meeting_hours() + client.paid_hours() + client.unpaid_work() == client.hours
+  claim client.pay_for(client.hours - client.unpaid_work()) == client.pay()
+}
 
 // The time that it would take to do all the work that they have.
 pub fn Client.most_hours(self) -> Hours { min(@meetings + @deal.offered(), hours_in_longest_month) }

@@ -32,7 +32,11 @@ pub fn Month.free_hours(self) -> Hours { @capacity - @used_hours() }
 
 pub fn Month.hours_short(self) -> Int { @clients.sum(it => it.hours_short()) }
 
-pub fn Month.pay(self) -> Cents { @clients.sum(it => it.pay()) }
+pub fn Month.pay(self) -> Cents {
+  claim result == @clients.sum(it => it.owes(it.hours))
+
+  @clients.sum(it => it.pay())
+}
 
 // The most that a client can have without taking hours from another.
 pub fn Month.reach(self, at: Size) -> Hours {
