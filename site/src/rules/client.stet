@@ -106,6 +106,11 @@ pub fn Client.promised_hours(self) -> Int {
   claim if @promised > 0 { result >= @meetings + @promised }
   claim if @deal is :retainer(retainer) { result >= @meetings + retainer.included }
 
+  // Nor does it hold back any more than that.
+  claim result == 0
+    or (@promised > 0 and result == @meetings + @promised)
+    or (@deal is :retainer(retainer) and result == @meetings + retainer.included)
+
   work = if @deal is :retainer(retainer) { max(@promised, retainer.included) } else { @promised }
   if work == 0 { 0 } else { @meetings + work }
 }
@@ -113,7 +118,11 @@ pub fn Client.promised_hours(self) -> Int {
 // The part of their hours that's promised, and so can't be taken.
 pub fn Client.reserved_hours(self) -> Hours { min(@hours, @promised_hours()) }
 
-pub fn Client.hours_short(self) -> Int { @promised_hours() - @reserved_hours() }
+pub fn Client.hours_short(self) -> Int {
+  claim result == max(@promised_hours() - @hours, 0)
+
+  @promised_hours() - @reserved_hours()
+}
 
 // What one more hour with a client would go to.
 pub type NextHour =

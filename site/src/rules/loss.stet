@@ -27,8 +27,13 @@ pub fn lose(month: Month, at: Size) -> Loss {
   require at < month.clients.size
   claim result.client == month.clients[at] and result.emptied.clients == month.clients.without(at)
 
+  // The cost is what the month paid, less what it pays once it's refilled.
+  claim result.cost() == month.pay() - result.refilled.pay()
+  claim result.refilled.pay() == month.pay() - result.client.pay() + result.recovered()
+
   // Hours that were free already aren't used, since that would hide part of the cost.
   claim result.refilled.used_hours() <= month.used_hours()
+  claim result.idle_hours() == month.used_hours() - result.refilled.used_hours()
 
   // The others keep their terms, and every hour that they had.
   claim result.refilled.clients.size == result.emptied.clients.size
@@ -45,7 +50,16 @@ pub fn lose(month: Month, at: Size) -> Loss {
   Loss { client, emptied, refilled }
 }
 
-pub fn lose_biggest(month: Month) -> Loss? { lose(month, try biggest_client(month)) }
+pub fn lose_biggest(month: Month) -> Loss? {
+  claim (result is none) == month.clients.is_empty()
+  claim if result is some(loss) {
+    month.clients.has(loss.client)
+      and (every other in month.clients { other.pay() <= loss.client.pay() })
+      and loss.cost() == month.pay() - loss.refilled.pay()
+  }
+
+  lose(month, try biggest_client(month))
+}
 
 pub fn Loss.recovered(self) -> Cents { @refilled.pay() - @emptied.pay() }
 

@@ -8,11 +8,14 @@ import ./units { Hours }
 // Other files can't build one of these, so the claims cover all that the page can suggest.
 pub type Suggestion { pub readonly before: Month, pub readonly after: Month }
   // It never exceeds the hours in the month.
-  claim @after.capacity == @before.capacity
+  claim @after.period == @before.period and @after.capacity == @before.capacity
   claim @after.clients.sum(it => it.hours) <= @before.capacity
   // It never takes promised hours.
   claim @after.clients.size == @before.clients.size
   claim every at in 0..@before.clients.size { is_fair(@before.clients[at], @after.clients[at]) }
+  // It keeps more of her promises, or else keeps as many and pays more.
+  claim @after.hours_short() < @before.hours_short()
+    or (@after.hours_short() == @before.hours_short() and @after.pay() > @before.pay())
 
 // Only the hours change, and a client who loses some still gets all the work that was promised,
 // and all that their monthly fee includes.
@@ -30,7 +33,15 @@ pub fn Suggestion.promised_hours_covered(self) -> Int {
   @before.hours_short() - @after.hours_short()
 }
 
-fn Suggestion.helps(self) -> Bool { (@promised_hours_covered(), @gain()) > (0, 0) }
+// The figures beside a suggestion show a loss only if they also show a promise that it mends.
+pub proof fn a_suggestion_shows_how_it_helps(suggestion: Suggestion) {
+  claim suggestion.promised_hours_covered() >= 0
+  claim suggestion.gain() > 0 or suggestion.promised_hours_covered() > 0
+}
+
+fn helps(before: Month, after: Month) -> Bool {
+  (before.hours_short() - after.hours_short(), after.pay() - before.pay()) > (0, 0)
+}
 
 pub data Change { before: Client, after: Client }
 
@@ -53,8 +64,8 @@ pub fn changes_between(before: Month, after: Month) -> List<Change> {
 pub fn best_month(month: Month) -> Suggestion? {
   claim if result is some(suggestion) { suggestion.before == month }
 
-  suggestion = Suggestion { before: month, after: month.at_its_best() }
-  if suggestion.helps() { suggestion } else { none }
+  after = month.at_its_best()
+  if helps(month, after) { Suggestion { before: month, after } } else { none }
 }
 
 // The best move to each client, for those who have one that helps. The best of them comes first.
@@ -63,8 +74,8 @@ pub fn single_moves(month: Month) -> List<Suggestion> {
 
   var found = List<Suggestion>()
   for to in 0..month.clients.size {
-    suggestion = suggest(month, best_move(month, to))
-    if suggestion.helps() { found.push(suggestion) }
+    after = after_move(month, best_move(month, to))
+    if helps(month, after) { found.push(Suggestion { before: month, after }) }
   }
 
   found.sorted_by(it => (-it.promised_hours_covered(), -it.gain()))
@@ -73,12 +84,12 @@ pub fn single_moves(month: Month) -> List<Suggestion> {
 // One client gets more hours. Free hours are used first, and the rest are `taken` from another.
 data Move { to: Size, given: Hours, from: Size, taken: Hours }
 
-fn suggest(month: Month, move: Move) -> Suggestion {
+fn after_move(month: Month, move: Move) -> Month {
   donor = month.clients[move.from]
   var after = month
   after.slide(move.from, max(donor.hours - move.taken, donor.reserved_hours()))
   after.slide(move.to, after.clients[move.to].hours + move.given)
-  Suggestion { before: month, after }
+  after
 }
 
 fn best_move(month: Month, to: Size) -> Move {
