@@ -1,7 +1,9 @@
 // Divides hours among clients, within limits that depend on why it's being done.
 import ./client { Client }
-import ./sharing { Options, Score, best_share }
+import ./sharing { Options, Score, Total, best_share, fits, is_unbeaten, total_of }
 import ./units { Hours }
+
+part proofs/division
 
 pub type Freedom = keep_promised | only_add | only_take
 
@@ -22,6 +24,9 @@ pub fn Freedom.most(self, client: Client) -> Hours {
 
 fn options_of(client: Client, freedom: Freedom) -> Options {
   claim result.size == freedom.most(client) - freedom.least(client) + 1
+  claim every more in 0..result.size {
+    is_score_of(result[more], client, freedom.least(client) + more)
+  }
 
   least = freedom.least(client)
   List.filled_by(freedom.most(client) - least + 1, more => score_of(client, least + more))
@@ -29,11 +34,27 @@ fn options_of(client: Client, freedom: Freedom) -> Options {
 
 // What would be gained by giving a client `hours`, in place of those that they have.
 pub fn score_of(client: Client, hours: Hours) -> Score {
+  claim is_score_of(result, client, hours)
+
   Score {
     promised_hours: min(hours, client.promised_hours()) - client.reserved_hours(),
     pay: client.pay_for(hours) - client.pay(),
     hours_changed: (hours - client.hours).abs(),
   }
+}
+
+// `after` has the same clients, with hours that are within the limits.
+pub spec fn Freedom.allows(self, before: [Client], after: [Client], budget: Int) -> Bool {
+  after.size == before.size and after.sum(it => it.hours) <= budget and every at in 0..before.size {
+    after[at] == Client { ..before[at], hours: after[at].hours }
+      and @least(before[at]) <= after[at].hours <= @most(before[at])
+  }
+}
+
+// The clients are short of fewer promised hours than the rivals, or of as many and pay no less.
+pub spec fn do_as_well(clients: [Client], rivals: [Client]) -> Bool {
+  (-clients.sum(it => it.hours_short()), clients.sum(it => it.owes(it.hours)))
+    >= (-rivals.sum(it => it.hours_short()), rivals.sum(it => it.owes(it.hours)))
 }
 
 // Returns the same clients, with the hours that cover the most promises and then pay the most.
@@ -46,8 +67,13 @@ pub fn divide(clients: [Client], budget: Hours, freedom: Freedom) -> List<Client
       and freedom.least(clients[at]) <= result[at].hours <= freedom.most(clients[at])
   }
 
+  claim every rivals: List<Client> {
+    if freedom.allows(clients, rivals, budget) { do_as_well(result, rivals) }
+  }
+
   spare = budget - clients.sum(it => freedom.least(it))
-  share = best_share(clients.map(it => options_of(it, freedom)), spare)
+  options = clients.map(it => options_of(it, freedom))
+  share = best_share(options, spare)
 
   var divided = List<Client>()
   for at, client in clients {
@@ -55,6 +81,17 @@ pub fn divide(clients: [Client], budget: Hours, freedom: Freedom) -> List<Client
       == clients[..at].sum(it => freedom.least(it)) + share[..at].sum()
 
     divided.push(Client { ..client, hours: freedom.least(client) + share[at] })
+  }
+
+  prove lists_options(options, clients, freedom)
+  prove is_shared_as(divided, share, clients, freedom)
+  prove every rivals: List<Client> {
+    if freedom.allows(clients, rivals, budget) { do_as_well(divided, rivals) }
+  } by {
+    rival_share = share_of(rivals, clients, freedom)
+    prove fits(rival_share, options, spare)
+    total_is_the_gain(divided, share, clients, freedom, options)
+    total_is_the_gain(rivals, rival_share, clients, freedom, options)
   }
 
   divided

@@ -1,5 +1,6 @@
 // Tests a month by taking a client away, and refilling their time with the others' spare work.
-import ./client { Client }
+import ./client { Client, more_time_never_pays_less }
+import ./division { do_as_well }
 import ./month { Month }
 import ./units { Cents }
 
@@ -23,6 +24,12 @@ pub fn biggest_client(month: Month) -> Size? {
 // `emptied` is the month just after the client has gone.
 pub data Loss { client: Client, emptied: Month, refilled: Month }
 
+spec fn is_refill(refilled: Month, emptied: Month, hours: Int) -> Bool {
+  refilled.has_clients_of(emptied)
+    and refilled.used_hours() <= hours
+    and every at, client in refilled.clients { client.hours >= emptied.clients[at].hours }
+}
+
 pub fn lose(month: Month, at: Size) -> Loss {
   require at < month.clients.size
   claim result.client == month.clients[at] and result.emptied.clients == month.clients.without(at)
@@ -42,12 +49,37 @@ pub fn lose(month: Month, at: Size) -> Loss {
     after == Client { ..before, hours: after.hours } and after.hours >= before.hours
   }
 
+  // No other way to refill the time keeps more promises, or as many for more pay.
+  claim every rival: Month {
+    if is_refill(rival, result.emptied, month.used_hours()) {
+      do_as_well(result.refilled.clients, rival.clients)
+    }
+  }
+
+  // Losing a client never costs more than they paid.
+  claim result.cost() <= result.client.pay()
+
   client = month.clients[at]
   var emptied = month
   emptied.remove(at)
   var refilled = emptied
   refilled.fill(client.hours)
+  proof adding_hours_never_pays_less(emptied.clients, refilled.clients)
   Loss { client, emptied, refilled }
+}
+
+proof fn adding_hours_never_pays_less(before: [Client], after: [Client]) {
+  require after.size == before.size
+  require every at, client in after {
+    client == Client { ..before[at], hours: client.hours } and client.hours >= before[at].hours
+  }
+
+  claim before.sum(it => it.owes(it.hours)) <= after.sum(it => it.owes(it.hours))
+
+  if before.is_empty() { return }
+  last = before.size - 1
+  adding_hours_never_pays_less(before[..last], after[..last])
+  more_time_never_pays_less(before[last], before[last].hours, after[last].hours)
 }
 
 pub fn lose_biggest(month: Month) -> Loss? {

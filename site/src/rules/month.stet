@@ -2,7 +2,7 @@
 import json { Json }
 import time { YearMonth }
 import ./client { Client }
-import ./division { divide }
+import ./division { divide, do_as_well }
 import ./units { Cents, Hours, SomeHours }
 
 pub type Month {
@@ -53,6 +53,13 @@ pub fn Month.slide(edit self, at: Size, wanted: Int) {
   claim every other in 0..@clients.size { other == at or @clients[other] == old @clients[other] }
 
   @clients[at].hours = wanted.clamp(0, @reach(at))
+}
+
+// `other` has the same clients on the same terms, though their hours may differ.
+pub spec fn Month.has_clients_of(self, other: Month) -> Bool {
+  @clients.size == other.clients.size and every at, client in @clients {
+    client == Client { ..other.clients[at], hours: client.hours }
+  }
 }
 
 // The same month, with its unpromised hours put where they do most good.

@@ -1,6 +1,6 @@
 // Ways to move hours that keep more of her promises, or else earn more.
 import ./client { Client }
-import ./division { score_of }
+import ./division { Freedom, do_as_well, score_of }
 import ./month { Month }
 import ./sharing { Score }
 import ./units { Hours }
@@ -25,6 +25,12 @@ spec fn is_fair(before: Client, after: Client) -> Bool {
   keeps_included = if after.deal is :retainer(retainer) { work >= retainer.included } else { true }
   after == Client { ..before, hours: after.hours }
     and (after.hours >= before.hours or (keeps_promise and keeps_included))
+}
+
+spec fn is_fair_to_all(before: Month, after: Month) -> Bool {
+  after.capacity == before.capacity
+    and after.clients.size == before.clients.size
+    and every at in 0..before.clients.size { is_fair(before.clients[at], after.clients[at]) }
 }
 
 pub fn Suggestion.gain(self) -> Int { @after.pay() - @before.pay() }
@@ -64,7 +70,20 @@ pub fn changes_between(before: Month, after: Month) -> List<Change> {
 pub fn best_month(month: Month) -> Suggestion? {
   claim if result is some(suggestion) { suggestion.before == month }
 
+  // No fair way to arrange the hours does better than this one, or than the month itself if there's
+  // none.
+  claim every rival: Month {
+    best = if result is some(suggestion) { suggestion.after } else { month }
+    if is_fair_to_all(month, rival) { do_as_well(best.clients, rival.clients) }
+  }
+
   after = month.at_its_best()
+  prove every rival: Month {
+    if is_fair_to_all(month, rival) { do_as_well(after.clients, rival.clients) }
+  } by {
+    prove Freedom.keep_promised.allows(month.clients, rival.clients, month.capacity)
+  }
+
   if helps(month, after) { Suggestion { before: month, after } } else { none }
 }
 
