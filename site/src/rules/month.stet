@@ -2,8 +2,10 @@
 import json { Json }
 import time { YearMonth }
 import ./client { Client }
-import ./division { divide, do_as_well }
+import ./division { Freedom, divide, do_as_well }
 import ./units { Cents, Hours, SomeHours }
+
+part proofs/month
 
 pub type Month {
   pub period: YearMonth,
@@ -80,12 +82,37 @@ pub fn Month.fill(edit self, hours: Hours) {
   @clients = divide(@clients, @used_hours() + hours, :only_add)
 }
 
+pub spec fn Month.is_cut_from(self, longer: Month) -> Bool {
+  @has_clients_of(longer)
+    and every at, client in @clients { client.hours <= longer.clients[at].hours }
+}
+
 // If the hours no longer fit, those that she can best spare go, and promised ones go last.
 pub fn Month.resize(edit self, capacity: SomeHours) {
-  claim @capacity == capacity
+  claim @capacity == capacity and @period == old @period
   claim if old @used_hours() <= capacity { @clients == old @clients }
+  claim @is_cut_from(old self)
 
-  if @used_hours() > capacity { @clients = divide(@clients, capacity, :only_take) }
+  // If anyone loses a promised hour, then the month is full, and has nothing but promised hours.
+  claim if any at, client in @clients {
+    client.hours < old @clients[at].hours and client.hours < client.promised_hours()
+  } {
+    @used_hours() == capacity
+      and every client in @clients { client.hours <= client.promised_hours() }
+  }
+
+  // No other cuts would keep more promises, or as many for more pay.
+  claim every rival: Month {
+    if old @used_hours() > capacity and rival.capacity == capacity and rival.is_cut_from(old self) {
+      do_as_well(@clients, rival.clients)
+    }
+  }
+
+  if @used_hours() > capacity {
+    @clients = divide(@clients, capacity, :only_take)
+    proof the_best_cuts_take_promised_hours_last(old @clients, @clients, capacity)
+  }
+
   @capacity = capacity
 }
 

@@ -9,6 +9,15 @@ test "a slide stops at zero, at the end of the month and at the end of the clien
   expect month.clients.map(it => it.hours) == [0, 8] and month.pay() == 640_00
 }
 
+test "a shortened month gives up a promised hour last, even one that pays least" {
+  var month =
+    month_of(20, [hourly(10, 30, hours: 8, promised: 6), hourly(90, 30, hours: 12, promised: 2)])
+  month.resize(8)
+  expect month.clients.map(it => it.hours) == [6, 2]
+  month.resize(5)
+  expect month.clients.map(it => it.hours) == [3, 2]
+}
+
 test "a stored month that's overbooked can't be read" {
   month = month_of(20, [hourly(50, 30, hours: 15)])
   text = json.encode(month)
