@@ -9,6 +9,8 @@ import ./units { Cents, Hours }
 pub type Day = Int
 
 pub fn date_of(period: YearMonth, day: Day) -> Date {
+  claim result.day_number() == period.first_day().day_number() + day - 1
+
   period.first_day().plus_days(day - 1) else panic("the calendar ends in the year 9999")
 }
 
@@ -18,10 +20,46 @@ pub type Charge = hours(Int) | milestone(Text) | monthly_fee | extra_hours(Int)
 
 pub data Invoice { charge: Charge, amount: Cents, sent: Day }
 
+// Whether the client owes this very amount for this charge, and it's invoiced on the right day. It
+// calls none of the code that it checks.
+pub spec fn Invoice.is_owed_by(self, client: Client, last_day: Day) -> Bool {
+  work = client.hours - client.meetings
+  match (client.deal, @charge) {
+    (:hourly(hourly), :hours(count)) =>
+      count == work and @amount == hourly.rate * count and @sent == last_day
+    (:retainer(retainer), :monthly_fee) => @amount == retainer.fee and @sent == 1
+    (:retainer(retainer), :extra_hours(count)) => count == work - retainer.included
+      and @amount == retainer.extra_rate * count
+      and @sent == last_day
+    (:milestones(all), _) => any at in 0..all.size { @is_for_milestone(all, at, work, last_day) }
+    else => false
+  }
+}
+
+// It's sent on the first day by whose end an even pace has covered the milestone.
+pub spec fn Invoice.is_for_milestone(
+  self,
+  all: [Milestone],
+  at: Int,
+  work: Int,
+  last_day: Day,
+) -> Bool {
+  require 0 <= at < all.size
+
+  needed = all[..at + 1].sum(it => it.hours)
+  needed <= work
+    and @charge == :milestone(all[at].name)
+    and @amount == all[at].fee
+    and work * (@sent - 1) < needed * last_day <= work * @sent
+}
+
 // A monthly fee is invoiced on the first, a milestone when it's finished, and hours on the last
 // day.
 fn invoices(client: Client, last_day: Day) -> List<Invoice> {
   claim result.sum(it => it.amount) == client.pay()
+  claim every invoice in result {
+    invoice.amount == 0 or (invoice.amount > 0 and invoice.is_owed_by(client, last_day))
+  }
 
   work = client.work()
   match client.deal {
@@ -35,6 +73,10 @@ fn invoices(client: Client, last_day: Day) -> List<Invoice> {
 
 // The work is taken to be spread evenly over the month.
 fn milestone_invoices(milestones: [Milestone], work: Hours, last_day: Day) -> List<Invoice> {
+  claim result.size == count_finished(milestones, work)
+  claim result.sum(it => it.amount) == milestones[..result.size].sum(it => it.fee)
+  claim every at, invoice in result { invoice.is_for_milestone(milestones, at, work, last_day) }
+
   var found = List<Invoice>()
   for at, milestone in milestones[..count_finished(milestones, work)] {
     sent = (total_hours(milestones[..at + 1]) * last_day).ceil_div(work)
@@ -60,8 +102,13 @@ pub fn Payment.due(self) -> Day { @invoice.sent + @client.terms }
 
 pub fn Payment.arrives(self) -> Day { @due() + @client.days_late }
 
+pub spec fn Payment.is_owed(self, last_day: Day) -> Bool {
+  @amount() == @invoice.amount and @amount() > 0 and @invoice.is_owed_by(@client, last_day)
+}
+
 fn payments_from(client: Client, last_day: Day) -> List<Payment> {
   claim result.sum(it => it.amount()) == client.pay()
+  claim every payment in result { payment.client == client and payment.is_owed(last_day) }
 
   var found = List<Payment>()
   for invoice in invoices(client, last_day) {
@@ -75,6 +122,19 @@ pub fn payments(month: Month) -> List<Payment> {
   // Every cent that the month pays arrives, and none of it twice.
   claim result.sum(it => it.amount()) == month.pay()
   claim every at in 1..result.size { result[at - 1].arrives() <= result[at].arrives() }
+
+  // Each is for something that one of the month's clients owes.
+  spec last_day = month.period.last_day().day
+  claim every payment in result {
+    month.clients.has(payment.client) and payment.is_owed(last_day)
+  }
+
+  // It's invoiced within the month, and arrives after the client's terms and their usual lateness.
+  claim every payment in result {
+    1 <= payment.invoice.sent <= last_day
+      and payment.due() == payment.invoice.sent + payment.client.terms
+      and payment.arrives() == payment.due() + payment.client.days_late
+  }
 
   var found = List<Payment>()
   for client in month.clients { found.extend(payments_from(client, days_in(month.period))) }
