@@ -1,4 +1,5 @@
-// Small clients and months for the tests. Prices here are in whole dollars.
+// Clients and months for the tests. Prices here are in whole dollars.
+import random
 import time { YearMonth }
 import ./client { Client }
 import ./deal { Hourly, Milestone, Retainer }
@@ -16,8 +17,14 @@ pub fn project(stages: [(Int, Int)], hours: Int = 0) -> Client {
   Client { name: "Project", deal: :milestones(milestones), hours }
 }
 
-pub fn retained(fee: Int, included: Int, extra_rate: Int, hours: Int = 0) -> Client {
-  terms = Retainer { fee: fee * 100, included, extra_rate: extra_rate * 100, extra_offered: 3 }
+pub fn retained(
+  fee: Int,
+  included: Int,
+  extra_rate: Int,
+  hours: Int = 0,
+  extra_offered: Int = 3,
+) -> Client {
+  terms = Retainer { fee: fee * 100, included, extra_rate: extra_rate * 100, extra_offered }
   Client { name: "Retained", deal: :retainer(terms), hours }
 }
 
@@ -72,4 +79,47 @@ pub fn all_divisions(clients: [Client], budget: Int) -> List<List<Client>> {
   }
 
   found
+}
+
+// Prices come from a few values, so that there are often ties.
+fn real_client(seed: u64) -> Client {
+  var rng = random.new(seed)
+  plain = match rng.below(3) {
+    0 => hourly(rng.below(6) * 25, 1 + rng.below(60))
+    1 => project(List.filled_by(1 + rng.below(4), _ => (1 + rng.below(20), rng.below(8) * 250)))
+    else => retained(
+      rng.below(9) * 500,
+      1 + rng.below(40),
+      rng.below(5) * 25,
+      extra_offered: rng.below(15),
+    )
+  }
+
+  Client {
+    ..plain,
+    meetings: rng.below(10),
+    promised: if rng.below(2) == 0 { 0 } else { rng.below(plain.deal.offered() + 1) },
+    terms: rng.below(61),
+    days_late: rng.below(46),
+  }
+}
+
+// Six clients and 120 to 200 hours. Some months are full, and in some a promise isn't kept.
+pub fn real_month(seed: u64) -> Month {
+  var rng = random.new(seed)
+  clients =
+    List.filled_by(6, at => Client { ..real_client(u64(rng.below(1 << 40))), name: "Client {at}" })
+  var month = month_of(120 + rng.below(81), clients)
+  for _ in 0..18 {
+    at = rng.below(6)
+    month.slide(at, rng.below(clients[at].most_hours() * 3))
+  }
+
+  month
+}
+
+test "real months come full and with time free, and with promises kept and broken" {
+  months = List.filled_by(100, seed => real_month(u64(seed)))
+  expect 20 <= months.count(it => it.free_hours() == 0) <= 80
+  expect 10 <= months.count(it => it.hours_short() == 0) <= 90
 }

@@ -1,0 +1,40 @@
+// A slow, plain version of what hours are worth, written from the README. It calls none of the
+// rules, so that it doesn't share their mistakes.
+import ./client { Client }
+
+// What each hour that a client could be given would add to their pay, in order.
+pub fn hour_by_hour(client: Client) -> List<Int> {
+  work: List<Int> = match client.deal {
+    :hourly(it) => List.filled(it.offered, Int(it.rate))
+    :milestones(all) => all.flat_map(it => List.filled(it.hours - 1, 0) + [Int(it.fee)])
+    :retainer(it) => List.filled(it.included, 0) + List.filled(it.extra_offered, Int(it.extra_rate))
+  }
+
+  List.filled(client.meetings, 0) + work
+}
+
+pub fn time_promised(client: Client) -> Int {
+  included = if client.deal is :retainer(it) { Int(it.included) } else { 0 }
+  if client.promised + included == 0 { 0 } else { client.meetings + max(client.promised, included) }
+}
+
+// The promised hours covered, the pay gained, and the hours moved as a negative. More is better.
+pub type Merit = (Int, Int, Int)
+
+pub fn merit_of(client: Client, hours: Int) -> Merit {
+  (promised, earnings) = (time_promised(client), hour_by_hour(client))
+  (
+    min(hours, promised) - min(client.hours, promised),
+    earnings[..hours].sum() - earnings[..client.hours].sum(),
+    -(hours - client.hours).abs(),
+  )
+}
+
+pub fn both(a: Merit, b: Merit) -> Merit { (a.0 + b.0, a.1 + b.1, a.2 + b.2) }
+
+pub fn total_merit(clients: [Client], hours: [Int]) -> Merit {
+  var total = (0, 0, 0)
+  for at, client in clients { total = both(total, merit_of(client, hours[at])) }
+
+  total
+}
