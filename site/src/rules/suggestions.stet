@@ -87,9 +87,24 @@ pub fn best_month(month: Month) -> Suggestion? {
   if helps(month, after) { Suggestion { before: month, after } } else { none }
 }
 
+// No two clients both gain hours, or both lose some.
+spec fn is_single_move(before: Month, after: Month) -> Bool {
+  after.clients.size == before.clients.size and every second in 0..before.clients.size {
+    every first in 0..second {
+      one = after.clients[first].hours - before.clients[first].hours
+      other = after.clients[second].hours - before.clients[second].hours
+      min(one, other) <= 0 <= max(one, other)
+    }
+  }
+}
+
 // The best move to each client, for those who have one that helps. The best of them comes first.
 pub fn single_moves(month: Month) -> List<Suggestion> {
   claim every suggestion in result { suggestion.before == month }
+  claim every suggestion in result { is_single_move(month, suggestion.after) }
+  claim every at in 1..result.size {
+    do_as_well(result[at - 1].after.clients, result[at].after.clients)
+  }
 
   var found = List<Suggestion>()
   for to in 0..month.clients.size {
@@ -104,6 +119,8 @@ pub fn single_moves(month: Month) -> List<Suggestion> {
 data Move { to: Size, given: Hours, from: Size, taken: Hours }
 
 fn after_move(month: Month, move: Move) -> Month {
+  claim is_single_move(month, result)
+
   donor = month.clients[move.from]
   var after = month
   after.slide(move.from, max(donor.hours - move.taken, donor.reserved_hours()))

@@ -1,4 +1,5 @@
-import ./fixtures { Sketch, hourly, month_of, project, retained, sketched_month }
+import ./fixtures { Sketch, hourly, month_of, project, real_month, retained, sketched_month }
+import ./model { Merit, both, hour_by_hour, merit_of, time_promised }
 
 fn outcome(suggestion: Suggestion) -> (List<Int>, Int) {
   (suggestion.after.clients.map(it => it.hours), suggestion.gain())
@@ -43,4 +44,57 @@ test "the best month can take from several clients where no single move helps" {
 test "nothing is left to suggest after the best month" (sketches: List<Sketch>, size: u8) {
   best = sketched_month(sketches, size).at_its_best()
   expect single_moves(best).is_empty() and best_month(best) is none
+}
+
+test "of two equally good donors, the one with a milestone under way keeps their hours" {
+  month =
+    month_of(15, [project([(20, 100)], hours: 3), retained(500, 9, 0, hours: 12), hourly(90, 3)])
+  expect single_moves(month).map(outcome) == [([3, 9, 3], 270_00)]
+}
+
+data Candidate { hours: List<Int>, merit: Merit, spares_milestones: Bool }
+
+// Every way to give one client more, from the free hours and then from one other's unpromised ones.
+fn all_moves_to(month: Month, to: Size) -> List<Candidate> {
+  receiver = month.clients[to]
+  free = month.capacity - month.clients.sum(it => it.hours)
+  var found = List<Candidate>()
+  for from, donor in month.clients {
+    for given in 1..=hour_by_hour(receiver).size - receiver.hours {
+      taken = max(given - free, 0)
+      if taken > 0 and (from == to or donor.hours - taken < time_promised(donor)) { break }
+      var hours = month.clients.map(it => Int(it.hours))
+      hours[to] += given
+      hours[from] -= taken
+      merit = both(merit_of(receiver, hours[to]), merit_of(donor, donor.hours - taken))
+      found.push(Candidate { hours, merit, spares_milestones: donor.deal is not :milestones(_) })
+    }
+  }
+
+  found
+}
+
+// Each move's hours, the promised hours that it covers and its gain.
+fn moves_offered(month: Month) -> List<(List<Int>, Int, Int)> {
+  single_moves(month).map(it => (outcome(it).0, it.promised_hours_covered(), it.gain()))
+}
+
+fn moves_worth_offering(month: Month) -> List<(List<Int>, Int, Int)> {
+  var found = List<(List<Int>, Int, Int)>()
+  for to in 0..month.clients.size {
+    best = all_moves_to(month, to).max_by(it => (it.merit, it.spares_milestones)) else continue
+    if best.merit > (0, 0, 0) { found.push((best.hours, best.merit.0, best.merit.1)) }
+  }
+
+  found.sorted_by(it => (-it.1, -it.2))
+}
+
+test "a real month is offered the best of all the moves to each client" (seed: u64) {
+  month = real_month(seed)
+  expect moves_offered(month) == moves_worth_offering(month)
+}
+
+test "so is a month with few clients, or none" (sketches: List<Sketch>, size: u8) {
+  month = sketched_month(sketches, size)
+  expect moves_offered(month) == moves_worth_offering(month)
 }
