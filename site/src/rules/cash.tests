@@ -1,4 +1,4 @@
-import ./fixtures { Sketch, april, hourly, month_of, project, retained, sketched_month }
+import ./fixtures { Sketch, april, hourly, month_of, project, real_month, retained, sketched_month }
 
 fn arrivals(clients: [Client]) -> List<Text> {
   payments(month_of(100, clients)).map(it => "{date_of(april, it.arrives())} {it.amount() / 100}")
@@ -29,4 +29,71 @@ test "a month in which nothing arrives is still listed" {
 test "the calendar months add up to the pay" (sketches: List<Sketch>, size: u8) {
   month = sketched_month(sketches, size)
   expect intakes(april, payments(month)).sum(it => it.amount) == month.pay()
+}
+
+// Works through the month a day at a time, and notes each invoice as it goes out.
+fn invoices_day_by_day(client: Client, days: Int) -> List<Invoice> {
+  work = max(client.hours - client.meetings, 0)
+  var found = List<Invoice>(), hours_invoiced = 0
+  for sent in 1..=days {
+    match client.deal {
+      :hourly(it) => if sent == days {
+        found.push(Invoice { charge: :hours(work), amount: work * it.rate, sent })
+      }
+      :retainer(it) => {
+        extra = work - it.included
+        if sent == 1 {
+          found.push(Invoice { charge: :monthly_fee, amount: it.fee, sent })
+        }
+
+        if sent == days {
+          found.push(Invoice { charge: :extra_hours(extra), amount: extra * it.extra_rate, sent })
+        }
+      }
+      :milestones(all) => {
+        while all.get(found.size) is some(next)
+            and hours_invoiced + next.hours <= work * sent / days {
+          found.push(Invoice { charge: :milestone(next.name), amount: next.fee, sent })
+          hours_invoiced += next.hours
+        }
+      }
+    }
+  }
+
+  found.filter(it => it.amount > 0)
+}
+
+// These two years have months of every length.
+type MonthsLater = Int where 0 <= it < 24
+
+fn real_month_in(seed: u64, later: MonthsLater) -> Month {
+  var month = real_month(seed)
+  month.period = april.plus_months(later) else panic("that's within the calendar")
+  month
+}
+
+test "each charge is invoiced once, on its day" (seed: u64, later: MonthsLater) {
+  month = real_month_in(seed, later)
+  for client in month.clients {
+    expect payments(month).filter(it => it.client == client).map(it => it.invoice)
+      == invoices_day_by_day(client, month.period.last_day().day)
+  }
+}
+
+test "a calendar month's total is the payments that are dated in it" (
+  seed: u64,
+  later: MonthsLater,
+) {
+  month = real_month_in(seed, later)
+  (planned, expected) = (month.period, payments(month))
+  found = intakes(planned, expected)
+  expect found.sum(it => it.amount) == month.pay()
+  for at, intake in found {
+    expect planned.months_until(intake.period) == at
+    expect date_of(planned, intake.first_day) == intake.period.first_day()
+    expect date_of(planned, intake.last_day) == intake.period.last_day()
+    dated_in_it =
+      expected.filter(it => date_of(planned, it.arrives()).year_month() == intake.period)
+    expect intake.amount == dated_in_it.sum(it => it.amount())
+  }
 }
