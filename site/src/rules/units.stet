@@ -13,9 +13,14 @@ pub type Cents = Int
 // A rate or a fee, in cents.
 pub type Price = Int where 0 <= it <= max_price
 
+pub spec fn is_rounded(quotient: Int, amount: Int, parts: Int) -> Bool {
+  -parts < 2 * (quotient * parts - amount) <= parts
+}
+
 // Divides to the nearest whole number, and rounds a half up.
 pub fn divide_rounded(amount: Int, parts: Int) -> Int {
   require parts > 0
+  claim is_rounded(result, amount, parts)
 
   (2 * amount + parts).floor_div(2 * parts)
 }
