@@ -52,7 +52,13 @@ pub fn Month.slide(edit self, at: Size, wanted: Int) {
   require at < @clients.size
   claim @clients.size == old @clients.size and @capacity == old @capacity
   claim if 0 <= wanted <= old @reach(at) { @clients[at].hours == wanted }
+  claim @clients[at] == Client { ..old @clients[at], hours: @clients[at].hours }
   claim every other in 0..@clients.size { other == at or @clients[other] == old @clients[other] }
+
+  // It stops short only if the month is full, or they have no more work.
+  claim if @clients[at].hours < wanted {
+    @free_hours() == 0 or @clients[at].hours == @clients[at].most_hours()
+  }
 
   @clients[at].hours = wanted.clamp(0, @reach(at))
 }
@@ -120,6 +126,9 @@ pub fn Month.position_of(self, name: Str) -> Size? { @clients.find_where(it => i
 
 // A new client starts with as much of their promise as the free hours cover.
 pub fn Month.add(edit self, client: Client) {
+  spec hours = min(min(client.promised_hours(), client.most_hours()), old @free_hours())
+  claim @clients == old @clients + [Client { ..client, hours }] and @capacity == old @capacity
+
   @clients.push(Client { ..client, hours: 0 })
   @slide(@clients.size - 1, client.promised_hours())
 }
@@ -128,6 +137,11 @@ pub fn Month.add(edit self, client: Client) {
 // meeting doesn't undo a finished milestone.
 pub fn Month.revise(edit self, at: Size, client: Client) {
   require at < @clients.size
+  claim @clients.size == old @clients.size and @capacity == old @capacity
+  claim @clients[at] == Client { ..client, hours: @clients[at].hours }
+  claim every other in 0..@clients.size { other == at or @clients[other] == old @clients[other] }
+  claim @clients[at].work() == old @clients[at].work()
+    or (@clients[at].work() < old @clients[at].work() and @clients[at].hours == @reach(at))
 
   work = @clients[at].work()
   wanted = if work > 0 { client.meetings + work } else { min(@clients[at].hours, client.meetings) }
