@@ -42,16 +42,7 @@ view Page() {
       <Toolbar on.save={(@screen, @tested_name) = (:stress_test, value)}/>
     </header>
     <main>
-      if plan.is_unreadable {
-        <p class="alert warning" role="alert">
-          "The plan that this browser kept couldn't be read, so this is the sample."
-        </p>
-      }
-      if shelf.is_unreadable {
-        <p class="alert warning" role="alert">
-          "The saved months in this browser couldn't be read."
-        </p>
-      }
+      <StorageWarnings/>
       <tabs.Tabs
         id="screens"
         class="screens"
@@ -72,4 +63,25 @@ view Page() {
     <toasts.ToastList/>
     <tooltips.Tooltips/>
   </div>
+}
+
+view StorageWarnings() {
+  if plan.is_unreadable {
+    <p class="alert warning" role="alert">
+      "The plan that this browser kept couldn't be read, so this is the sample."
+    </p>
+  }
+  if shelf.is_unreadable {
+    <p class="alert warning" role="alert">
+      "The saved months in this browser couldn't be read."
+    </p>
+  }
+
+  // Stet's own notice doesn't come back once it's dismissed, and such a month is still listed.
+  if shelf.has_failed {
+    <p class="alert warning" role="alert">
+      "This browser couldn't keep your latest changes to the saved months. "
+      "They'll be lost when you close or reload the page."
+    </p>
+  }
 }

@@ -1,5 +1,5 @@
 import test_tabs { role }
-import ./reading { client_hours, open_sample }
+import ./reading { alerts, client_hours, not_saved_notice, open_sample }
 
 with test_tabs
 
@@ -38,10 +38,35 @@ test "a damaged plan gives way to the sample, and the page says so" {
   expect client_hours(tab) == "48 27 23 20 14 24"
 }
 
-test "planning goes on when the browser's storage is full" {
+test "planning goes on when the browser's storage is full, and she's told that it isn't saved" {
   tab = open_sample()
+  tab.type("Hours for Otto Cycles", "20")
+  expect alerts(tab).is_empty()
   tab.set_storage_full(true)
   tab.type("Hours for Otto Cycles", "10")
   tab.type("Hours for Paper Moon", "29")
   expect client_hours(tab) == "48 27 23 20 29 10"
+  expect alerts(tab) == [not_saved_notice]
+  tab.reload()
+  expect client_hours(tab) == "48 27 23 20 14 20"
+}
+
+test "once there's room again, the next change saves the earlier ones too" {
+  tab = open_sample()
+  tab.set_storage_full(true)
+  tab.type("Hours for Otto Cycles", "10")
+  tab.set_storage_full(false)
+  expect alerts(tab) == [not_saved_notice]
+  tab.type("Hours for Paper Moon", "29")
+  expect alerts(tab).is_empty()
+  tab.reload()
+  expect client_hours(tab) == "48 27 23 20 29 10"
+}
+
+test "she's told if a setting can't be saved" {
+  tab = open_sample()
+  tab.set_storage_full(true)
+  tab.type("Yearly cost of late money", "0")
+  tab.press("enter")
+  expect alerts(tab) == [not_saved_notice]
 }

@@ -1,5 +1,7 @@
 // Helpers for the page tests.
-import test_tabs { BrowserTab, css, open_tab }
+import test_tabs { BrowserTab, css, open_tab, role }
+
+pub const not_saved_notice = "Your changes couldn't be saved on this device. Dismiss"
 
 pub fn open_sample() -> BrowserTab { open_tab("/") }
 
@@ -7,6 +9,8 @@ pub fn open_sample() -> BrowserTab { open_tab("/") }
 pub fn read(tab: BrowserTab, selector: Str) -> List<Text> {
   tab.texts(css(selector)).map(it => it.replace("\u{a0}", " "))
 }
+
+pub fn alerts(tab: BrowserTab) -> List<Text> { tab.texts(role(:alert)) }
 
 pub fn month_pay(tab: BrowserTab) -> Text { read(tab, ".figure .value")[0] }
 

@@ -1,5 +1,5 @@
 import test_tabs { BrowserTab, css, role }
-import ./reading { month_pay, open_sample, read }
+import ./reading { alerts, month_pay, not_saved_notice, open_sample, read }
 
 with test_tabs
 
@@ -66,4 +66,37 @@ test "saved months that can't be read are reported" {
   tab = open_sample()
   tab.store(:local, "saved-months", "damaged")
   expect tab.has_text(role(:alert), "saved months")
+}
+
+const not_kept_warning = "This browser couldn't keep your latest changes to the saved months. They'll be lost when you close or reload the page."
+
+test "she's told of each month that full storage can't keep, even after dismissing the notice" {
+  tab = open_sample()
+  save_as(tab, "Kept")
+  expect alerts(tab).is_empty()
+  tab.set_storage_full(true)
+  save_as(tab, "First")
+  expect alerts(tab).has(not_saved_notice)
+  tab.click("Dismiss")
+  save_as(tab, "Second")
+  expect read(tab, ".saved b") == ["Second", "First", "Kept"]
+  expect alerts(tab) == [not_kept_warning]
+  tab.reload()
+  tab.click("Stress test")
+  expect read(tab, ".saved b") == ["Kept"] and alerts(tab).is_empty()
+}
+
+test "the warning lasts until the month has really been kept" {
+  tab = open_sample()
+  tab.set_storage_full(true)
+  save_as(tab, "First")
+  tab.set_storage_full(false)
+  tab.click("Plan")
+  tab.type("Hours for Otto Cycles", "10")
+  expect alerts(tab) == [not_kept_warning, not_saved_notice]
+  save_as(tab, "Second")
+  expect alerts(tab).is_empty()
+  tab.reload()
+  tab.click("Stress test")
+  expect read(tab, ".saved b") == ["Second", "First"]
 }

@@ -12,6 +12,9 @@ live stored = storage.slot("saved-months", Shelf {})
 pub live months = @stored.value.months
 pub live is_unreadable = @stored.is_unreadable
 
+// If this is true, `months` has changes that the browser didn't keep.
+pub live has_failed = @stored.has_failed
+
 pub fn find(name: Str) -> SavedMonth? { @months.first_where(it => it.name == name) }
 
 // The newest comes first, and replaces any that has the same name.
