@@ -38,6 +38,29 @@ test "a damaged plan gives way to the sample, and the page says so" {
   expect client_hours(tab) == "48 27 23 20 14 24"
 }
 
+test "a stored month that breaks a rule is refused, as the plan or as a saved month" {
+  (place, warning) = each(
+    ("plan", "The plan that this browser kept couldn't be read, so this is the sample."),
+    ("saved-months", "The saved months in this browser couldn't be read."),
+  )
+  tab = open_sample()
+  tab.type("Hours for Otto Cycles", "25")
+  tab.click("Save month")
+  tab.click("Save")
+  text = tab.stored(:local, place) else panic("nothing was stored")
+
+  // These are the month's hours, Otto's hours, his rate and the hours of a milestone.
+  for (field, now, limit, past_it) in [
+    ("capacity", 160, 157, 156), ("hours", 25, 27, 28), ("rate", 55_00, 0, -1), ("hours", 16, 1, 0),
+  ] {
+    label = "\"{field}\":"
+    tab.store(:local, place, text.replace("{label}{now}", "{label}{limit}"))
+    expect alerts(tab).is_empty()
+    tab.store(:local, place, text.replace("{label}{now}", "{label}{past_it}"))
+    expect alerts(tab) == [warning]
+  }
+}
+
 test "planning goes on when the browser's storage is full, and she's told that it isn't saved" {
   tab = open_sample()
   tab.type("Hours for Otto Cycles", "20")

@@ -19,6 +19,14 @@ test "each move says what it takes and gains, and then does just that" {
   expect month_pay(tab) == "$10,835"
 }
 
+test "only the three best moves are shown" {
+  tab = open_sample()
+  tab.type("Hours for Otto Cycles", "10")
+
+  // Harbor's $560 and Northlight's $440 are left out.
+  expect read(tab, ".move .gain") == ["+$1,800", "+$935", "+$900"]
+}
+
 test "a double click makes one move" {
   tab = open_sample()
   first = tab.bounding_box("Move hours to Juniper Coffee")

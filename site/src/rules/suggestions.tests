@@ -1,5 +1,6 @@
 import ./fixtures { Sketch, hourly, month_of, project, real_month, retained, sketched_month }
 import ./model { Merit, both, hour_by_hour, merit_of, time_promised }
+import ./units { SomeHours }
 
 fn outcome(suggestion: Suggestion) -> (List<Int>, Int) {
   (suggestion.after.clients.map(it => it.hours), suggestion.gain())
@@ -97,4 +98,20 @@ test "a real month is offered the best of all the moves to each client" (seed: u
 test "so is a month with few clients, or none" (sketches: List<Sketch>, size: u8) {
   month = sketched_month(sketches, size)
   expect moves_offered(month) == moves_worth_offering(month)
+}
+
+// The proofs say nothing of a call that panics, and these clients may have any terms at all.
+test "a month of odd clients is settled by its best month" (
+  clients: [Client; 3],
+  capacity: SomeHours,
+) {
+  var month = month_of(capacity, [])
+  for at, client in clients {
+    month.add(client)
+    month.slide(at, client.hours)
+  }
+
+  best = best_month(month)
+  expect single_moves(month).is_empty() or best is not none
+  expect single_moves(best?.after else month).is_empty()
 }
