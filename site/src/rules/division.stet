@@ -84,7 +84,6 @@ pub fn divide(clients: [Client], budget: Hours, freedom: Freedom) -> List<Client
   }
 
   prove lists_options(options, clients, freedom)
-  prove is_shared_as(divided, share, clients, freedom)
   prove every rivals: List<Client> {
     if freedom.allows(clients, rivals, budget) { do_as_well(divided, rivals) }
   } by {

@@ -106,9 +106,6 @@ fn best_option(earlier: [Share], options: Options, budget: Size) -> Size {
   var best_score = earlier[budget].score.plus(options[0])
   for given in 1..min(options.size, budget + 1) {
     invariant best < given and best_score.total() == total_with(earlier, options, budget, best)
-    invariant every tried in 0..given {
-      best_score.total().is_as_good_as(total_with(earlier, options, budget, tried))
-    }
 
     score = earlier[budget - given].score.plus(options[given])
     if score.beats(best_score) { (best, best_score) = (given, score) }

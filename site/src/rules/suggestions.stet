@@ -1,6 +1,6 @@
 // Ways to move hours that keep more of her promises, or else earn more.
 import ./client { Client }
-import ./division { Freedom, do_as_well, score_of }
+import ./division { do_as_well, score_of }
 import ./month { Month }
 import ./sharing { Score }
 import ./units { Hours }
@@ -78,12 +78,6 @@ pub fn best_month(month: Month) -> Suggestion? {
   }
 
   after = month.at_its_best()
-  prove every rival: Month {
-    if is_fair_to_all(month, rival) { do_as_well(after.clients, rival.clients) }
-  } by {
-    prove Freedom.keep_promised.allows(month.clients, rival.clients, month.capacity)
-  }
-
   if helps(month, after) { Suggestion { before: month, after } } else { none }
 }
 

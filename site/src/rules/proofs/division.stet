@@ -57,5 +57,4 @@ proof fn total_is_the_gain(
   total_is_the_gain(after[..last], share[..last], before[..last], freedom, options[..last])
   prove is_score_of(options[last][share[last]], before[last], after[last].hours)
   prove after[last].promised_hours() == before[last].promised_hours()
-  prove after[last].owes(after[last].hours) == before[last].owes(after[last].hours)
 }

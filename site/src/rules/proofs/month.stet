@@ -27,6 +27,8 @@ proof fn the_best_cuts_take_promised_hours_last(before: [Client], after: [Client
       and every client in after { client.reserved_hours() == client.hours })
 
   rivals = promises_only(before, budget)
+
+  // That's a way to cut, so the best one leaves her no more hours short.
   prove do_as_well(after, rivals)
   cuts_leave_her_short(before, after)
   cuts_leave_her_short(before, rivals)

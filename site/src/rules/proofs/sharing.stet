@@ -48,7 +48,11 @@ proof fn stays_best(earlier: [Share], clients: [Options], budget: Int, share: Sh
   } by {
     rest = budget - rival[last]
     prove fits(rival[..last], clients[..last], rest)
+
+    // The rival does no better with the earlier clients.
     prove earlier[rest].score.total().is_as_good_as(total_of(rival[..last], clients[..last]))
+
+    // And the hours that it gives the last one were among those tried.
     prove share.score.total().is_as_good_as(total_with(earlier, clients[last], budget, rival[last]))
   }
 }
