@@ -89,3 +89,4 @@ h3 { font: 600 1rem / 1.3 var(--font-sans); }
 .inline-field input { width: 3.6rem; padding-inline: 0.3rem; font-weight: 600; text-align: center; }
 
 .screens { margin-top: 0.6rem; }
+main > .alert { margin-block: 0.8rem 0; }
