@@ -13,26 +13,66 @@ Run `stet run`, and open the address that it prints. The page opens on a sample 
 - Take a **suggested move**, or use **your best month** to rearrange all the unpromised hours at once.
 - **Save month** keeps a copy. **Stress test** lists the copies, takes the biggest client out of each and refills the time. You can try any other client too.
 - Changes to the plan can be undone until the page is reloaded, or another tab changes it.
+- If the browser's storage is full, a notice says that your changes weren't saved, and you can go on planning. A month that couldn't be kept is listed until you reload, under a warning that lasts until a save works.
 
 ## Its rules
 
 ### Proved
 
-- **A milestone pays nothing until all its hours are covered.** The pay is exactly the fees of those that are covered.
-- **Hours included in a monthly fee are never billed again.** The pay is the fee, plus the extra rate for each hour past them.
-- **Suggested moves never take promised hours, or exceed the hours in the month.** They change nothing about a client but their hours.
-- No month holds more hours than it has, whether it comes from a slider, an edit or a refill. One that's read from storage is checked as it's read.
-- Pay is never negative, and more work never pays less.
-- What the next hour earns is exactly what that hour would add to the client's pay.
-- The payments add up to the month's pay, and are in the order in which they arrive.
-- No client pays more than the one who's picked as the biggest. Refilling uses only the lost client's hours, and takes none from anyone else.
+The brief's rules are in bold. Each group names the files in site/src/rules that have its claims.
 
-The first two are proved for a given number of hours of work. Taking the meetings off a client's time to get that number, and adding up the clients, are only tested.
+Pay (deal, client, month and rates):
+- **A milestone pays nothing until all its hours are covered.** A client's pay is exactly the fees of those that are covered.
+- **Hours included in a monthly fee are never billed again.** A client's pay is the fee, plus the extra rate for each hour of work past them.
+- Meetings are unpaid, and count toward neither a milestone nor a fee's included hours.
+- The month's pay is the sum of what each client owes by those rules.
+- Pay is never negative, and more time never pays less.
+- What the next hour earns is exactly what that hour would add to the client's pay, for as long as they have work.
+- The true rate is the pay, less the cost of waiting, over every hour spent, to the nearest cent. Waiting never costs more than the pay.
+
+Hours (month):
+- No slide, edit or refill leaves a month with more hours than it has.
+- Sliding, adding or editing a client takes no hours from another.
+- A shortened month gives up a promised hour only if it's then full, and has nothing but promised hours. No other cuts would be better.
+
+Suggestions (suggestions):
+- **Suggested moves never take promised hours, or exceed the hours in the month.** They change nothing about a client but their hours.
+- Every suggestion makes the month better. The code checks that on every call and drops any that doesn't, and the proof is that none gets past the check.
+- No arrangement that leaves promised hours alone is better than the best month. If no best month is found, none is better than the month as it is.
+- A single move gives hours to at most one client, and takes them from at most one. A better move comes before a worse one.
+
+Losing a client (loss):
+- No client pays more than the one who's picked as the biggest.
+- Refilling uses only the lost client's hours, and takes none from anyone else. No other refill would be better.
+- The cost is the month's pay less the refilled month's, and is never more than the client paid.
+
+Payments (cash):
+- They add up to the month's pay, and are in the order in which they arrive.
+- Each is put under a charge that its client owes, for exactly that charge's amount. It's invoiced on the day that's given below, and arrives after the client's terms and their usual lateness.
+
+Here *better* means that more promised hours are covered, or as many for more pay.
+
+### Where the proofs stop
+
+- They cover the figures that the rules work out, for any number of clients. They don't cover what a view draws, or which rule a button calls.
+- They say nothing of a call that panics, as it would if a sum overflowed. A test divides the longest month at the highest prices.
+- They take the code's word for how much work a client has on offer, and Stet's for the calendar. The first is tested against a plain version.
+
+### Checked at run time
+
+- A month that's read from storage is refused if it's overbooked, gives a client more hours than they have work for, or has a number out of range. The page says so, and shows the sample in place of such a plan. One such saved month makes them all unreadable.
+- A client's form is checked as it's saved.
+- A suggestion is carried out only if the plan is still the month that it was made for.
 
 ### Only tested
 
-- That the best month, a refill and the cuts to a shortened month are the best possible. Their search is compared with trying every division of small generated months. Which single moves are offered is tested by examples.
-- True rates, payment dates, the totals for each calendar month and the cost of a loss.
+These are compared with slow, plain versions, on generated months of six clients and 120 to 200 hours:
+- That each client is offered the best of all the single moves to them, using free hours first.
+- That of equally good divisions, the search picks one that moves the fewest hours.
+- That each charge is invoiced exactly once, and the totals for each calendar month.
+
+These rest on examples:
+- The rate on paper, and turning what's typed in the form into a client.
 - All that the page shows and does. Page tests read back its figures, lists and drawings, and try the forms, Undo, two tabs at once, damaged or full storage, a phone's width and random clicking.
 
 ## What the brief left open
@@ -40,10 +80,11 @@ The first two are proved for a given number of hours of work. Taking the meeting
 - Time is planned in whole hours. A client's meetings come out of their hours first, and the rest is work.
 - Milestones are done in order. Each month stands alone, so for one that's part done, enter the hours that are left.
 - A monthly fee is owed in full, and its included hours count as promised. Extra hours have their own rate, or go unpaid.
+- A promise includes the client's meetings. So an hour of them counts as a promised hour covered, even if there's no time left for the work.
 - You can slide below a promise, and the page flags it. Suggestions cover promises first, even at a loss, and then go for the most pay, whenever it arrives.
 - The true rate is the pay, less interest for the days that it's late, over every hour spent. The interest starts at 12% a year, and can be changed.
 - A monthly fee is invoiced on the first day, and hours on the last. A milestone is invoiced when it's finished, with the work spread evenly. Money arrives after the client's terms and their usual lateness.
-- The biggest client is the one who pays most. Available work is whatever the other clients still have on offer.
+- The biggest client is the one who pays most. Available work is whatever the other clients still have on offer. A refill covers promises first, as a suggestion does.
 - Choosing a currency changes the symbol, and converts nothing.
 
 ## The code
@@ -51,6 +92,8 @@ The first two are proved for a given number of hours of work. Taking the meeting
 | In site/src | |
 |-|-|
 | rules/ | The types, the sums and their claims, with no vars or views |
+| rules/proofs/ | The lemmas that show that the search finds the best division |
+| rules/*.tests | The rules' tests, with generated months in fixtures.tests and a plain version of the pay in model.tests |
 | plan.stet, shelf.stet, preferences.stet | The state: the current month, the saved months and the settings |
 | app.stet, views/ | The views, with their styles beside them |
 | *.tests | The page tests |
