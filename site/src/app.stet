@@ -72,9 +72,7 @@ view StorageWarnings() {
     </p>
   }
   if shelf.is_unreadable {
-    <p class="alert warning" role="alert">
-      "The saved months in this browser couldn't be read."
-    </p>
+    <p class="alert warning" role="alert">"The saved months in this browser couldn't be read."</p>
   }
 
   // Stet's own notice doesn't come back once it's dismissed, and such a month is still listed.
