@@ -62,3 +62,16 @@ test "mending a promise comes before earning more" {
   tab.click("Move hours to Fern & Field")
   expect client_hours(tab) == "48 27 23 15 14 24"
 }
+
+test "no move gives up pay for meetings that leave no time for the work" {
+  tab = open_sample()
+  tab.type("Hours for Northlight Labs", "0")
+  tab.type("Hours in the month", "108")
+  tab.press("enter")
+
+  // Only 7 of Otto's hours are unpromised, and Northlight's meetings alone take 9.
+  expect client_hours(tab) == "48 17 0 15 14 14"
+  expect read(tab, ".move h3, .move .gain") == ["Give Harbor Bank 7 h", "+$105"]
+  tab.click("Move hours to Harbor Bank")
+  expect read(tab, ".settled")[0].starts_with("You've promised 12 h more than the month has.")
+}

@@ -21,3 +21,9 @@ test "losing an only client costs all of their pay" {
 test "losing a client can leave her better off" {
   expect lose(month_of(10, [hourly(50, 9, hours: 5), hourly(60, 9)]), 0).cost() == -50_00
 }
+
+test "the time isn't refilled with meetings that lead to no work" {
+  talker = Client { ..hourly(90, 30, promised: 3), meetings: 9 }
+  loss = lose(month_of(8, [hourly(60, 8, hours: 8), talker, hourly(50, 30)]), 0)
+  expect loss.refilled.clients.map(it => it.hours) == [0, 8] and loss.cost() == 80_00
+}

@@ -41,3 +41,10 @@ test "new terms keep the same work, as far as it still fits" {
   month.revise(0, hourly(50, 4))
   expect month.clients[0].hours == 4
 }
+
+test "a shortened month doesn't cut paid work to keep meetings that lead to none" {
+  talker = Client { ..hourly(90, 30, hours: 12, promised: 3), meetings: 9 }
+  var month = month_of(20, [talker, hourly(50, 30, hours: 8)])
+  month.resize(8)
+  expect month.clients.map(it => it.hours) == [0, 8]
+}
