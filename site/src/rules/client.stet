@@ -124,6 +124,15 @@ pub fn Client.hours_short(self) -> Int {
   @promised_hours() - @reserved_hours()
 }
 
+// The promised work that they'd go without, if they had `hours` of her time. Meetings deliver none
+// of it. It calls none of the code that it checks.
+pub spec fn Client.misses(self, hours: Int) -> Int {
+  included = if @deal is :retainer(retainer) { retainer.included } else { 0 }
+  max(max(@promised, included) - max(hours - @meetings, 0), 0)
+}
+
+pub spec fn work_missed(clients: [Client]) -> Int { clients.sum(it => it.misses(it.hours)) }
+
 // What one more hour with a client would go to.
 pub type NextHour =
   | no_more_work

@@ -1,5 +1,5 @@
 // Divides hours among clients, within limits that depend on why it's being done.
-import ./client { Client }
+import ./client { Client, work_missed }
 import ./sharing { Options, Score, Total, best_share, fits, is_unbeaten, total_of }
 import ./units { Hours }
 
@@ -51,10 +51,10 @@ pub spec fn Freedom.allows(self, before: [Client], after: [Client], budget: Int)
   }
 }
 
-// The clients are short of fewer promised hours than the rivals, or of as many and pay no less.
+// The clients miss less promised work than the rivals, or as much and pay no less.
 pub spec fn do_as_well(clients: [Client], rivals: [Client]) -> Bool {
-  (-clients.sum(it => it.hours_short()), clients.sum(it => it.owes(it.hours)))
-    >= (-rivals.sum(it => it.hours_short()), rivals.sum(it => it.owes(it.hours)))
+  (-work_missed(clients), clients.sum(it => it.owes(it.hours)))
+    >= (-work_missed(rivals), rivals.sum(it => it.owes(it.hours)))
 }
 
 // Returns the same clients, with the hours that cover the most promises and then pay the most.

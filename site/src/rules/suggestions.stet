@@ -1,5 +1,5 @@
 // Ways to move hours that keep more of her promises, or else earn more.
-import ./client { Client }
+import ./client { Client, work_missed }
 import ./division { do_as_well, score_of }
 import ./month { Month }
 import ./sharing { Score }
@@ -16,6 +16,8 @@ pub type Suggestion { pub readonly before: Month, pub readonly after: Month }
   // It keeps more of her promises, or else keeps as many and pays more.
   claim @after.hours_short() < @before.hours_short()
     or (@after.hours_short() == @before.hours_short() and @after.pay() > @before.pay())
+  // She never gives up any pay, unless more of the work that she promised gets done.
+  claim @after.pay() > @before.pay() or work_missed(@after.clients) < work_missed(@before.clients)
 
 // Only the hours change, and a client who loses some still gets all the work that was promised,
 // and all that their monthly fee includes.
