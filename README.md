@@ -33,7 +33,7 @@ Pay (deal, client, month and rates):
 Hours (month):
 - No slide, edit or refill leaves a month with more hours than it has.
 - Sliding, adding or editing a client takes no hours from another.
-- A shortened month gives up a promised hour only if it's then full, and has nothing but promised hours. No other cuts would be better.
+- A shortened month gives up a client's promised work only if no free or unpromised hours are left, or too few to get past that client's meetings. No other cuts would be better.
 
 Suggestions (suggestions):
 - **Suggested moves never take promised hours, or exceed the hours in the month.** They change nothing about a client but their hours.
@@ -50,7 +50,7 @@ Payments (cash):
 - They add up to the month's pay, and are in the order in which they arrive.
 - Each is put under a charge that its client owes, for exactly that charge's amount. It's invoiced on the day that's given below, and arrives after the client's terms and their usual lateness.
 
-Here *better* means that more promised hours are covered, or as many for more pay.
+Here *better* means that more hours of the promised work get done, or as many for more pay. Meetings aren't work, so no pay is given up for meetings alone.
 
 ### Where the proofs stop
 
@@ -80,7 +80,7 @@ These rest on examples:
 - Time is planned in whole hours. A client's meetings come out of their hours first, and the rest is work.
 - Milestones are done in order. Each month stands alone, so for one that's part done, enter the hours that are left.
 - A monthly fee is owed in full, and its included hours count as promised. Extra hours have their own rate, or go unpaid.
-- A promise includes the client's meetings. So an hour of them counts as a promised hour covered, even if there's no time left for the work.
+- The time that's promised to a client includes their meetings, so a suggestion takes neither. A shortened month that can't keep every promise keeps the most promised work, even if that drops a client who has long meetings.
 - You can slide below a promise, and the page flags it. Suggestions cover promises first, even at a loss, and then go for the most pay, whenever it arrives.
 - The true rate is the pay, less interest for the days that it's late, over every hour spent. The interest starts at 12% a year, and can be changed.
 - A monthly fee is invoiced on the first day, and hours on the last. A milestone is invoiced when it's finished, with the work spread evenly. Money arrives after the client's terms and their usual lateness.

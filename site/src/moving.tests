@@ -58,7 +58,7 @@ test "the best month leaves nothing to suggest" {
 test "mending a promise comes before earning more" {
   tab = open_sample()
   tab.type("Hours for Fern & Field", "7")
-  expect read(tab, ".move p")[0] == "Takes 8 h of free time. Covers 8 h that you promised."
+  expect read(tab, ".move p")[0] == "Takes 8 h of free time. Covers 8 h of work that you promised."
   tab.click("Move hours to Fern & Field")
   expect client_hours(tab) == "48 27 23 15 14 24"
 }

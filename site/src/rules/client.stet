@@ -100,8 +100,12 @@ pub proof fn every_hour_is_accounted_for(client: Client) {
 // The time that it would take to do all the work that they have.
 pub fn Client.most_hours(self) -> Hours { min(@meetings + @deal.offered(), hours_in_longest_month) }
 
-// The time that it takes to keep her word. A monthly fee has bought the hours that it includes, so
-// those are promised too.
+// A monthly fee has bought the hours that it includes, so those are promised too.
+fn Client.promised_work(self) -> Hours {
+  if @deal is :retainer(retainer) { max(@promised, retainer.included) } else { @promised }
+}
+
+// The time that it takes to keep her word.
 pub fn Client.promised_hours(self) -> Int {
   claim if @promised > 0 { result >= @meetings + @promised }
   claim if @deal is :retainer(retainer) { result >= @meetings + retainer.included }
@@ -111,8 +115,7 @@ pub fn Client.promised_hours(self) -> Int {
     or (@promised > 0 and result == @meetings + @promised)
     or (@deal is :retainer(retainer) and result == @meetings + retainer.included)
 
-  work = if @deal is :retainer(retainer) { max(@promised, retainer.included) } else { @promised }
-  if work == 0 { 0 } else { @meetings + work }
+  if @promised_work() == 0 { 0 } else { @meetings + @promised_work() }
 }
 
 // The part of their hours that's promised, and so can't be taken.
@@ -132,6 +135,12 @@ pub spec fn Client.misses(self, hours: Int) -> Int {
 }
 
 pub spec fn work_missed(clients: [Client]) -> Int { clients.sum(it => it.misses(it.hours)) }
+
+pub fn Client.work_short(self, hours: Hours) -> Hours {
+  claim result == @misses(hours)
+
+  max(@promised_work() - @work_in(hours), 0)
+}
 
 // What one more hour with a client would go to.
 pub type NextHour =

@@ -37,7 +37,7 @@ pub fn score_of(client: Client, hours: Hours) -> Score {
   claim is_score_of(result, client, hours)
 
   Score {
-    promised_hours: min(hours, client.promised_hours()) - client.reserved_hours(),
+    promised_work: client.work_short(client.hours) - client.work_short(hours),
     pay: client.pay_for(hours) - client.pay(),
     hours_changed: (hours - client.hours).abs(),
   }
@@ -57,7 +57,7 @@ pub spec fn do_as_well(clients: [Client], rivals: [Client]) -> Bool {
     >= (-work_missed(rivals), rivals.sum(it => it.owes(it.hours)))
 }
 
-// Returns the same clients, with the hours that cover the most promises and then pay the most.
+// Returns the same clients, with the hours that cover the most promised work and then pay the most.
 pub fn divide(clients: [Client], budget: Hours, freedom: Freedom) -> List<Client> {
   proved require clients.sum(it => freedom.least(it)) <= budget
   claim result.size == clients.size

@@ -20,7 +20,7 @@ test "hours stay where they are when moving them gains nothing" {
 }
 
 fn merit(clients: [Client]) -> (Int, Int) {
-  (-clients.sum(it => it.hours_short()), clients.sum(it => it.pay()))
+  (-clients.sum(it => it.work_short(it.hours)), clients.sum(it => it.pay()))
 }
 
 fn is_allowed(before: [Client], after: [Client], freedom: Freedom) -> Bool {

@@ -121,5 +121,5 @@ pub fn real_month(seed: u64) -> Month {
 test "real months come full and with time free, and with promises kept and broken" {
   months = List.filled_by(100, seed => real_month(u64(seed)))
   expect 20 <= months.count(it => it.free_hours() == 0) <= 80
-  expect 10 <= months.count(it => it.hours_short() == 0) <= 90
+  expect 10 <= months.count(it => it.work_short() == 0) <= 90
 }

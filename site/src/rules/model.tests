@@ -18,13 +18,17 @@ pub fn time_promised(client: Client) -> Int {
   if client.promised + included == 0 { 0 } else { client.meetings + max(client.promised, included) }
 }
 
-// The promised hours covered, the pay gained, and the hours moved as a negative. More is better.
+fn promised_work_done(client: Client, hours: Int) -> Int {
+  max(min(hours, time_promised(client)) - client.meetings, 0)
+}
+
+// The promised work covered, the pay gained, and the hours moved as a negative. More is better.
 pub type Merit = (Int, Int, Int)
 
 pub fn merit_of(client: Client, hours: Int) -> Merit {
-  (promised, earnings) = (time_promised(client), hour_by_hour(client))
+  earnings = hour_by_hour(client)
   (
-    min(hours, promised) - min(client.hours, promised),
+    promised_work_done(client, hours) - promised_work_done(client, client.hours),
     earnings[..hours].sum() - earnings[..client.hours].sum(),
     -(hours - client.hours).abs(),
   )

@@ -1,7 +1,7 @@
 // A month's hours, and how they're divided among the clients.
 import json { Json }
 import time { YearMonth }
-import ./client { Client }
+import ./client { Client, work_missed }
 import ./division { Freedom, divide, do_as_well }
 import ./units { Cents, Hours, SomeHours }
 
@@ -32,7 +32,13 @@ pub fn Month.used_hours(self) -> Hours { @clients.sum(it => it.hours) }
 
 pub fn Month.free_hours(self) -> Hours { @capacity - @used_hours() }
 
-pub fn Month.hours_short(self) -> Int { @clients.sum(it => it.hours_short()) }
+pub fn Month.promised_hours(self) -> Int { @clients.sum(it => it.promised_hours()) }
+
+pub fn Month.work_short(self) -> Int {
+  claim result == work_missed(@clients)
+
+  @clients.sum(it => it.work_short(it.hours))
+}
 
 pub fn Month.pay(self) -> Cents {
   claim result == @clients.sum(it => it.owes(it.hours))
@@ -93,18 +99,18 @@ pub spec fn Month.is_cut_from(self, longer: Month) -> Bool {
     and every at, client in @clients { client.hours <= longer.clients[at].hours }
 }
 
-// If the hours no longer fit, those that she can best spare go, and promised ones go last.
+// If the hours no longer fit, those that she can best spare go, and promised work goes last.
 pub fn Month.resize(edit self, capacity: SomeHours) {
   claim @capacity == capacity and @period == old @period
   claim if old @used_hours() <= capacity { @clients == old @clients }
   claim @is_cut_from(old self)
 
-  // If anyone loses a promised hour, then the month is full, and has nothing but promised hours.
-  claim if any at, client in @clients {
-    client.hours < old @clients[at].hours and client.hours < client.promised_hours()
-  } {
-    @used_hours() == capacity
-      and every client in @clients { client.hours <= client.promised_hours() }
+  // A client loses promised work only if all the free and unpromised hours together wouldn't get
+  // any of it done. Either there are none, or the client's meetings would use them up.
+  claim every at, client in @clients {
+    if client.misses(client.hours) > client.misses(old @clients[at].hours) {
+      capacity - @clients.sum(it => it.reserved_hours()) <= max(client.meetings - client.hours, 0)
+    }
   }
 
   // No other cuts would keep more promises, or as many for more pay.
@@ -116,7 +122,13 @@ pub fn Month.resize(edit self, capacity: SomeHours) {
 
   if @used_hours() > capacity {
     @clients = divide(@clients, capacity, :only_take)
-    proof the_best_cuts_take_promised_hours_last(old @clients, @clients, capacity)
+    prove every at, client in @clients {
+      if client.misses(client.hours) > client.misses(old @clients[at].hours) {
+        capacity - reserved(@clients) <= max(client.meetings - client.hours, 0)
+      }
+    } by {
+      the_best_cuts_take_promised_work_last(old @clients, @clients, capacity, at)
+    }
   }
 
   @capacity = capacity

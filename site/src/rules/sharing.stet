@@ -5,18 +5,18 @@ part proofs/sharing
 
 // How good a share is. The fields are compared in order, so promises come before money, and of two
 // shares that pay the same, the one that changes less wins.
-pub data Score { promised_hours: Int = 0, pay: Int = 0, hours_changed: Int = 0 }
+pub data Score { promised_work: Int = 0, pay: Int = 0, hours_changed: Int = 0 }
 
 pub fn Score.plus(self, other: Score) -> Score {
   Score {
-    promised_hours: @promised_hours + other.promised_hours,
+    promised_work: @promised_work + other.promised_work,
     pay: @pay + other.pay,
     hours_changed: @hours_changed + other.hours_changed,
   }
 }
 
 pub fn Score.beats(self, other: Score) -> Bool {
-  if @promised_hours != other.promised_hours { return @promised_hours > other.promised_hours }
+  if @promised_work != other.promised_work { return @promised_work > other.promised_work }
   if @pay != other.pay { return @pay > other.pay }
   @hours_changed < other.hours_changed
 }
@@ -33,26 +33,25 @@ pub spec fn fits(hours: [Size], clients: [Options], budget: Int) -> Bool {
 }
 
 // A sum of scores, whose numbers have no limit.
-pub spec data Total { promised_hours: Int, pay: Int, hours_changed: Int }
+pub spec data Total { promised_work: Int, pay: Int, hours_changed: Int }
 
 pub spec fn Total.plus(self, score: Score) -> Total {
   Total {
-    promised_hours: @promised_hours + score.promised_hours,
+    promised_work: @promised_work + score.promised_work,
     pay: @pay + score.pay,
     hours_changed: @hours_changed + score.hours_changed,
   }
 }
 
 pub spec fn Total.is_as_good_as(self, other: Total) -> Bool {
-  (@promised_hours, @pay, -@hours_changed)
-    >= (other.promised_hours, other.pay, -other.hours_changed)
+  (@promised_work, @pay, -@hours_changed) >= (other.promised_work, other.pay, -other.hours_changed)
 }
 
 // Adds up the score of the option that each client gets.
 pub spec fn total_of(hours: [Size], clients: [Options]) -> Total {
   require hours.size == clients.size and every at in 0..hours.size { hours[at] < clients[at].size }
 
-  if hours.is_empty() { return Total { promised_hours: 0, pay: 0, hours_changed: 0 } }
+  if hours.is_empty() { return Total { promised_work: 0, pay: 0, hours_changed: 0 } }
   last = hours.size - 1
   total_of(hours[..last], clients[..last]).plus(clients[last][hours[last]])
 }

@@ -13,10 +13,8 @@ pub type Suggestion { pub readonly before: Month, pub readonly after: Month }
   // It never takes promised hours.
   claim @after.clients.size == @before.clients.size
   claim every at in 0..@before.clients.size { is_fair(@before.clients[at], @after.clients[at]) }
-  // It keeps more of her promises, or else keeps as many and pays more.
-  claim @after.hours_short() < @before.hours_short()
-    or (@after.hours_short() == @before.hours_short() and @after.pay() > @before.pay())
-  // She never gives up any pay, unless more of the work that she promised gets done.
+  // No less of the work that she promised gets done, and she only gives up pay for more of it.
+  claim work_missed(@after.clients) <= work_missed(@before.clients)
   claim @after.pay() > @before.pay() or work_missed(@after.clients) < work_missed(@before.clients)
 
 // Only the hours change, and a client who loses some still gets all the work that was promised,
@@ -37,18 +35,16 @@ spec fn is_fair_to_all(before: Month, after: Month) -> Bool {
 
 pub fn Suggestion.gain(self) -> Int { @after.pay() - @before.pay() }
 
-pub fn Suggestion.promised_hours_covered(self) -> Int {
-  @before.hours_short() - @after.hours_short()
-}
+pub fn Suggestion.promised_work_covered(self) -> Int { @before.work_short() - @after.work_short() }
 
 // The figures beside a suggestion show a loss only if they also show a promise that it mends.
 pub proof fn a_suggestion_shows_how_it_helps(suggestion: Suggestion) {
-  claim suggestion.promised_hours_covered() >= 0
-  claim suggestion.gain() > 0 or suggestion.promised_hours_covered() > 0
+  claim suggestion.promised_work_covered() >= 0
+  claim suggestion.gain() > 0 or suggestion.promised_work_covered() > 0
 }
 
 fn helps(before: Month, after: Month) -> Bool {
-  (before.hours_short() - after.hours_short(), after.pay() - before.pay()) > (0, 0)
+  (before.work_short() - after.work_short(), after.pay() - before.pay()) > (0, 0)
 }
 
 pub data Change { before: Client, after: Client }
@@ -108,7 +104,7 @@ pub fn single_moves(month: Month) -> List<Suggestion> {
     if helps(month, after) { found.push(Suggestion { before: month, after }) }
   }
 
-  found.sorted_by(it => (-it.promised_hours_covered(), -it.gain()))
+  found.sorted_by(it => (-it.promised_work_covered(), -it.gain()))
 }
 
 // One client gets more hours. Free hours are used first, and the rest are `taken` from another.

@@ -75,9 +75,9 @@ fn all_moves_to(month: Month, to: Size) -> List<Candidate> {
   found
 }
 
-// Each move's hours, the promised hours that it covers and its gain.
+// Each move's hours, the promised work that it covers and its gain.
 fn moves_offered(month: Month) -> List<(List<Int>, Int, Int)> {
-  single_moves(month).map(it => (outcome(it).0, it.promised_hours_covered(), it.gain()))
+  single_moves(month).map(it => (outcome(it).0, it.promised_work_covered(), it.gain()))
 }
 
 fn moves_worth_offering(month: Month) -> List<(List<Int>, Int, Int)> {

@@ -18,7 +18,7 @@ pub view Method() {
         "A milestone is invoiced when it's finished, with the work spread evenly over the month."
       </Point>
       <Point title="Suggestions">
-        "They cover your promises first, and then go for the most pay, whenever that arrives. "
+        "They cover the work that you've promised first, and then go for the most pay, whenever that arrives. "
         "You can slide below a promise, but a suggestion never will."
       </Point>
       <Point title="Losing a client">

@@ -91,14 +91,14 @@ fn explain(move: Suggestion) -> Text {
 }
 
 fn promise_note(suggestion: Suggestion) -> Text {
-  covered = suggestion.promised_hours_covered()
-  if covered > 0 { " Covers {hours(covered)} that you promised." } else { "" }
+  covered = suggestion.promised_work_covered()
+  if covered > 0 { " Covers {hours(covered)} of work that you promised." } else { "" }
 }
 
 fn why_there_are_none() -> Text {
   if plan.month.clients.is_empty() { return "Moves will appear here once you have clients." }
-  short = plan.month.hours_short()
-  if short == 0 {
+  short = plan.month.promised_hours() - plan.month.capacity
+  if short <= 0 {
     return "No move would earn more and still keep your promises."
   }
 

@@ -2,7 +2,7 @@
 part of division
 
 spec fn is_score_of(score: Score, client: Client, hours: Int) -> Bool {
-  score.promised_hours == client.hours_short() - max(client.promised_hours() - hours, 0)
+  score.promised_work == client.misses(client.hours) - client.misses(hours)
     and score.pay == client.owes(hours) - client.owes(client.hours)
 }
 
@@ -48,13 +48,11 @@ proof fn total_is_the_gain(
   require lists_options(options, before, freedom) and is_shared_as(after, share, before, freedom)
 
   spec total = total_of(share, options)
-  claim total.promised_hours
-    == before.sum(it => it.hours_short()) - after.sum(it => it.hours_short())
+  claim total.promised_work == work_missed(before) - work_missed(after)
   claim total.pay == after.sum(it => it.owes(it.hours)) - before.sum(it => it.owes(it.hours))
 
   if before.is_empty() { return }
   last = before.size - 1
   total_is_the_gain(after[..last], share[..last], before[..last], freedom, options[..last])
   prove is_score_of(options[last][share[last]], before[last], after[last].hours)
-  prove after[last].promised_hours() == before[last].promised_hours()
 }

@@ -2,7 +2,7 @@
 part of sharing
 
 spec fn Score.total(self) -> Total {
-  Total { promised_hours: @promised_hours, pay: @pay, hours_changed: @hours_changed }
+  Total { promised_work: @promised_work, pay: @pay, hours_changed: @hours_changed }
 }
 
 spec fn Share.is_best(self, clients: [Options], budget: Int) -> Bool {
