@@ -68,6 +68,17 @@ test "saved months that can't be read are reported" {
   expect tab.has_text(role(:alert), "saved months")
 }
 
+test "one damaged month doesn't take the others with it" {
+  tab = open_sample()
+  for name in ["First", "Second"] { save_as(tab, name) }
+
+  text = tab.stored(:local, "saved-months") else panic("nothing was stored")
+  tab.store(:local, "saved-months", text.replace(`"name":"First"`, `"name":1`))
+  tab.reload()
+  save_as(tab, "Third")
+  expect read(tab, ".saved b") == ["Third", "Second"]
+}
+
 const not_kept_warning = "This browser couldn't keep your latest changes to the saved months. They'll be lost when you close or reload the page."
 
 test "she's told of each month that full storage can't keep, even after dismissing the notice" {
