@@ -1,5 +1,8 @@
+import json
 import test_tabs { BrowserTab, css, role }
 import ./reading { alerts, month_pay, not_saved_notice, open_sample, read }
+import ./rules/fixtures { april }
+import ./rules/sample { sample_month }
 
 with test_tabs
 
@@ -77,6 +80,33 @@ test "one damaged month doesn't take the others with it" {
   tab.reload()
   save_as(tab, "Third")
   expect read(tab, ".saved b") == ["Third", "Second"]
+}
+
+test "whichever month is damaged, and however, each of the rest is listed and none is erased" {
+  damaged = each(0..3)
+  (sound, broken) = each(
+    (`"capacity":160`, `"capacity":1`),
+    (`"blue"`, `"mauve"`),
+    (`"month"`, `"week"`),
+    ("2027-04", "April"),
+    (`"terms":30`, `"terms":null`),
+  )
+  var names: List<Text> = ["A", "B", "C"]
+  var entries = names.map(name => json.fill(`{"name":?,"month":?}`, name, sample_month(april)))
+  entries[damaged] = entries[damaged].replace(sound, broken)
+  _ = names.remove(damaged)
+
+  tab = open_sample()
+  tab.store(:local, "saved-months", "\{\"months\":{json.raw_list(entries)}\}")
+  tab.click("Stress test")
+  expect read(tab, ".saved b") == names
+  save_as(tab, "New")
+  tab.click("Delete {names[0]}")
+  tab.reload()
+  tab.click("Stress test")
+  expect read(tab, ".saved b") == ["New", names[1]]
+  expect alerts(tab) == ["1 saved month couldn't be read, and can't be listed."]
+  expect tab.stored(:local, "saved-months")?.contains(entries[damaged]) == true
 }
 
 const not_kept_warning = "This browser couldn't keep your latest changes to the saved months. They'll be lost when you close or reload the page."
