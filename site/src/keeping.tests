@@ -41,7 +41,7 @@ test "a damaged plan gives way to the sample, and the page says so" {
 test "a stored month that breaks a rule is refused, as the plan or as a saved month" {
   (place, warning) = each(
     ("plan", "The plan that this browser kept couldn't be read, so this is the sample."),
-    ("saved-months", "The saved months in this browser couldn't be read."),
+    ("saved-months", "1 saved month couldn't be read, and can't be listed."),
   )
   tab = open_sample()
   tab.type("Hours for Otto Cycles", "25")

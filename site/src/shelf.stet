@@ -1,15 +1,37 @@
 // The saved months. Each is a whole copy, so later changes to a client don't reach it.
-import json { Json }
+import json { Json, RawJson }
 import storage
 import ./rules/month { Month }
 
 pub data SavedMonth is Json { key name: Text, month: Month }
 
-data Shelf is Json { months: List<SavedMonth> = [] }
+// A month that can't be read is kept as it was, since another version of the page may read it.
+data Shelf { months: List<SavedMonth> = [], damaged: List<RawJson> = [] }
+Shelf is Json { is_saved = true }
 
-live stored = storage.slot("saved-months", Shelf {})
+data RawShelf is Json { months: List<RawJson> = [], damaged: List<RawJson> = [] }
+
+fn RawShelf.read(self) -> Shelf? { json.try_decode<Shelf>(json.encode(self)) }
+
+// Each month is read by itself, so that one that's damaged hides no other.
+fn read_shelf(text: Str) -> Shelf? {
+  raw = try json.try_decode<RawShelf>(text)
+  var shelf = Shelf {}
+  for entry in raw.months + raw.damaged {
+    alone = RawShelf { months: [entry] }
+    match alone.read() {
+      some(sound) => shelf.months.extend(sound.months)
+      none => shelf.damaged.push(entry)
+    }
+  }
+
+  shelf
+}
+
+live stored = storage.slot("saved-months", Shelf {}, from_text: read_shelf)
 
 pub live months = @stored.value.months
+pub live damaged_count = @stored.value.damaged.size
 pub live is_unreadable = @stored.is_unreadable
 
 // If this is true, `months` has changes that the browser didn't keep.

@@ -57,6 +57,14 @@ pub view SavedMonths(edit chosen: Text, on.open) {
           </div>
         </li>
       }
+      if shelf.damaged_count > 0 {
+        <li>
+          <div class="alert warning" role="alert">
+            "{shelf.damaged_count.with_noun("saved month", "saved months")} "
+            "couldn't be read, and can't be listed."
+          </div>
+        </li>
+      }
       if shelf.months.is_empty() {
         <li class="empty">
           "Save a month, and it stays here with its test, to compare with others."
