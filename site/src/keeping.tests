@@ -1,5 +1,5 @@
 import test_tabs { role }
-import ./reading { alerts, client_hours, not_saved_notice, open_sample }
+import ./reading { alerts, client_hours, not_kept_warning, not_saved_notice, open_sample }
 
 with test_tabs
 
@@ -92,4 +92,13 @@ test "she's told if a setting can't be saved" {
   tab.type("Yearly cost of late money", "0")
   tab.press("enter")
   expect alerts(tab) == [not_saved_notice]
+}
+
+test "she's still told that the plan isn't saved after she dismisses the notice" {
+  tab = open_sample()
+  tab.set_storage_full(true)
+  tab.type("Hours for Otto Cycles", "10")
+  tab.click("Dismiss")
+  tab.type("Hours for Paper Moon", "29")
+  expect alerts(tab) == [not_kept_warning("plan")]
 }

@@ -3,6 +3,10 @@ import test_tabs { BrowserTab, css, open_tab, role }
 
 pub const not_saved_notice = "Your changes couldn't be saved on this device. Dismiss"
 
+pub fn not_kept_warning(what: Str) -> Text {
+  "This browser couldn't keep your latest changes to the {what}. They'll be lost when you close or reload the page."
+}
+
 pub fn open_sample() -> BrowserTab { open_tab("/") }
 
 // The texts of whatever matches, with every space as a plain one.

@@ -1,6 +1,6 @@
 import json
 import test_tabs { BrowserTab, css, role }
-import ./reading { alerts, month_pay, not_saved_notice, open_sample, read }
+import ./reading { alerts, month_pay, not_kept_warning, not_saved_notice, open_sample, read }
 import ./rules/fixtures { april }
 import ./rules/sample { sample_month }
 
@@ -109,8 +109,6 @@ test "whichever month is damaged, and however, each of the rest is listed and no
   expect tab.stored(:local, "saved-months")?.contains(entries[damaged]) == true
 }
 
-const not_kept_warning = "This browser couldn't keep your latest changes to the saved months. They'll be lost when you close or reload the page."
-
 test "she's told of each month that full storage can't keep, even after dismissing the notice" {
   tab = open_sample()
   save_as(tab, "Kept")
@@ -121,7 +119,7 @@ test "she's told of each month that full storage can't keep, even after dismissi
   tab.click("Dismiss")
   save_as(tab, "Second")
   expect read(tab, ".saved b") == ["Second", "First", "Kept"]
-  expect alerts(tab) == [not_kept_warning]
+  expect alerts(tab) == [not_kept_warning("saved months")]
   tab.reload()
   tab.click("Stress test")
   expect read(tab, ".saved b") == ["Kept"] and alerts(tab).is_empty()
@@ -134,7 +132,7 @@ test "the warning lasts until the month has really been kept" {
   tab.set_storage_full(false)
   tab.click("Plan")
   tab.type("Hours for Otto Cycles", "10")
-  expect alerts(tab) == [not_kept_warning, not_saved_notice]
+  expect alerts(tab) == [not_kept_warning("saved months"), not_saved_notice]
   save_as(tab, "Second")
   expect alerts(tab).is_empty()
   tab.reload()
