@@ -1,4 +1,4 @@
-import test_tabs { role }
+import test_tabs { BrowserTab, role }
 import ./reading { alerts, client_hours, not_kept_warning, not_saved_notice, open_sample }
 
 with test_tabs
@@ -101,4 +101,38 @@ test "she's still told that the plan isn't saved after she dismisses the notice"
   tab.click("Dismiss")
   tab.type("Hours for Paper Moon", "29")
   expect alerts(tab) == [not_kept_warning("plan")]
+}
+
+table Kept     | title: Str {
+  plan         | "plan"
+  saved_months | "saved months"
+  settings     | "settings"
+}
+
+fn Kept.change(self, tab: BrowserTab, number: Int) {
+  match self {
+    :plan => tab.type("Hours for Otto Cycles", "{number}")
+    :saved_months => {
+      tab.click("Save month")
+      tab.type("Name", "{number}")
+      tab.click("Save")
+    }
+    :settings => {
+      tab.type("Yearly cost of late money", "{number}")
+      tab.press("enter")
+    }
+  }
+}
+
+test "whatever the page keeps has a warning for just as long as it's unsaved" {
+  kept = each(Kept.all)
+  tab = open_sample()
+  tab.set_storage_full(true)
+  kept.change(tab, 1)
+  tab.click("Dismiss")
+  kept.change(tab, 2)
+  expect alerts(tab) == [not_kept_warning(kept.title)]
+  tab.set_storage_full(false)
+  kept.change(tab, 3)
+  expect alerts(tab).is_empty()
 }
