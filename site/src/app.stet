@@ -3,6 +3,7 @@ import widgets/tabs
 import widgets/toasts
 import widgets/tooltips
 import ./plan
+import ./preferences
 import ./shelf
 import ./views/planner { Planner }
 import ./views/saved_months { SavedMonths }
@@ -75,11 +76,15 @@ view StorageWarnings() {
     <p class="alert warning" role="alert">"The saved months in this browser couldn't be read."</p>
   }
 
-  // Stet's own notice doesn't come back once it's dismissed, and such a month is still listed.
-  if shelf.has_failed {
-    <p class="alert warning" role="alert">
-      "This browser couldn't keep your latest changes to the saved months. "
-      "They'll be lost when you close or reload the page."
-    </p>
-  }
+  // Stet's own notice doesn't come back once it's dismissed, and the changes go on showing.
+  if plan.has_failed { <NotKept what="plan"/> }
+  if shelf.has_failed { <NotKept what="saved months"/> }
+  if preferences.has_failed { <NotKept what="settings"/> }
+}
+
+view NotKept(what: Str) {
+  <p class="alert warning" role="alert">
+    "This browser couldn't keep your latest changes to the {what}. "
+    "They'll be lost when you close or reload the page."
+  </p>
 }

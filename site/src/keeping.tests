@@ -69,7 +69,7 @@ test "planning goes on when the browser's storage is full, and she's told that i
   tab.type("Hours for Otto Cycles", "10")
   tab.type("Hours for Paper Moon", "29")
   expect client_hours(tab) == "48 27 23 20 29 10"
-  expect alerts(tab) == [not_saved_notice]
+  expect alerts(tab) == [not_kept_warning("plan"), not_saved_notice]
   tab.reload()
   expect client_hours(tab) == "48 27 23 20 14 20"
 }
@@ -79,7 +79,7 @@ test "once there's room again, the next change saves the earlier ones too" {
   tab.set_storage_full(true)
   tab.type("Hours for Otto Cycles", "10")
   tab.set_storage_full(false)
-  expect alerts(tab) == [not_saved_notice]
+  expect alerts(tab) == [not_kept_warning("plan"), not_saved_notice]
   tab.type("Hours for Paper Moon", "29")
   expect alerts(tab).is_empty()
   tab.reload()
@@ -91,7 +91,7 @@ test "she's told if a setting can't be saved" {
   tab.set_storage_full(true)
   tab.type("Yearly cost of late money", "0")
   tab.press("enter")
-  expect alerts(tab) == [not_saved_notice]
+  expect alerts(tab) == [not_kept_warning("settings"), not_saved_notice]
 }
 
 test "she's still told that the plan isn't saved after she dismisses the notice" {

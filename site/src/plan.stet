@@ -20,6 +20,7 @@ live stored = storage.slot("plan", sample_month(@opened_in), on.outside_change: 
 
 pub live month = @stored.value
 pub live is_unreadable = @stored.is_unreadable
+pub live has_failed = @stored.has_failed
 pub live can_undo = @history.can_undo()
 pub live can_redo = @history.can_redo()
 

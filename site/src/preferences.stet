@@ -19,6 +19,7 @@ data Preferences is Json { currency: Currency = :usd, interest: Percent = 12 }
 
 live stored = storage.slot("preferences", Preferences {})
 
+pub live has_failed = @stored.has_failed
 pub live currency = @stored.value.currency
 
 // What money costs her for a year, which puts a price on being paid late.
