@@ -136,3 +136,15 @@ test "whatever the page keeps has a warning for just as long as it's unsaved" {
   kept.change(tab, 3)
   expect alerts(tab).is_empty()
 }
+
+test "a tab whose save failed doesn't write over the plan that another has saved since" {
+  (first, second) = (open_sample(), open_sample())
+  first.set_storage_full(true)
+  first.type("Hours for Otto Cycles", "10")
+  first.set_storage_full(false)
+  second.type("Hours for Paper Moon", "15")
+  first.type("Hours for Otto Cycles", "11")
+  second.reload()
+  expect second.value("Hours for Paper Moon") == "15"
+  expect alerts(first).has(not_kept_warning("plan"))
+}
