@@ -34,11 +34,15 @@ fn forget_history() {
   @history.clear()
 }
 
+// After a failed save, this tab no longer follows the others. `set` would then write over what
+// they've saved, which `change` refuses to do.
+fn keep(next: Month) { @stored.change(it => it = copy next) }
+
 pub fn change_to(next: Month) {
   end_drag()
   if next == @month { return }
   @history.record(@month)
-  @stored.set(next)
+  keep(next)
 }
 
 fn after_sliding(at: Size, hours: Int) -> Month {
@@ -54,7 +58,7 @@ pub fn drag(at: Size, hours: Int) {
   if next == @month { return }
   if @dragged != at { @history.record(@month) }
   @dragged = at
-  @stored.set(next)
+  keep(next)
 }
 
 pub fn end_drag() { @dragged = none }
@@ -62,13 +66,13 @@ pub fn end_drag() { @dragged = none }
 pub fn step_back() {
   end_drag()
   var shown = copy @month
-  if @history.undo(edit shown) { @stored.set(shown) }
+  if @history.undo(edit shown) { keep(shown) }
 }
 
 pub fn step_forward() {
   end_drag()
   var shown = copy @month
-  if @history.redo(edit shown) { @stored.set(shown) }
+  if @history.redo(edit shown) { keep(shown) }
 }
 
 // A suggestion is only known to be fair for the month that it was made from.
