@@ -148,3 +148,19 @@ test "a tab whose save failed doesn't write over the plan that another has saved
   expect second.value("Hours for Paper Moon") == "15"
   expect alerts(first).has(not_kept_warning("plan"))
 }
+
+test "settings that can't be read are reported" {
+  tab = open_sample()
+  tab.store(:local, "preferences", `{"currency":"eur","interest":101}`)
+  tab.reload()
+  expect alerts(tab) == ["The settings in this browser couldn't be read."]
+}
+
+test "her own plan isn't called the sample" {
+  tab = open_sample()
+  tab.type("Hours for Otto Cycles", "10")
+  tab.store(:local, "plan", "not a plan")
+  expect client_hours(tab) == "48 27 23 20 14 10"
+  expect alerts(tab)
+    == ["The plan that this browser kept couldn't be read, so this is the last one that could."]
+}
