@@ -103,10 +103,10 @@ test "she's still told that the plan isn't saved after she dismisses the notice"
   expect alerts(tab) == [not_kept_warning("plan")]
 }
 
-table Kept     | title: Str {
-  plan         | "plan"
-  saved_months | "saved months"
-  settings     | "settings"
+table Kept     | title: Str     | place: Str {
+  plan         | "plan"         | "plan"
+  saved_months | "saved months" | "saved-months"
+  settings     | "settings"     | "preferences"
 }
 
 fn Kept.change(self, tab: BrowserTab, number: Int) {
@@ -163,4 +163,15 @@ test "her own plan isn't called the sample" {
   expect client_hours(tab) == "48 27 23 20 14 10"
   expect alerts(tab)
     == ["The plan that this browser kept couldn't be read, so this is the last one that could."]
+}
+
+test "whatever the page keeps is reported while it can't be read, and can be saved afresh" {
+  kept = each(Kept.all)
+  tab = open_sample()
+  tab.store(:local, kept.place, each("\{", "7"))
+  tab.reload()
+  expect alerts(tab).size == 1 and alerts(tab)[0].starts_with("The {kept.title} ")
+  kept.change(tab, 1)
+  tab.reload()
+  expect alerts(tab).is_empty()
 }
