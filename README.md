@@ -60,7 +60,7 @@ Here *better* means that more hours of the promised work get done, or as many fo
 
 ### Checked at run time
 
-- A month that's read from storage is refused if it's overbooked, gives a client more hours than they have work for, or has a number out of range. The page says so, and shows the sample in place of such a plan. Such a saved month stays in storage, and the others are still listed.
+- A month that's read from storage is refused if it's overbooked, gives a client more hours than they have work for, or has a number out of range. The page says so, and shows the sample in place of such a plan. Such a saved month stays in storage, and the others are still listed. Unreadable settings are reported too.
 - A client's form is checked as it's saved.
 - A suggestion is carried out only if the plan is still the month that it was made for.
 

@@ -69,11 +69,15 @@ view Page() {
 view StorageWarnings() {
   if plan.is_unreadable {
     <p class="alert warning" role="alert">
-      "The plan that this browser kept couldn't be read, so this is the sample."
+      "The plan that this browser kept couldn't be read, so this is "
+      if plan.is_sample { "the sample." } else { "the last one that could." }
     </p>
   }
   if shelf.is_unreadable {
     <p class="alert warning" role="alert">"The saved months in this browser couldn't be read."</p>
+  }
+  if preferences.is_unreadable {
+    <p class="alert warning" role="alert">"The settings in this browser couldn't be read."</p>
   }
 
   // Stet's own notice doesn't come back once it's dismissed, and the changes go on showing.

@@ -40,7 +40,10 @@ test "a damaged plan gives way to the sample, and the page says so" {
 
 test "a stored month that breaks a rule is refused, as the plan or as a saved month" {
   (place, warning) = each(
-    ("plan", "The plan that this browser kept couldn't be read, so this is the sample."),
+    (
+      "plan",
+      "The plan that this browser kept couldn't be read, so this is the last one that could.",
+    ),
     ("saved-months", "1 saved month couldn't be read, and can't be listed."),
   )
   tab = open_sample()

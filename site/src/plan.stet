@@ -19,6 +19,7 @@ var dragged: Size? = none
 live stored = storage.slot("plan", sample_month(@opened_in), on.outside_change: forget_history())
 
 pub live month = @stored.value
+pub live is_sample = @stored.found is none
 pub live is_unreadable = @stored.is_unreadable
 pub live has_failed = @stored.has_failed
 pub live can_undo = @history.can_undo()

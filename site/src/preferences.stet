@@ -19,6 +19,7 @@ data Preferences is Json { currency: Currency = :usd, interest: Percent = 12 }
 
 live stored = storage.slot("preferences", Preferences {})
 
+pub live is_unreadable = @stored.is_unreadable
 pub live has_failed = @stored.has_failed
 pub live currency = @stored.value.currency
 
