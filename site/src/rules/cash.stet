@@ -3,12 +3,12 @@ import time { Date, YearMonth }
 import ./client { Client }
 import ./deal { Milestone, Retainer, count_finished, total_hours }
 import ./month { Month }
-import ./units { Cents, Hours }
+import ./units { Cents, Hours, Period }
 
 // Days are numbered from the first of the month, which is 1, and go on past its end.
 pub type Day = Int
 
-pub fn date_of(period: YearMonth, day: Day) -> Date {
+pub fn date_of(period: Period, day: Day) -> Date {
   claim result.day_number() == period.first_day().day_number() + day - 1
 
   period.first_day().plus_days(day - 1) else panic("the calendar ends in the year 9999")
@@ -146,7 +146,7 @@ pub fn payments(month: Month) -> List<Payment> {
 pub data Intake { key period: YearMonth, first_day: Day, last_day: Day, amount: Cents }
 
 // Runs from the planned month to that of the last payment, including any in which nothing arrives.
-pub fn intakes(planned: YearMonth, expected: [Payment]) -> List<Intake> {
+pub fn intakes(planned: Period, expected: [Payment]) -> List<Intake> {
   last_arrival = expected.map(it => it.arrives()).max() else 1
   var found = List<Intake>(), first_day = 1
   for period in planned.through(date_of(planned, last_arrival).year_month()) {

@@ -1,4 +1,5 @@
 // Time is planned in whole hours, and money is counted in whole cents.
+import time { YearMonth }
 
 pub const hours_in_longest_month = 31 * 24
 pub const max_price = 10_000_000_00
@@ -7,6 +8,9 @@ pub type Hours = Int where 0 <= it <= hours_in_longest_month, "Use whole hours, 
 pub type SomeHours = Int where 1 <= it <= hours_in_longest_month, "Use whole hours, from 1 to 744."
 pub type Days = Int where 0 <= it <= 365, "Use whole days, from 0 to 365."
 pub type Percent = Int where 0 <= it <= 100, "Use a whole number from 0 to 100."
+
+// A month that can be planned. Its money may take two more years, and the calendar ends with 9999.
+pub type Period = YearMonth where it.year <= 9997
 
 pub type Cents = Int
 

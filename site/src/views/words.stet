@@ -3,7 +3,7 @@ import locale
 import time { YearMonth }
 import ../preferences
 import ../rules/cash { Day, date_of }
-import ../rules/units { Cents }
+import ../rules/units { Cents, Period }
 
 // Cents are shown only if there are some.
 pub fn money(amount: Cents) -> Text {
@@ -30,7 +30,7 @@ fn sign(number: Int) -> Str {
 }
 
 // A date needs its year only once the months have come round again.
-pub fn day_name(planned: YearMonth, day: Day) -> Text {
+pub fn day_name(planned: Period, day: Day) -> Text {
   date = date_of(planned, day)
   locale.date(
     date,
