@@ -83,7 +83,7 @@ These rest on examples:
 - The time that's promised to a client includes their meetings, so a suggestion takes neither. A shortened month that can't keep every promise keeps the most promised work, even if that drops a client who has long meetings.
 - You can slide below a promise, and the page flags it. Suggestions cover promises first, even at a loss, and then go for the most pay, whenever it arrives.
 - The true rate is the pay, less interest for the days that it's late, over every hour spent. The interest starts at 12% a year, and can be changed.
-- A monthly fee is invoiced on the first day, and hours on the last. A milestone is invoiced when it's finished, with the work spread evenly. Money arrives after the client's terms and their usual lateness.
+- A monthly fee is invoiced on the first day, and hours on the last. A milestone is invoiced when it's finished, with the work spread evenly. Money arrives after the client's terms and their usual lateness. Payments aren't dated for a month after 9997, since the calendar ends with 9999.
 - The biggest client is the one who pays most. Available work is whatever the other clients still have on offer. A refill covers promises first, as a suggestion does.
 - Choosing a currency changes the symbol, and converts nothing.
 

@@ -1,5 +1,5 @@
 import test_tabs { css }
-import ./reading { alerts, open_sample, read }
+import ./reading { open_sample, read }
 
 with test_tabs
 
@@ -45,7 +45,7 @@ test "a payment that's a year away shows its year" {
   expect read(tab, ".intakes dt")[11..] == ["Feb", "Mar 2028", "Apr 2028"]
 }
 
-test "the months stop while the slowest payment still has a date" {
+test "payments are dated up to the calendar's end, and a later month says why they aren't" {
   tab = open_sample()
   tab.click("Edit Northlight Labs")
   tab.type("Days until an invoice is due", "365")
@@ -53,8 +53,11 @@ test "the months stop while the slowest payment still has a date" {
   tab.click("Save client")
   text = tab.stored(:local, "plan") else panic("nothing was stored")
   tab.store(:local, "plan", text.replace("2027-03", "9997-12"))
-  tab.click("Next month")
   expect read(tab, ".period h2, .tint-violet .when") == ["December 9997", "Dec 31, 9999"]
-  tab.store(:local, "plan", text.replace("2027-03", "9998-01"))
-  expect alerts(tab)[0].contains("couldn't be read")
+  for _ in 0..25 {
+    tab.click("Next month")
+    expect read(tab, ".arrivals p") == ["This month is too far ahead to date its payments."]
+  }
+
+  expect read(tab, ".period h2") == ["December 9999"]
 }

@@ -9,7 +9,7 @@ pub type SomeHours = Int where 1 <= it <= hours_in_longest_month, "Use whole hou
 pub type Days = Int where 0 <= it <= 365, "Use whole days, from 0 to 365."
 pub type Percent = Int where 0 <= it <= 100, "Use a whole number from 0 to 100."
 
-// A month that can be planned. Its money may take two more years, and the calendar ends with 9999.
+// A month whose payments can be dated. They may take two years, and the calendar ends with 9999.
 pub type Period = YearMonth where it.year <= 9997
 
 pub type Cents = Int

@@ -1,49 +1,57 @@
 // When the money arrives, as a total for each calendar month and a timeline for each payment.
 import ../plan
 import ../rules/cash { Charge, Day, Intake, Payment, intakes, payments }
+import ../rules/units { Period }
 import ./words { day_name, hours, money, percent_of, short_month_name }
 
 pub view Arrivals() {
-  live expected = payments(plan.month)
-  live months = intakes(plan.month.period, @expected)
-
   <section class="card arrivals">
     <header><h2>"When the money arrives"</h2></header>
-    if @expected.is_empty() {
-      <p class="muted">"There's nothing to invoice yet."</p>
+    if Period.of(plan.month.period) is some(period) {
+      <Schedule period={period} expected={payments(plan.month)}/>
     } else {
-      <dl class="intakes">
-        for intake in @months {
-          <div>
-            <dt>{short_month_name(plan.month.period, intake.period)}</dt>
-            <dd>{money(intake.amount)}</dd>
-          </div>
-        }
-      </dl>
-      <ol class="payments">
-        for at, payment in @expected key at { <Timeline payment={payment} months={@months}/> }
-      </ol>
-      <ul class="legend">
-        <li><i class="sample waiting"></i>"invoiced"</li>
-        <li><i class="sample overdue"></i>"overdue"</li>
-        <li><i class="sample paid"></i>"paid"</li>
-      </ul>
+      <p class="muted">"This month is too far ahead to date its payments."</p>
     }
   </section>
 }
 
-view Timeline(payment: Payment, months: List<Intake>) {
+view Schedule(period: Period, expected: List<Payment>) {
+  live months = intakes(period, expected)
+
+  if expected.is_empty() {
+    <p class="muted">"There's nothing to invoice yet."</p>
+  } else {
+    <dl class="intakes">
+      for intake in @months {
+        <div>
+          <dt>{short_month_name(period, intake.period)}</dt>
+          <dd>{money(intake.amount)}</dd>
+        </div>
+      }
+    </dl>
+    <ol class="payments">
+      for at, payment in expected key at { <Timeline period={period} payment={payment} months={@months}/> }
+    </ol>
+    <ul class="legend">
+      <li><i class="sample waiting"></i>"invoiced"</li>
+      <li><i class="sample overdue"></i>"overdue"</li>
+      <li><i class="sample paid"></i>"paid"</li>
+    </ul>
+  }
+}
+
+view Timeline(period: Period, payment: Payment, months: List<Intake>) {
   fn percent(days: Day) -> F64 { percent_of(days, months.last()?.last_day else 0) }
 
-  <li class="payment tint-{payment.client.color.name}" data-tip={history(payment)}>
+  <li class="payment tint-{payment.client.color.name}" data-tip={history(period, payment)}>
     <p>
-      <b class="when">{day_name(plan.month.period, payment.arrives())}</b>
+      <b class="when">{day_name(period, payment.arrives())}</b>
       <span class="what">
         "{payment.client.name} " <span class="muted">{describe(payment.invoice.charge)}</span>
       </span>
       <b class="amount">{money(payment.amount())}</b>
     </p>
-    <div class="timeline" role="img" aria-label={history(payment)}>
+    <div class="timeline" role="img" aria-label={history(period, payment)}>
       for month in months {
         <i class="first-day" style.left="{percent(month.first_day - 1)}%"></i>
       }
@@ -71,8 +79,7 @@ fn describe(charge: Charge) -> Text {
   }
 }
 
-fn history(payment: Payment) -> Text {
-  period = plan.month.period
+fn history(period: Period, payment: Payment) -> Text {
   (sent, due) = (day_name(period, payment.invoice.sent), day_name(period, payment.due()))
   "Invoiced {sent}, due {due}, expected {day_name(period, payment.arrives())}"
 }
