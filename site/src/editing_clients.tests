@@ -115,3 +115,14 @@ test "two tabs that edit one client keep both changes" {
   first.click("Save client")
   expect read(second, ".payment.tint-violet b") == ["May 1", "$1,400"]
 }
+
+test "a client who was stored with blank names can still be edited" {
+  tab = open_sample()
+  tab.type("Hours for Otto Cycles", "25")
+  text = tab.stored(:local, "plan") else panic("nothing was stored")
+  tab.store(:local, "plan", text.replace("Logo", " ").replace("Juniper Coffee", ""))
+  tab.click(css(".tint-orange .who button"))
+  expect tab.value("Milestone 1") == "Unnamed"
+  tab.click("Save client")
+  expect read(tab, ".client h3")[1] == "Unnamed" and client_hours(tab) == "48 27 23 20 14 24"
+}

@@ -30,7 +30,9 @@ view Schedule(period: Period, expected: List<Payment>) {
       }
     </dl>
     <ol class="payments">
-      for at, payment in expected key at { <Timeline period={period} payment={payment} months={@months}/> }
+      for at, payment in expected key at {
+        <Timeline period={period} payment={payment} months={@months}/>
+      }
     </ol>
     <ul class="legend">
       <li><i class="sample waiting"></i>"invoiced"</li>
