@@ -37,6 +37,9 @@ pub data Entry {
 }
 
 pub fn Entry.of(client: Client) -> Entry {
+  // The form opens for any client that storage can hold.
+  claim never panics
+
   Entry {
     name: client.name,
     color: client.color,
