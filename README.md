@@ -50,6 +50,9 @@ Payments (cash):
 - They add up to the month's pay, and are in the order in which they arrive.
 - Each is put under a charge that its client owes, for exactly that charge's amount. It's invoiced on the day that's given below, and arrives after the client's terms and their usual lateness.
 
+The form (entry):
+- Filling it in from a client never panics, whatever storage holds.
+
 Here *better* means that more hours of the promised work get done, or as many for more pay. Meetings aren't work, so no pay is given up for meetings alone.
 
 ### Where the proofs stop

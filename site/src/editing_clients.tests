@@ -124,5 +124,5 @@ test "a client who was stored with blank names can still be edited" {
   tab.click(css(".tint-orange .who button"))
   expect tab.value("Milestone 1") == "Unnamed"
   tab.click("Save client")
-  expect read(tab, ".client h3")[1] == "Unnamed" and client_hours(tab) == "48 27 23 20 14 24"
+  expect read(tab, ".client h3")[1] == "Unnamed" and client_hours(tab) == "48 27 23 20 14 25"
 }

@@ -41,7 +41,7 @@ pub fn Entry.of(client: Client) -> Entry {
   claim never panics
 
   Entry {
-    name: client.name,
+    name: name_or_unnamed(client.name),
     color: client.color,
     deal: DealEntry.of(client.deal),
     meetings: client.meetings,
@@ -51,6 +51,9 @@ pub fn Entry.of(client: Client) -> Entry {
   }
 }
 
+// A name that's read from storage may be blank.
+fn name_or_unnamed(name: Text) -> Name { Name.of(name) else "Unnamed" }
+
 fn amount(price: Price) -> Amount { Money.units(price) }
 
 fn DealEntry.of(agreed: Deal) -> DealEntry {
@@ -58,7 +61,7 @@ fn DealEntry.of(agreed: Deal) -> DealEntry {
     :hourly(it) => :hourly(HourlyEntry { rate: amount(it.rate), offered: it.offered })
     :milestones(all) => :milestones(List.filled_by(all.size, id => MilestoneEntry {
       id,
-      name: all[id].name,
+      name: name_or_unnamed(all[id].name),
       hours: all[id].hours,
       fee: amount(all[id].fee),
     }))
