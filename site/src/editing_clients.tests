@@ -126,3 +126,14 @@ test "a client who was stored with blank names can still be edited" {
   tab.click("Save client")
   expect read(tab, ".client h3")[1] == "Unnamed" and client_hours(tab) == "48 27 23 20 14 25"
 }
+
+test "a client who's renamed in another tab isn't quietly saved a second time" {
+  (first, second) = (open_sample(), open_sample())
+  first.click("Edit Harbor Bank")
+  first.type("Monthly fee", "5000")
+  second.click("Edit Harbor Bank")
+  second.type("Name", "Harbor")
+  second.click("Save client")
+  expect first.texts(css("dialog footer button")) == ["Cancel", "Add as a new client"]
+  expect first.texts(role(:alert)) == ["Harbor Bank has been renamed or removed in another tab."]
+}
