@@ -137,3 +137,27 @@ test "a client who's renamed in another tab isn't quietly saved a second time" {
   expect first.texts(css("dialog footer button")) == ["Cancel", "Add as a new client"]
   expect first.texts(role(:alert)) == ["Harbor Bank has been renamed or removed in another tab."]
 }
+
+test "whatever another tab does, the form adds a client only if its button says so" {
+  (first, second) = (open_sample(), open_sample())
+  second.click("Edit Harbor Bank")
+  second.type("Name", "Harbor")
+  second.click("Save client")
+  first.click("Edit Harbor")
+  first.type("Monthly fee", "5000")
+  presses = each(
+    "Undo",
+    "Clear all",
+    "Clear all, Load the sample",
+    "Edit Harbor, Remove client",
+    "Clear all, Undo",
+    "Use the best month",
+  )
+  for label in presses.split_text(", ") { second.click(label) }
+
+  count = second.count(css(".client"))
+  promised = if first.is_visible("Save client") { count } else { count + 1 }
+  first.click(css("dialog .primary"))
+  expect second.count(css(".client")) == promised
+  expect read(second, ".payment .amount").has("$5,000")
+}
