@@ -96,8 +96,8 @@ pub fn shift_period(months: Int) {
   change_to(next)
 }
 
-// `replacing` is the client's name before this edit. If another tab has removed them since, they're
-// added again.
+// `replacing` is the client's name before this edit. If another tab has renamed or removed them
+// since, this adds a client.
 pub fn put_client(client: Client, replacing: Str?) {
   var next = copy @month
   if replacing is some(name) and next.position_of(name) is some(at) {

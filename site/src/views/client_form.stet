@@ -18,6 +18,7 @@ pub view ClientForm(original: Client?, on.close) {
   })
 
   var problem: Text? = none
+  live is_gone = original is some(client) and plan.month.position_of(client.name) is none
   live title = if original is some(client) { "Edit {client.name}" } else { "New client" }
 
   fn save_edit(change: calls.Edit<Entry>) { save(form_state.typed(change)) }
@@ -73,14 +74,19 @@ pub view ClientForm(original: Client?, on.close) {
         </label>
       </div>
       if @problem is some(problem) { <p class="alert danger" role="alert">{problem}</p> }
+      if original is some(client) and @is_gone {
+        <p class="alert warning" role="alert">
+          "{client.name} has been renamed or removed in another tab."
+        </p>
+      }
       <footer>
-        if original is some(client) {
+        if original is some(client) and not @is_gone {
           <button type="button" class="ghost danger remove" on.click={remove(client.name)}>
             "Remove client"
           </button>
         }
         <button type="button" on.click={on.close()}>"Cancel"</button>
-        <button class="primary">"Save client"</button>
+        <button class="primary">if @is_gone { "Add as a new client" } else { "Save client" }</button>
       </footer>
     </form>
   </dialog.AlertDialog>
