@@ -30,3 +30,12 @@ test "the cost of late money and the currency are hers to choose, and are kept" 
   tab.reload()
   expect month_pay(tab) == "€10,835" and read(tab, ".figure .value")[1] == "€69.46"
 }
+
+test "work on a milestone with no fee is shown as unpaid" {
+  tab = open_sample()
+  tab.click("Edit Paper Moon")
+  tab.type("Fee for milestone 1", "0")
+  tab.click("Save client")
+  expect read(tab, ".hours-legend li")
+    == ["103 h paid", "28 h meetings", "25 h unpaid work", "4 h free"]
+}

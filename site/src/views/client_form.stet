@@ -86,7 +86,9 @@ pub view ClientForm(original: Client?, on.close) {
           </button>
         }
         <button type="button" on.click={on.close()}>"Cancel"</button>
-        <button class="primary">if @is_gone { "Add as a new client" } else { "Save client" }</button>
+        <button class="primary">
+          if @is_gone { "Add as a new client" } else { "Save client" }
+        </button>
       </footer>
     </form>
   </dialog.AlertDialog>
