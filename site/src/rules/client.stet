@@ -97,6 +97,16 @@ pub proof fn every_hour_is_accounted_for(client: Client) {
   claim client.pay_for(client.hours - client.unpaid_work()) == client.pay()
 }
 
+// She can't do less than the paid hours for the same pay, unless a monthly fee has bought them.
+pub proof fn paid_hours_earn_something(client: Client) {
+  spec paid = client.paid_hours()
+  spec are_included = client.deal is :retainer(retainer) and paid <= retainer.included
+  claim if paid > 0 { client.owes(client.hours) > 0 }
+  claim if paid > 0 and not are_included {
+    client.owes(client.meetings + paid - 1) < client.owes(client.hours)
+  }
+}
+
 // The time that it would take to do all the work that they have.
 pub fn Client.most_hours(self) -> Hours { min(@meetings + @deal.offered(), hours_in_longest_month) }
 
