@@ -27,6 +27,7 @@ Pay (deal, client, month and rates):
 - **Hours included in a monthly fee are never billed again.** A client's pay is the fee, plus the extra rate for each hour of work past them.
 - Meetings are unpaid, and count toward neither a milestone nor a fee's included hours.
 - The month's pay is the sum of what each client owes by those rules.
+- Every hour is a meeting, paid work or unpaid work. Dropping the unpaid work costs nothing, and dropping a paid hour as well costs something, unless a monthly fee includes it. A client who pays nothing has no paid hours.
 - Pay is never negative, and more time never pays less.
 - What the next hour earns is exactly what that hour would add to the client's pay, for as long as they have work.
 - The true rate is the pay, less the cost of waiting, over every hour spent, to the nearest cent. Waiting never costs more than the pay.

@@ -39,6 +39,19 @@ pub fn count_finished(milestones: [Milestone], work: Hours) -> Size {
   milestones.size
 }
 
+// Counts the finished milestones, as far as the last one that has a fee.
+fn count_paid(milestones: [Milestone], work: Hours) -> Size {
+  spec finished = count_finished(milestones, work)
+  claim result <= finished
+    and total_fees(milestones[..result]) == total_fees(milestones[..finished])
+  claim result == 0 or milestones[result - 1].fee > 0
+
+  var count = count_finished(milestones, work)
+  while count > 0 and milestones[count - 1].fee == 0 { count -= 1 }
+
+  count
+}
+
 pub fn Retainer.extra_hours(self, work: Hours) -> Hours { max(work - @included, 0) }
 
 pub fn Deal.pay(self, work: Hours) -> Cents {
@@ -58,11 +71,13 @@ pub fn Deal.offered(self) -> Int {
   }
 }
 
-// The part of `work` that some fee or rate pays for.
+// The part of `work` that some fee or rate pays for. A milestone with no fee counts only once a
+// later one has paid.
 pub fn Deal.paid_hours(self, work: Hours) -> Int {
+  if @pay(work) == 0 { return 0 }
   match self {
-    :hourly(hourly) => if hourly.rate == 0 { 0 } else { work }
-    :milestones(milestones) => total_hours(milestones[..count_finished(milestones, work)])
+    :hourly(_) => work
+    :milestones(milestones) => total_hours(milestones[..count_paid(milestones, work)])
     :retainer(retainer) => if retainer.extra_rate == 0 {
       min(work, retainer.included)
     } else {
