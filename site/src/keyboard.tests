@@ -1,5 +1,5 @@
 import test_tabs { css, role, wait }
-import ./reading { open_sample, read }
+import ./reading { open_sample }
 
 with test_tabs
 

@@ -45,7 +45,11 @@ view Schedule(period: Period, expected: List<Payment>) {
 view Timeline(period: Period, payment: Payment, months: List<Intake>) {
   fn percent(days: Day) -> F64 { percent_of(days, months.last()?.last_day else 0) }
 
-  <li class="payment tint-{payment.client.color.name}" data-tip={history(period, payment)}>
+  <li
+    class="payment tint-{payment.client.color.name}"
+    tabindex="0"
+    data-tip={history(period, payment)}
+  >
     <p>
       <b class="when">{day_name(period, payment.arrives())}</b>
       <span class="what">

@@ -10,6 +10,7 @@ pub view HoursBar(month: Month, label: Str) {
       <li
         class="tint-{client.color.name}"
         style.flex-grow={client.hours}
+        tabindex="0"
         data-tip={breakdown(client)}
       >
         <div class="strip">
@@ -21,7 +22,11 @@ pub view HoursBar(month: Month, label: Str) {
       </li>
     }
     if month.free_hours() > 0 {
-      <li style.flex-grow={month.free_hours()} data-tip="{hours(month.free_hours())} free">
+      <li
+        style.flex-grow={month.free_hours()}
+        tabindex="0"
+        data-tip="{hours(month.free_hours())} free"
+      >
         <div class="strip free"></div>
         <p><b>"{month.free_hours()} "</b> <span>"free"</span></p>
       </li>
