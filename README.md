@@ -40,6 +40,7 @@ Hours (month):
 Suggestions (suggestions):
 - **Suggested moves never take promised hours, or exceed the hours in the month.** They change nothing about a client but their hours.
 - Every suggestion makes the month better. The code checks that on every call and drops any that doesn't, and the proof is that none gets past the check.
+- A suggestion's gain, and the promised work that it covers, are exactly the difference that it makes.
 - No arrangement that leaves promised hours alone is better than the best month. If no best month is found, none is better than the month as it is.
 - A single move gives hours to at most one client, and takes them from at most one. A better move comes before a worse one.
 

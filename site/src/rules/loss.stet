@@ -30,6 +30,13 @@ spec fn is_refill(refilled: Month, emptied: Month, hours: Int) -> Bool {
     and every at, client in refilled.clients { client.hours >= emptied.clients[at].hours }
 }
 
+// No other way to refill the time keeps more promises, or as many for more pay.
+spec fn Loss.is_unbeaten(self, hours: Int) -> Bool {
+  every rival: Month {
+    if is_refill(rival, @emptied, hours) { do_as_well(@refilled.clients, rival.clients) }
+  }
+}
+
 pub fn lose(month: Month, at: Size) -> Loss {
   require at < month.clients.size
   claim result.client == month.clients[at] and result.emptied.clients == month.clients.without(at)
@@ -49,12 +56,7 @@ pub fn lose(month: Month, at: Size) -> Loss {
     after == Client { ..before, hours: after.hours } and after.hours >= before.hours
   }
 
-  // No other way to refill the time keeps more promises, or as many for more pay.
-  claim every rival: Month {
-    if is_refill(rival, result.emptied, month.used_hours()) {
-      do_as_well(result.refilled.clients, rival.clients)
-    }
-  }
+  claim result.is_unbeaten(month.used_hours())
 
   // Losing a client never costs more than they paid.
   claim result.cost() <= result.client.pay()
@@ -88,6 +90,15 @@ pub fn lose_biggest(month: Month) -> Loss? {
     month.clients.has(loss.client)
       and (every other in month.clients { other.pay() <= loss.client.pay() })
       and loss.cost() == month.pay() - loss.refilled.pay()
+  }
+
+  // It's that client who has gone, and their hours are refilled as well as they can be.
+  claim if result is some(loss) {
+    (any at, client in month.clients {
+      client == loss.client and loss.emptied.clients == month.clients.without(at)
+    })
+      and is_refill(loss.refilled, loss.emptied, month.used_hours())
+      and loss.is_unbeaten(month.used_hours())
   }
 
   lose(month, try biggest_client(month))

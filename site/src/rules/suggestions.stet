@@ -37,8 +37,13 @@ pub fn Suggestion.gain(self) -> Int { @after.pay() - @before.pay() }
 
 pub fn Suggestion.promised_work_covered(self) -> Int { @before.work_short() - @after.work_short() }
 
-// The figures beside a suggestion show a loss only if they also show a promise that it mends.
+// The figures beside a suggestion are exact, and show a loss only beside a promise that it mends.
 pub proof fn a_suggestion_shows_how_it_helps(suggestion: Suggestion) {
+  spec before = suggestion.before
+  spec after = suggestion.after
+  claim before.pay() + suggestion.gain() == after.pay()
+  claim work_missed(before.clients) - suggestion.promised_work_covered()
+    == work_missed(after.clients)
   claim suggestion.promised_work_covered() >= 0
   claim suggestion.gain() > 0 or suggestion.promised_work_covered() > 0
 }
