@@ -4,6 +4,17 @@ A page on which a freelancer divides a month's hours among clients who pay by th
 
 It's written in Stet, whose pages are experimental. It has only been tried in Chromium.
 
+## Questions for the owner
+
+The brief settles none of these. Each says what the page does today.
+
+- **Which promises go when they can't all be kept?** It keeps the most promised work, whatever that costs. Cut to 100 hours, the sample drops Northlight and its 9 hours of meetings, misses 11 hours of work and pays $8,360. Missing 17 would pay $9,460.
+- **Is a monthly fee owed if its hours aren't worked?** It counts in full, even with no hours. So shorting such a client costs nothing and raises the true rate, and only a badge warns of it. The fee could be prorated.
+- **Who's the biggest of two who pay the same?** It's the one who's listed first, though the other may cost more to lose.
+- **May a refill use hours that were already free?** It doesn't, so it can pass over a milestone that would fit with them.
+- **Should agreed terms lower the true rate?** Only lateness does, so waiting 90 agreed days is free.
+- **Should these be harder to lose?** Escape or a reload drops a half-filled client form. **Replace it** overwrites a saved month for good. The plan from before **Open** or **Clear all** is kept only by Undo. And a browser that's killed can lose its last minute of saves.
+
 ## Using it
 
 Run `stet run`, and open the address that it prints. The page opens on a sample month.
@@ -67,7 +78,7 @@ Here *better* means that more hours of the promised work get done, or as many fo
 ### Checked at run time
 
 - A month that's read from storage is refused if it's overbooked, gives a client more hours than they have work for, or has a number out of range. The page says so, and shows the sample in place of such a plan. Such a saved month stays in storage, and the others are still listed. Unreadable settings are reported too.
-- A client's form is checked as it's saved.
+- A client's form is checked as it's saved. Only the form refuses a name that's taken, or a promise of more work than there is, so storage that's edited by hand can have either.
 - A suggestion is carried out only if the plan is still the month that it was made for.
 
 ### Only tested
@@ -79,7 +90,7 @@ These are compared with slow, plain versions, on generated months of six clients
 
 These rest on examples:
 - The rate on paper, and turning what's typed in the form into a client.
-- All that the page shows and does. Page tests read back its figures, lists and drawings, and try the forms, Undo, two tabs at once, damaged or full storage, a phone's width and random clicking.
+- All that the page shows and does. Page tests read back its figures, lists and drawings, and try the forms, Undo, two tabs at once, damaged or full storage, the keyboard, a phone's width and random clicking.
 
 ## What the brief left open
 
@@ -98,7 +109,7 @@ These rest on examples:
 | In site/src | |
 |-|-|
 | rules/ | The types, the sums and their claims, with no vars or views |
-| rules/proofs/ | The lemmas that show that the search finds the best division |
+| rules/proofs/ | The lemmas that show that the search finds the best division, and that cuts take promised work last |
 | rules/*.tests | The rules' tests, with generated months in fixtures.tests and a plain version of the pay in model.tests |
 | plan.stet, shelf.stet, preferences.stet | The state: the current month, the saved months and the settings |
 | app.stet, views/ | The views, with their styles beside them |
