@@ -47,7 +47,6 @@ proof fn stays_best(earlier: [Share], clients: [Options], budget: Int, share: Sh
     if fits(rival, clients, budget) { share.score.total().is_as_good_as(total_of(rival, clients)) }
   } by {
     rest = budget - rival[last]
-    prove fits(rival[..last], clients[..last], rest)
 
     // The rival does no better with the earlier clients.
     prove earlier[rest].score.total().is_as_good_as(total_of(rival[..last], clients[..last]))
