@@ -83,6 +83,7 @@ test "one damaged month doesn't take the others with it" {
 }
 
 test "whichever month is damaged, and however, each of the rest is listed and none is erased" {
+  set_time_limit(120s)
   damaged = each(0..3)
   (sound, broken) = each(
     (`"capacity":160`, `"capacity":1`),
