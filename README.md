@@ -4,17 +4,6 @@ A page on which a freelancer divides a month's hours among clients who pay by th
 
 It's written in Stet, whose pages are experimental. It has only been tried in Chromium.
 
-## Questions for the owner
-
-The brief settles none of these. Each says what the page does today.
-
-- **Which promises go when they can't all be kept?** It keeps the most promised work, whatever that costs. Cut to 100 hours, the sample drops Northlight and its 9 hours of meetings, misses 11 hours of work and pays $8,360. Missing 17 would pay $9,460.
-- **Is a monthly fee owed if its hours aren't worked?** It counts in full, even with no hours. So shorting such a client costs nothing and raises the true rate, and only a badge warns of it. The fee could be prorated.
-- **Who's the biggest of two who pay the same?** It's the one who's listed first, though the other may cost more to lose.
-- **May a refill use hours that were already free?** It doesn't, so it can pass over a milestone that would fit with them.
-- **Should agreed terms lower the true rate?** Only lateness does, so waiting 90 agreed days is free.
-- **Should these be harder to lose?** Escape or a reload drops a half-filled client form. **Replace it** overwrites a saved month for good. The plan from before **Open** or **Clear all** is kept only by Undo. And a browser that's killed can lose its last minute of saves.
-
 ## Using it
 
 Run `stet run`, and open the address that it prints. The page opens on a sample month.
@@ -97,11 +86,16 @@ These rest on examples:
 - Time is planned in whole hours. A client's meetings come out of their hours first, and the rest is work.
 - Milestones are done in order. Each month stands alone, so for one that's part done, enter the hours that are left.
 - A monthly fee is owed in full, and its included hours count as promised. Extra hours have their own rate, or go unpaid.
-- The time that's promised to a client includes their meetings, so a suggestion takes neither. A shortened month that can't keep every promise keeps the most promised work, even if that drops a client who has long meetings.
-- You can slide below a promise, and the page flags it. Suggestions cover promises first, even at a loss, and then go for the most pay, whenever it arrives.
-- The true rate is the pay, less interest for the days that it's late, over every hour spent. The interest starts at 12% a year, and can be changed.
+- The time that's promised to a client includes their meetings, so a suggestion takes neither. A shortened month that can't keep every promise keeps the most promised work, whatever that costs, and even if it drops a client who has long meetings. Its notice names each client who lost promised work, with the hours of it that this cut took.
+- You can slide below a promise, and a badge says how much of the promised work is missing. The line on how many more hours the month needs includes meetings too. Suggestions cover promises first, even at a loss, and then go for the most pay, whenever it arrives.
+- The true rate is the pay, less interest for the days that it's late, over every hour spent or still owed. Agreed terms don't lower it. The interest starts at 12% a year, and can be changed.
+- In every true rate, a client on a monthly fee counts for at least their meetings and included hours, even if they're given none. The month's rate says how many of its hours are still owed.
 - A monthly fee is invoiced on the first day, and hours on the last. A milestone is invoiced when it's finished, with the work spread evenly. Money arrives after the client's terms and their usual lateness. Payments aren't dated for a month after 9997, since the calendar ends with 9999.
-- The biggest client is the one who pays most. Available work is whatever the other clients still have on offer. A refill covers promises first, as a suggestion does.
+- The biggest client is the one who pays most. Of several, it's the one who costs most to lose after refilling, and only if that ties too is it the first listed.
+- A refill uses only the lost client's hours, on whatever work the other clients still have on offer. It covers promises first, as a suggestion does.
+- The stress test gives two costs for each client. The cost **as planned** is the month's pay less the refilled month's. The cost **at your best** is the pay of your best month with them, less that of your best month without them. Each of those may use all the month's hours, and is the month as it stands if nothing is better. A negative cost is shown as a gain.
+- Deleting a saved month, or saving over it with **Replace it**, gives a notice that offers **Restore**. If the name is taken, the month comes back beside the other, with "(restored)" added.
+- An amount is never split or cut off.
 - Choosing a currency changes the symbol, and converts nothing.
 
 ## The code
