@@ -31,6 +31,14 @@ test "the cost of late money and the currency are hers to choose, and are kept" 
   expect month_pay(tab) == "€10,835" and read(tab, ".figure .value")[1] == "€69.46"
 }
 
+test "a cost of late money that's refused is met with what's allowed" {
+  tab = open_sample()
+  tab.type("Yearly cost of late money", "7.5")
+  tab.press("enter")
+  expect tab.is_visible("Use a whole number from 0 to 100.")
+  expect read(tab, ".figure .value")[1] == "$69.21"
+}
+
 test "work on a milestone with no fee is shown as unpaid" {
   tab = open_sample()
   tab.click("Edit Paper Moon")

@@ -29,6 +29,13 @@ test "a half-typed or impossible number of hours changes nothing" {
   expect client_hours(tab) == "48 27 23 20 14 24" and tab.is_disabled("Undo")
 }
 
+test "a number of hours that's refused is met with what's allowed" {
+  tab = open_sample()
+  set_capacity(tab, each("150.5", "800"))
+  expect tab.is_visible("Use whole hours, from 1 to 744.")
+  expect read(tab, ".hours-legend li")[3] == "4 h free" and tab.is_disabled("Undo")
+}
+
 test "the payment dates follow the month" {
   tab = open_sample()
   tab.click("Previous month")
