@@ -10,6 +10,7 @@ Run `stet run`, and open the address that it prints. The page opens on a sample 
 
 - **Slide** a client's hours. The line above the slider is their pay, and the lock marks what you've promised.
 - **Edit** the clients, or **Clear all** and add your own. Set the month and its hours above the strip.
+- If the month's hours or the cost of late money can't take what you enter, the field goes back, and a notice says what's allowed.
 - Take a **suggested move**, or use **your best month** to rearrange all the unpromised hours at once.
 - **Save month** keeps a copy. **Stress test** lists the copies, takes the biggest client out of each and refills the time. You can try any other client too.
 - Changes to the plan can be undone until the page is reloaded, or another tab changes it.

@@ -1,4 +1,4 @@
-import test_tabs { BrowserTab, css }
+import test_tabs { BrowserTab, becomes_true, css }
 import ./reading { open_sample, read }
 
 with test_tabs
@@ -31,7 +31,7 @@ test "whatever a field refuses, it gives its range and changes nothing" {
     expect field.is_explained(tab) and not tab.has_text(css("body"), "isn't valid")
     expect tab.value(field.label) == value and read(tab, ".figure .value") == figures
     expect tab.stored_keys(:local).is_empty()
-    tab.reload()
+    expect becomes_true(11s, () => not field.is_explained(tab))
   }
 }
 

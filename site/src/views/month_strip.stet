@@ -5,6 +5,7 @@ import widgets/toasts
 import ../plan
 import ../rules/units { SomeHours }
 import ./hours_bar { HoursBar, HoursLegend }
+import ./number_field { NumberField }
 import ./words { hours, money, month_name }
 
 pub view MonthStrip() {
@@ -24,11 +25,12 @@ pub view MonthStrip() {
         </button>
       </div>
       <label class="inline-field">
-        <input
-          inputmode="numeric"
+        <NumberField
           aria-label="Hours in the month"
-          value={plan.month.capacity}
-          on.change={resize(value)}
+          number={plan.month.capacity}
+          narrow={SomeHours.of}
+          rule="Use whole hours, from 1 to 744."
+          on.enter={resize(value)}
         />
         <span>"hours, earning " <b>{money(plan.month.pay())}</b></span>
       </label>

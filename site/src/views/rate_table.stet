@@ -6,6 +6,7 @@ import ../preferences
 import ../rules/client { Client, Color }
 import ../rules/rates { cost_of_waiting, paper_rate, true_rate }
 import ../rules/units { Cents, Percent }
+import ./number_field { NumberField }
 import ./words { hours, money, money_or_dash, percent_of }
 
 data RateRow {
@@ -51,11 +52,12 @@ pub view RateTable() {
       <h2>"What an hour really earns"</h2>
       <label class="inline-field">
         "Waiting for late money costs me"
-        <input
-          inputmode="numeric"
+        <NumberField
           aria-label="Yearly cost of late money"
-          value={preferences.interest}
-          on.change={preferences.set_interest(value)}
+          number={preferences.interest}
+          narrow={Percent.of}
+          rule="Use a whole number from 0 to 100."
+          on.enter={preferences.set_interest(value)}
         />
         "% a year"
       </label>
