@@ -24,3 +24,15 @@ test "a field's message doesn't push the others aside" {
   expect tab.count(css(".field-error")) == 1
   expect tab.bounding_box("Fee for milestone 2").x == tab.bounding_box("Fee for milestone 1").x
 }
+
+test "a fee with cents is paid on one line" {
+  tab = open_sample()
+  tab.resize(each(1280, 360), 740)
+  pay = css(".client.tint-blue .pay")
+  one_line = tab.bounding_box(pay).height
+  tab.click("Edit Harbor Bank")
+  tab.type("Monthly fee", "12345.50")
+  tab.click("Save client")
+  expect tab.texts(pay) == ["$12,345.50"] and tab.bounding_box(pay).height == one_line
+  expect not tab.overflows_horizontally(pay) and not tab.overflows_horizontally(css("html"))
+}
