@@ -1,5 +1,7 @@
 // Helpers for the page tests.
+import json
 import test_tabs { BrowserTab, css, open_tab, role }
+import ./rules/month { Month }
 
 pub const not_saved_notice = "Your changes couldn't be saved on this device. Dismiss"
 
@@ -8,6 +10,12 @@ pub fn not_kept_warning(what: Str) -> Text {
 }
 
 pub fn open_sample() -> BrowserTab { open_tab("/") }
+
+pub fn open_month(month: Month) -> BrowserTab {
+  tab = open_sample()
+  tab.store(:local, "plan", json.encode(month))
+  tab
+}
 
 // The texts of whatever matches, with every space as a plain one.
 pub fn read(tab: BrowserTab, selector: Str) -> List<Text> {

@@ -2,7 +2,8 @@
 import ../plan
 import ../rules/cash { Charge, Day, Intake, Payment, intakes, payments }
 import ../rules/units { Period }
-import ./words { day_name, hours, money, percent_of, short_month_name }
+import ./amount { Amount }
+import ./words { day_name, hours, percent_of, short_month_name }
 
 pub view Arrivals() {
   <section class="card arrivals">
@@ -25,7 +26,7 @@ view Schedule(period: Period, expected: List<Payment>) {
       for intake in @months {
         <div>
           <dt>{short_month_name(period, intake.period)}</dt>
-          <dd>{money(intake.amount)}</dd>
+          <dd><Amount cents={intake.amount}/></dd>
         </div>
       }
     </dl>
@@ -55,7 +56,7 @@ view Timeline(period: Period, payment: Payment, months: List<Intake>) {
       <span class="what">
         "{payment.client.name} " <span class="muted">{describe(payment.invoice.charge)}</span>
       </span>
-      <b class="amount">{money(payment.amount())}</b>
+      <b class="amount"><Amount cents={payment.amount()}/></b>
     </p>
     <div class="timeline" role="img" aria-label={history(period, payment)}>
       for month in months {

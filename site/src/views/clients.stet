@@ -7,6 +7,7 @@ import ../rules/client { Client }
 import ../rules/deal { Deal }
 import ../rules/rates { true_rate }
 import ../rules/units { Hours }
+import ./amount { Amount }
 import ./client_form { ClientForm }
 import ./pay_slider { PaySlider }
 import ./words { hours, money }
@@ -106,16 +107,19 @@ view ClientRow(at: Size, client: Client, reach: Hours, on.edit) {
     </div>
     <div class="outlook">
       <p class="next-hour">
-        <b>"Next hour {money(client.next_hour().earns())}. "</b>{explain_next_hour(client)}
+        <b>"Next hour " <Amount cents={client.next_hour().earns()}/> ". "</b>
+        <NextHourNote client={client}/>
       </p>
       if client.hours_short() > 0 {
         <p class="badge danger">"{hours(client.hours_short())} short of your promise"</p>
       }
     </div>
     <div class="earnings">
-      <p class="pay">{money(client.pay())}</p>
+      <p class="pay"><Amount cents={client.pay()}/></p>
       <p>"for " <b>{hours(client.hours)}</b></p>
-      if true_rate([client], preferences.interest) is some(rate) { <p>"{money(rate)}/h true"</p> }
+      if true_rate([client], preferences.interest) is some(rate) {
+        <p><Amount cents={rate}/> "/h true"</p>
+      }
     </div>
   </li>
 }
@@ -133,7 +137,7 @@ fn describe_habit(client: Client) -> Text {
   "Pays {client.days_late.with_noun("day", "days")} late"
 }
 
-fn explain_next_hour(client: Client) -> Text {
+view NextHourNote(client: Client) {
   match client.next_hour() {
     :no_more_work => "They have no more work this month."
     :meeting => "It goes to unpaid meetings."
@@ -141,7 +145,8 @@ fn explain_next_hour(client: Client) -> Text {
     :billed(0) => "They don't pay for more hours."
     :billed(_) => "They have {hours(client.most_hours() - client.hours)} more at that rate."
     :finishes(milestone) => "It finishes {milestone.name}."
-    :toward(milestone, left) =>
-      "{hours(left)} more finishes {milestone.name}, for {money(milestone.fee)}."
+    :toward(milestone, left) => {
+      "{hours(left)} more finishes {milestone.name}, for " <Amount cents={milestone.fee}/> "."
+    }
   }
 }

@@ -3,17 +3,16 @@ import ../plan
 import ../preferences
 import ../rules/loss { lose_biggest }
 import ../rules/rates { true_rate }
-import ./words { hours, money, money_or_dash }
+import ../rules/units { Cents }
+import ./amount { Amount }
+import ./words { hours }
 
 pub view Figures() {
   <dl class="figures">
-    <Figure label="The month pays" value={money(plan.month.pay())}>
+    <Figure label="The month pays" cents={plan.month.pay()}>
       "from {plan.month.clients.count(it => it.pay() > 0).with_noun("client", "clients")}"
     </Figure>
-    <Figure
-      label="True hourly rate"
-      value={money_or_dash(true_rate(plan.month.clients, preferences.interest))}
-    >
+    <Figure label="True hourly rate" cents={true_rate(plan.month.clients, preferences.interest)}>
       "over all {hours(plan.month.used_hours())}, paid or not"
     </Figure>
     <BestNextHour/>
@@ -25,7 +24,7 @@ view BestNextHour() {
   live best =
     plan.month.clients.filter(it => it.next_hour().earns() > 0).max_by(it => it.next_hour().earns())
 
-  <Figure label="Best next hour" value={money(@best?.next_hour().earns() else 0)}>
+  <Figure label="Best next hour" cents={@best?.next_hour().earns() else 0}>
     match @best {
       none => "no single hour would add to your pay"
       some(client) if plan.month.free_hours() == 0 => "with {client.name}, if you free one"
@@ -37,10 +36,7 @@ view BestNextHour() {
 view BiggestRisk() {
   live loss = lose_biggest(plan.month)
 
-  <Figure
-    label="Cost of losing your biggest"
-    value={money_or_dash(@loss.map(it => max(it.cost(), 0)))}
-  >
+  <Figure label="Cost of losing your biggest" cents={@loss.map(it => max(it.cost(), 0))}>
     if @loss is some(loss) {
       "{loss.client.name}, after refilling the time"
     } else {
@@ -49,10 +45,10 @@ view BiggestRisk() {
   </Figure>
 }
 
-pub view Figure(label: Str, value: Str, children: view()) {
+pub view Figure(label: Str, cents: Cents?, is_signed: Bool = false, children: view()) {
   <div class="figure">
     <dt>{label}</dt>
-    <dd class="value">{value}</dd>
+    <dd class="value"><Amount cents={cents} is_signed={is_signed}/></dd>
     <dd class="muted">children()</dd>
   </div>
 }

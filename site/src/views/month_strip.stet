@@ -4,9 +4,10 @@ import locale
 import widgets/toasts
 import ../plan
 import ../rules/units { SomeHours }
+import ./amount { Amount }
 import ./hours_bar { HoursBar, HoursLegend }
 import ./number_field { NumberField }
-import ./words { hours, money, month_name }
+import ./words { hours, month_name }
 
 pub view MonthStrip() {
   <section class="card month full">
@@ -32,7 +33,7 @@ pub view MonthStrip() {
           rule="Use whole hours, from 1 to 744."
           on.enter={resize(value)}
         />
-        <span>"hours, earning " <b>{money(plan.month.pay())}</b></span>
+        <span>"hours, earning " <b><Amount cents={plan.month.pay()}/></b></span>
       </label>
       <HoursLegend month={plan.month}/>
     </header>

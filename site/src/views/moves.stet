@@ -2,7 +2,8 @@
 import locale
 import ../plan
 import ../rules/suggestions { Change, Suggestion, best_month, changes_between, single_moves }
-import ./words { hours, money, signed_hours, signed_money }
+import ./amount { Amount }
+import ./words { hours, signed_hours }
 
 const moves_shown = 3
 
@@ -47,7 +48,9 @@ view BestMonth(best: Suggestion) {
     <div>
       <h3>"Your best month"</h3>
       <p>
-        "Pays {money(best.after.pay())} in {hours(best.after.used_hours())}.{promise_note(best)}"
+        "Pays "
+        <Amount cents={best.after.pay()}/>
+        " in {hours(best.after.used_hours())}.{promise_note(best)}"
       </p>
     </div>
     <Gain suggestion={best}/>
@@ -66,7 +69,7 @@ view BestMonth(best: Suggestion) {
 
 view Gain(suggestion: Suggestion) {
   <strong class="gain" class.success={suggestion.gain() > 0}>
-    {signed_money(suggestion.gain())}
+    <Amount cents={suggestion.gain()} is_signed/>
   </strong>
 }
 

@@ -2,7 +2,8 @@
 // steps up at each milestone and slopes wherever hours are billed.
 import icons { Icon }
 import ../rules/client { Client }
-import ../rules/units { Hours }
+import ../rules/units { Cents, Hours }
+import ./amount { Amount }
 import ./words { hours, money, percent_of }
 
 // `reach` is as far as the month's free hours would go.
@@ -43,39 +44,55 @@ pub view PaySlider(client: Client, reach: Hours, on.slide: Int, on.release) {
     />
     <ol class="stretches">
       for at, stretch in stretches(client) key at {
-        <li
-          style.width="{percent(stretch.hours)}%"
-          data-tip="{stretch.label}, {hours(stretch.hours)}"
-        >
-          <span>{stretch.label}</span>
-        </li>
+        <StretchLabel stretch={stretch} width={percent(stretch.hours)}/>
       }
     </ol>
   </div>
 }
 
-data Stretch { label: Text, hours: Int }
+// Its label is a price, if it has one, between two texts.
+data Stretch { before: Text = "", price: Cents? = none, after: Text = "", hours: Int }
+
+view StretchLabel(stretch: Stretch, width: F64) {
+  live price = stretch.price.map(it => money(it)) else ""
+
+  <li
+    style.width="{width}%"
+    data-tip="{stretch.before}{@price}{stretch.after}, {hours(stretch.hours)}"
+  >
+    <span>
+      {stretch.before}
+      if stretch.price is some(cents) { <Amount cents={cents}/> }
+      {stretch.after}
+    </span>
+  </li>
+}
 
 fn stretches(client: Client) -> List<Stretch> {
   work: List<Stretch> = match client.deal {
-    :hourly(hourly) => [Stretch { label: "{money(hourly.rate)} an hour", hours: hourly.offered }]
+    :hourly(hourly) => [Stretch { price: hourly.rate, after: " an hour", hours: hourly.offered }]
     :milestones(all) =>
-      all.map(it => Stretch { label: "{it.name} {money(it.fee)}", hours: it.hours })
+      all.map(it => Stretch { before: "{it.name} ", price: it.fee, hours: it.hours })
     :retainer(retainer) => {
       extra = if retainer.extra_rate == 0 {
-        "Unpaid extras"
+        Stretch { before: "Unpaid extras", hours: retainer.extra_offered }
       } else {
-        "{money(retainer.extra_rate)}/h"
+        Stretch { price: retainer.extra_rate, after: "/h", hours: retainer.extra_offered }
       }
 
       [
-        Stretch { label: "Included in the {money(retainer.fee)} fee", hours: retainer.included },
-        Stretch { label: extra, hours: retainer.extra_offered },
+        Stretch {
+          before: "Included in the ",
+          price: retainer.fee,
+          after: " fee",
+          hours: retainer.included,
+        },
+        extra,
       ]
     }
   }
 
-  ([Stretch { label: "Meetings", hours: client.meetings }] + work).filter(it => it.hours > 0)
+  ([Stretch { before: "Meetings", hours: client.meetings }] + work).filter(it => it.hours > 0)
 }
 
 // The pay at each hour up to `end`, as points. Nothing is at 100, and the client's most is at 0.

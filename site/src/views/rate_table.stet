@@ -6,8 +6,9 @@ import ../preferences
 import ../rules/client { Client, Color }
 import ../rules/rates { cost_of_waiting, paper_rate, true_rate }
 import ../rules/units { Cents, Percent }
+import ./amount { Amount }
 import ./number_field { NumberField }
-import ./words { hours, money, money_or_dash, percent_of }
+import ./words { hours, percent_of }
 
 data RateRow {
   name: Text,
@@ -75,11 +76,11 @@ pub view RateTable() {
 view Cell(row: RateRow, field: Str, top_rate: Cents) {
   match field {
     "name" => <span class="tint-{row.color.name}"><i class="dot"></i>{row.name}</span>
-    "paper_rate" => "{money_or_dash(row.paper_rate)}"
+    "paper_rate" => <Amount cents={row.paper_rate}/>
     "meetings" => "{hours(row.meetings)}"
     "unpaid_work" => "{hours(row.unpaid_work)}"
-    "waiting" => "{money(row.waiting)}"
-    "true_rate" => <b>{money_or_dash(row.true_rate)}</b>
+    "waiting" => <Amount cents={row.waiting}/>
+    "true_rate" => <b><Amount cents={row.true_rate}/></b>
     else => <RateBar row={row} top_rate={top_rate}/>
   }
 }

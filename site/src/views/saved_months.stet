@@ -7,8 +7,9 @@ import ../rules/loss { lose_biggest }
 import ../rules/month { Month }
 import ../rules/rates { true_rate }
 import ../shelf { SavedMonth }
-import ./stress_test { StressTest, verdict }
-import ./words { money, month_name }
+import ./amount { Amount }
+import ./stress_test { StressTest, Verdict }
+import ./words { month_name }
 
 const plan_title = "The current plan"
 
@@ -91,11 +92,13 @@ view Summary(title: Str, month: Month, ...button) {
 
   <button class="plain summary" ...>
     <b>{title}</b>
-    <span class="pay">{money(month.pay())}</span>
+    <span class="pay"><Amount cents={month.pay()}/></span>
     <small class="muted">
       {month_name(month.period)}
-      if true_rate(month.clients, preferences.interest) is some(rate) { " · {money(rate)}/h true" }
+      if true_rate(month.clients, preferences.interest) is some(rate) {
+        " · " <Amount cents={rate}/> "/h true"
+      }
     </small>
-    if @loss is some(loss) { <small class="verdict">{verdict(loss)}</small> }
+    if @loss is some(loss) { <small class="verdict"><Verdict loss={loss}/></small> }
   </button>
 }

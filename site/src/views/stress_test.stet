@@ -3,6 +3,7 @@ import ../rules/loss { Loss, biggest_client, lose }
 import ../rules/month { Month }
 import ../rules/suggestions { best_month, changes_between }
 import ../rules/units { Cents, divide_rounded }
+import ./amount { Amount }
 import ./figures { Figure }
 import ./hours_bar { HoursBar }
 import ./words { hours, money, percent_of, signed_hours, signed_money }
@@ -29,18 +30,16 @@ pub view StressTest(month: Month, title: Str) {
 view Outcome(month: Month, title: Str, loss: Loss) {
   <section class="card outcome">
     <p class="muted">{title}</p>
-    <h2>{verdict(loss)}</h2>
+    <h2><Verdict loss={loss}/></h2>
     <dl class="figures">
-      <Figure label="As planned" value={money(month.pay())}>
-        "for {hours(month.used_hours())}"
-      </Figure>
-      <Figure label="Lost" value={signed_money(-loss.client.pay())}>
+      <Figure label="As planned" cents={month.pay()}>"for {hours(month.used_hours())}"</Figure>
+      <Figure label="Lost" cents={-loss.client.pay()} is_signed>
         "{divide_rounded(100 * loss.client.pay(), max(month.pay(), 1))}% of the month"
       </Figure>
-      <Figure label="Won back" value={signed_money(loss.recovered())}>
+      <Figure label="Won back" cents={loss.recovered()} is_signed>
         "in {hours(loss.client.hours - loss.idle_hours())} of their {hours(loss.client.hours)}"
       </Figure>
-      <Figure label="You'd earn" value={money(loss.refilled.pay())}>
+      <Figure label="You'd earn" cents={loss.refilled.pay()}>
         "for {hours(loss.refilled.used_hours())}"
       </Figure>
     </dl>
@@ -59,17 +58,24 @@ view Caveat(month: Month) {
 
   if @missed > 0 {
     <p class="muted caveat">
-      "Suggested moves would add {money(@missed)} to this month without losing anyone. "
+      "Suggested moves would add "
+      <Amount cents={@missed}/>
+      " to this month without losing anyone. "
       "Until you make them, a client can look cheaper to lose than they are."
     </p>
   }
 }
 
-pub fn verdict(loss: Loss) -> Text {
+pub view Verdict(loss: Loss) {
   (name, cost) = (loss.client.name, loss.cost())
-  if cost > 0 { return "Losing {name} would cost {money(cost)}" }
-  if cost == 0 { return "Losing {name} would cost nothing" }
-  "Other work would beat {name} by {money(-cost)}"
+
+  if cost > 0 {
+    "Losing {name} would cost " <Amount cents={cost}/>
+  } else if cost == 0 {
+    "Losing {name} would cost nothing"
+  } else {
+    "Other work would beat {name} by " <Amount cents={-cost}/>
+  }
 }
 
 view Refill(loss: Loss) {
@@ -77,7 +83,7 @@ view Refill(loss: Loss) {
     for at, change in changes_between(loss.emptied, loss.refilled) key at {
       <li class="tint-{change.after.color.name}">
         <i class="dot"></i>"{change.after.name} {signed_hours(change.hours())}, "
-        <b>{signed_money(change.after.pay() - change.before.pay())}</b>
+        <b><Amount cents={change.after.pay() - change.before.pay()} is_signed/></b>
       </li>
     }
     if loss.idle_hours() > 0 {
@@ -118,7 +124,8 @@ view Risk(loss: Loss, top_pay: Cents, ...button) {
       <span class="pale" style.width="{percent_of(loss.client.pay() - @gone, top_pay)}%"></span>
     </span>
     <b>
-      if loss.cost() >= 0 { "costs {money(loss.cost())}" } else { "gains {money(-loss.cost())}" }
+      if loss.cost() >= 0 { "costs " } else { "gains " }
+      <Amount cents={loss.cost().abs()}/>
     </b>
   </button>
 }

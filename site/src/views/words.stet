@@ -14,8 +14,6 @@ pub fn money(amount: Cents) -> Text {
   )
 }
 
-pub fn money_or_dash(amount: Cents?) -> Text { amount.map(it => money(it)) else "–" }
-
 // The space is one that doesn't break.
 pub fn hours(count: Int) -> Text { "{count}\u{a0}h" }
 
