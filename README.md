@@ -96,7 +96,7 @@ These rest on examples:
 - A refill uses only the lost client's hours, on whatever work the other clients still have on offer. It covers promises first, as a suggestion does.
 - The stress test gives two costs for each client. The cost **as planned** is the month's pay less the refilled month's. The cost **at your best** is the pay of your best month with them, less that of your best month without them. Each of those may use all the month's hours, and is the month as it stands if nothing is better. A negative cost is shown as a gain.
 - Deleting a saved month, or saving over it with **Replace it**, gives a notice that offers **Restore**. If the name is taken, the month comes back beside the other, with "(restored)" added.
-- An amount is never split or cut off.
+- An amount is never split or cut off. A label under a slider is left out if its price doesn't fit, and its tooltip still has it.
 - Choosing a currency changes the symbol, and converts nothing.
 
 ## The code

@@ -28,10 +28,13 @@ h3 { font: 600 1rem / 1.3 var(--font-sans); }
 }
 .card { min-width: 0; padding: 1rem 1.2rem; border-radius: 14px; overflow-wrap: anywhere; }
 .card > header { margin-bottom: 0.7rem; }
-.figures { display: grid; grid-template-columns: repeat(4, 1fr); gap: 1rem; margin: 1.1rem 0; }
+
+/* There are four to a row, or two on a phone, and fewer if their amounts need the room. */
+.figures { display: flex; flex-wrap: wrap; gap: 1rem; margin: 1.1rem 0; }
+.figure { flex: 1 1 20%; }
 
 @media (max-width: 44rem) {
-  .figures { grid-template-columns: 1fr 1fr; }
+  .figure { flex-basis: 40%; }
   .card { padding: 0.8rem; }
 }
 

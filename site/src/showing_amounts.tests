@@ -63,3 +63,13 @@ test "no amount is split or cut off, whatever its size and the window's" {
     }
   }
 }
+
+test "a slider keeps its length while its client's pay grows" {
+  tab = open_month(month_at(12_345_50))
+  tab.resize(1280, 800)
+  width = tab.bounding_box("Hours for Otto Cycles").width
+  for hours in [0, 2, 26, 27] {
+    tab.type("Hours for Otto Cycles", "{hours}")
+    expect tab.bounding_box("Hours for Otto Cycles").width == width
+  }
+}

@@ -36,7 +36,7 @@ pub view Clients() {
     } else {
       <Hint is_full={plan.month.free_hours() == 0}/>
     }
-    <ul class="clients">
+    <ul class="clients" style.--widest-pay="{longest_pay(plan.month.clients)}ch">
       for at, client in plan.month.clients key at {
         <ClientRow
           at={at}
@@ -52,6 +52,13 @@ pub view Clients() {
     :adding => <ClientForm original={none} on.close={@open_form = :closed}/>
     :editing(client) => <ClientForm original={client} on.close={@open_form = :closed}/>
   }
+}
+
+// The characters in the most that any of them could pay, with cents. The pay always has that much
+// room, so that a slider doesn't change its length in the middle of a drag.
+fn longest_pay(clients: [Client]) -> Int {
+  most = clients.map(it => it.pay_for(it.most_hours())).max() else 0
+  money(most / 100 * 100 + 99).char_count()
 }
 
 fn clear_all() {

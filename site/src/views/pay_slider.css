@@ -49,18 +49,13 @@ input::-moz-range-thumb {
 input { --halo: 0 1px 4px #0005; }
 input:focus-visible { --halo: 0 0 0 2px var(--card), 0 0 0 4px var(--foreground); }
 
-.stretches { display: flex; margin: 5px 0 0; padding: 0; overflow: hidden; list-style: none; }
-.stretches li {
-  flex: none;
-  container-type: inline-size;
-  margin: 0;
-  border-left: 1px solid var(--input);
-  overflow: hidden;
-  color: var(--muted-foreground);
-  font-size: 0.7rem;
-  line-height: 1.25;
-  text-indent: 4px;
-  text-overflow: ellipsis;
-  white-space: nowrap;
-}
-@container (max-width: 2.2rem) { .stretches span { display: none; } }
+.stretches { display: flex; margin: 5px 0 0; padding: 0; overflow: hidden; font-size: 0.7rem; list-style: none; }
+.stretches li { flex: none; container-type: inline-size; margin: 0; border-left: 1px solid var(--input); }
+.stretches span { display: flex; padding: 0 2px 0 4px; color: var(--muted-foreground); font-size: 0.7rem; line-height: 1.25; }
+.stretches small { font: inherit; white-space: pre; }
+.words { overflow: hidden; text-overflow: ellipsis; }
+
+/* A label's first words are cut short, but never its price. If that doesn't fit, the label goes.
+   A container query can't read a variable, so the width that's needed gets to it as one em. */
+.stretches li { font-size: calc(var(--ending-width) + 8px); }
+@container (max-width: 2.2rem) or (max-width: 1em) { .stretches span { display: none; } }

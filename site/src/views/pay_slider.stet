@@ -50,20 +50,20 @@ pub view PaySlider(client: Client, reach: Hours, on.slide: Int, on.release) {
   </div>
 }
 
-// Its label is a price, if it has one, between two texts.
+// `before` and `after` are its label's words on either side of the price.
 data Stretch { before: Text = "", price: Cents? = none, after: Text = "", hours: Int }
 
 view StretchLabel(stretch: Stretch, width: F64) {
-  live price = stretch.price.map(it => money(it)) else ""
+  live ending = stretch.price.map(it => money(it) + stretch.after) else ""
 
   <li
     style.width="{width}%"
-    data-tip="{stretch.before}{@price}{stretch.after}, {hours(stretch.hours)}"
+    style.--ending-width="{@ending.char_count()}ch"
+    data-tip="{stretch.before}{@ending}, {hours(stretch.hours)}"
   >
     <span>
-      {stretch.before}
-      if stretch.price is some(cents) { <Amount cents={cents}/> }
-      {stretch.after}
+      <small class="words">{stretch.before}</small>
+      if stretch.price is some(cents) { <small><Amount cents={cents}/>{stretch.after}</small> }
     </span>
   </li>
 }

@@ -75,7 +75,7 @@ pub view RateTable() {
 
 view Cell(row: RateRow, field: Str, top_rate: Cents) {
   match field {
-    "name" => <span class="tint-{row.color.name}"><i class="dot"></i>{row.name}</span>
+    "name" => <span class="name tint-{row.color.name}"><i class="dot"></i>{row.name}</span>
     "paper_rate" => <Amount cents={row.paper_rate}/>
     "meetings" => "{hours(row.meetings)}"
     "unpaid_work" => "{hours(row.unpaid_work)}"

@@ -7,12 +7,14 @@ h3 { margin: 1rem 0 0.35rem; font-size: 0.82rem; }
 .refill { display: flex; flex-wrap: wrap; gap: 0.4rem; margin: 0.9rem 0 0; padding: 0; list-style: none; }
 .refill li { margin: 0; padding: 0.3rem 0.7rem; border-radius: 1rem; background: var(--paper); font-size: 0.82rem; }
 
+/* The rows share their columns, so that the bars keep one scale however wide an amount is. */
+.risks { display: grid; grid-template-columns: minmax(0, 9.5rem) minmax(2rem, 1fr) auto; column-gap: 0.6rem; }
 .risk {
   display: grid;
-  grid-template-columns: minmax(0, 9rem) minmax(2rem, 1fr) 6.5rem;
+  grid-column: 1 / -1;
+  grid-template-columns: subgrid;
   align-items: center;
   gap: 0.6rem;
-  width: 100%;
   padding: 0.5rem;
   border-radius: 8px;
   text-align: left;

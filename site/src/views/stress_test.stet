@@ -6,7 +6,7 @@ import ../rules/units { Cents, divide_rounded }
 import ./amount { Amount }
 import ./figures { Figure }
 import ./hours_bar { HoursBar }
-import ./words { hours, money, percent_of, signed_hours, signed_money }
+import ./words { hours, percent_of, signed_hours }
 
 pub view StressTest(month: Month, title: Str) {
   var chosen_name = ""
@@ -103,14 +103,16 @@ view Risks(losses: List<Loss>, chosen: Str, on.choose: Text) {
         <li><i class="pale"></i>"won back with other work"</li>
       </ul>
     </header>
-    for at, loss in losses.sorted_by(it => -it.client.pay()) key at {
-      <Risk
-        loss={loss}
-        top_pay={@top_pay}
-        aria-pressed={loss.client.name == chosen}
-        on.click={on.choose(loss.client.name)}
-      />
-    }
+    <div class="risks">
+      for at, loss in losses.sorted_by(it => -it.client.pay()) key at {
+        <Risk
+          loss={loss}
+          top_pay={@top_pay}
+          aria-pressed={loss.client.name == chosen}
+          on.click={on.choose(loss.client.name)}
+        />
+      }
+    </div>
   </section>
 }
 

@@ -1,0 +1,1 @@
+data { white-space: nowrap; }
