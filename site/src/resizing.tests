@@ -21,6 +21,36 @@ test "a month that's too short for her promises says by how much" {
   expect read(tab, ".settled")[0].starts_with("You've promised 20 h more than the month has.")
 }
 
+test "a cut names the promised work that it took, and the badges leave out meetings too" {
+  tab = open_sample()
+  set_capacity(tab, "100")
+  expect client_hours(tab) == "48 17 0 14 14 7" and month_pay(tab) == "$8,360"
+  expect read(tab, ".toast")[0].contains(
+    "23 h from Northlight Labs. That took 10 h of promised work from Northlight Labs and 1 h from Fern & Field."
+  )
+  expect read(tab, ".client .badge") == ["10 h short of your promise", "1 h short of your promise"]
+}
+
+test "a cut that keeps every promise names none" {
+  tab = open_sample()
+  set_capacity(tab, "120")
+  expect read(tab, ".toast")[0].contains("To fit")
+    and not read(tab, ".toast")[0].contains("promise")
+  expect read(tab, ".client .badge").is_empty()
+}
+
+test "a cut isn't blamed for promised work that was already missing" {
+  tab = open_sample()
+  tab.type("Hours for Northlight Labs", "15")
+  set_capacity(tab, "114")
+  expect client_hours(tab) == "48 17 15 13 14 7"
+  expect read(tab, ".toast")[0].contains("That took 2 h of promised work from Fern & Field.")
+  set_capacity(tab, "113")
+  expect read(tab, ".toast")
+    .any(it => it.contains("That took 1 h of promised work from Fern & Field."))
+  expect read(tab, ".client .badge") == ["4 h short of your promise", "3 h short of your promise"]
+}
+
 test "a half-typed or impossible number of hours changes nothing" {
   tab = open_sample()
   tab.type("Hours in the month", "1")

@@ -131,12 +131,6 @@ pub fn Client.promised_hours(self) -> Int {
 // The part of their hours that's promised, and so can't be taken.
 pub fn Client.reserved_hours(self) -> Hours { min(@hours, @promised_hours()) }
 
-pub fn Client.hours_short(self) -> Int {
-  claim result == max(@promised_hours() - @hours, 0)
-
-  @promised_hours() - @reserved_hours()
-}
-
 // The promised work that they'd go without, if they had `hours` of her time. Meetings deliver none
 // of it. It calls none of the code that it checks.
 pub spec fn Client.misses(self, hours: Int) -> Int {

@@ -24,5 +24,5 @@ test "the last included hour is free, and the one after it is billed" {
 test "a promise brings its meetings with it, and a monthly fee's hours are promised" {
   expect Client { ..hourly(50, 10), meetings: 2 }.promised_hours() == 0
   expect Client { ..hourly(50, 10, promised: 4), meetings: 2 }.promised_hours() == 6
-  expect Client { ..retained(900, 10, 80, hours: 5), meetings: 2 }.hours_short() == 7
+  expect Client { ..retained(900, 10, 80), meetings: 2 }.work_short(5) == 7
 }

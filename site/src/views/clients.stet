@@ -117,8 +117,9 @@ view ClientRow(at: Size, client: Client, reach: Hours, on.edit) {
         <b>"Next hour " <Amount cents={client.next_hour().earns()}/> ". "</b>
         <NextHourNote client={client}/>
       </p>
-      if client.hours_short() > 0 {
-        <p class="badge danger">"{hours(client.hours_short())} short of your promise"</p>
+      short = client.work_short(client.hours)
+      if short > 0 {
+        <p class="badge danger">"{hours(short)} short of your promise"</p>
       }
     </div>
     <div class="earnings">

@@ -3,6 +3,7 @@ import icons { Icon }
 import locale
 import widgets/toasts
 import ../plan
+import ../rules/suggestions { Change }
 import ../rules/units { SomeHours }
 import ./amount { Amount }
 import ./hours_bar { HoursBar, HoursLegend }
@@ -42,8 +43,19 @@ pub view MonthStrip() {
 }
 
 fn resize(capacity: SomeHours) {
-  cuts = plan.resize(capacity).map(it => "{hours(-it.hours())} from {it.after.name}")
-  if not cuts.is_empty() {
-    toasts.show("To fit, this took {locale.list(cuts)}.", duration: 10s)
+  cuts = plan.resize(capacity)
+  if cuts.is_empty() { return }
+  taken = cuts.map(it => "{hours(-it.hours())} from {it.after.name}")
+  toasts.show("To fit, this took {locale.list(taken)}.{promise_note(cuts)}", duration: 10s)
+}
+
+fn promise_note(cuts: [Change]) -> Text {
+  broken = cuts.filter(it => it.promised_work_taken() > 0)
+  var taken = List<Text>()
+  for at, cut in broken.sorted_by(it => -it.promised_work_taken()) {
+    of_what = if at == 0 { " of promised work" } else { "" }
+    taken.push("{hours(cut.promised_work_taken())}{of_what} from {cut.after.name}")
   }
+
+  if taken.is_empty() { "" } else { " That took {locale.list(taken)}." }
 }
