@@ -31,7 +31,8 @@ Pay (deal, client, month and rates):
 - Every hour is a meeting, paid work or unpaid work. Dropping the unpaid work costs nothing, and dropping a paid hour as well costs something, unless a monthly fee includes it. A client who pays nothing has no paid hours.
 - Pay is never negative, and more time never pays less.
 - What the next hour earns is exactly what that hour would add to the client's pay, for as long as they have work.
-- The true rate is the pay, less the cost of waiting, over every hour spent, to the nearest cent. Waiting never costs more than the pay.
+- The true rate is the pay, less the cost of waiting, over every hour spent or still owed, to the nearest cent. Waiting never costs more than the pay.
+- Giving a client on a monthly fee less time than their meetings and included hours leaves their true rate, and the month's, what it would be with exactly that time.
 
 Hours (month):
 - No slide, edit or refill leaves a month with more hours than it has.

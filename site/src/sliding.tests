@@ -37,6 +37,30 @@ test "only the hours past a monthly fee are billed, and falling short of it is f
   expect month_pay(tab) == "$10,975" and tab.count(css(".client .badge")) == 0
 }
 
+test "shorting a monthly fee raises no true rate, and the month says what's still owed" {
+  tab = open_sample()
+  for (hours, owed, free) in [(47, "1 is", 5), (1, "47 are", 51), (0, "48 are", 52)] {
+    tab.type("Hours for Harbor Bank", "{hours}")
+    expect read(tab, ".tint-blue .earnings p") == ["$4,800", "for {hours} h", "$99.67/h true"]
+    expect read(tab, ".rates tr:has(.tint-blue) b") == ["$99.67"]
+    expect read(tab, ".figure .value")[..2] == ["$10,835", "$69.21"]
+    expect read(tab, ".figure .muted")[1] == "over 156 h, of which {owed} still owed"
+    expect read(tab, ".hours-legend li")[3] == "{free} h free"
+  }
+
+  tab.click("Save month")
+  tab.click("Save")
+  expect read(tab, ".summary .muted")
+    == ["March 2027 · $69.21/h true", "March 2027 · $69.21/h true"]
+}
+
+test "nothing is owed once a monthly fee's hours are given" {
+  tab = open_sample()
+  tab.type("Hours for Harbor Bank", "52")
+  expect read(tab, ".tint-blue .earnings p") == ["$5,080", "for 52 h", "$97.37/h true"]
+  expect read(tab, ".figure:nth-child(2) dd") == ["$69.22", "over all 160 h, paid or not"]
+}
+
 test "a slider stops when the month is full, however often it's pushed" {
   tab = open_sample()
   for _ in 0..2 {

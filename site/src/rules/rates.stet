@@ -15,16 +15,52 @@ pub fn cost_of_waiting(client: Client, interest: Percent) -> Cents {
   divide_rounded(client.pay() * interest * client.days_late, 100 * 365)
 }
 
-// What's left after the cost of waiting, over all the hours. It's none if there are no hours.
+// The time that a monthly fee has bought, with its meetings, and that she hasn't given yet.
+pub fn hours_owed(client: Client) -> Int {
+  claim client.hours + result == hours_that_count(client)
+
+  :retainer(retainer) = client.deal else return 0
+  max(client.meetings + retainer.included - client.hours, 0)
+}
+
+// A monthly fee counts in full, and so do the hours that it bought.
+pub spec fn hours_that_count(client: Client) -> Int {
+  match client.deal {
+    :retainer(retainer) => max(client.hours, client.meetings + retainer.included)
+    else => client.hours
+  }
+}
+
+// What's left after the cost of waiting, over all the hours that are spent or still owed. It's none
+// if there are no such hours.
 pub fn true_rate(clients: [Client], interest: Percent) -> Cents? {
-  spec hours = clients.sum(it => it.hours)
+  spec hours = clients.sum(hours_that_count)
   claim (result is none) == (hours == 0)
   claim if result is some(rate) {
     rate >= 0
       and is_rounded(rate, clients.sum(it => it.pay() - cost_of_waiting(it, interest)), hours)
   }
 
-  per_hour(clients.sum(it => it.pay() - cost_of_waiting(it, interest)), clients.sum(it => it.hours))
+  per_hour(
+    clients.sum(it => it.pay() - cost_of_waiting(it, interest)),
+    clients.sum(it => it.hours + hours_owed(it)),
+  )
+}
+
+// Giving a client less time than their fee bought leaves the rate as it is with exactly that time.
+// That goes for their own rate too, where they're the only one in the list.
+pub proof fn shorting_a_monthly_fee_flatters_no_rate(
+  exact: [Client],
+  shorted: [Client],
+  at: Size,
+  interest: Percent,
+) {
+  require shorted.size == exact.size and at < exact.size
+  require exact[at].deal is :retainer(retainer)
+    and exact[at].hours == exact[at].meetings + retainer.included
+  require shorted[at] == Client { ..exact[at], hours: shorted[at].hours }
+  require shorted[at].hours < exact[at].hours and shorted.without(at) == exact.without(at)
+  claim true_rate(shorted, interest) == true_rate(exact, interest)
 }
 
 // The pay over just the hours that it's for. Until a milestone is finished, it's the first one's.

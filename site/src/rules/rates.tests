@@ -18,3 +18,17 @@ test "a month's rate is weighted by hours, and there's none without any" {
   expect true_rate([hourly(100, 9, hours: 1), hourly(20, 9, hours: 3)], 0) == 40_00
   expect true_rate([hourly(100, 9)], 0) is none
 }
+
+test "a monthly fee counts for its meetings and included hours, and not for a larger promise" {
+  client = Client { ..retained(1200, 10, 0), meetings: 2, promised: 13 }
+  for hours in 0..=12 { expect true_rate([Client { ..client, hours }], 0) == 100_00 }
+  expect true_rate([Client { ..client, hours: 15 }], 0) == 80_00
+}
+
+test "other kinds of client count only for the hours that they're given" {
+  clients = [
+    hourly(100, 9, hours: 2, promised: 9),
+    Client { ..project([(5, 400)], hours: 2), promised: 5 },
+  ]
+  expect true_rate(clients, 0) == 50_00
+}

@@ -2,7 +2,7 @@
 import ../plan
 import ../preferences
 import ../rules/loss { lose_biggest }
-import ../rules/rates { true_rate }
+import ../rules/rates { hours_owed, true_rate }
 import ../rules/units { Cents }
 import ./amount { Amount }
 import ./words { hours }
@@ -12,12 +12,23 @@ pub view Figures() {
     <Figure label="The month pays" cents={plan.month.pay()}>
       "from {plan.month.clients.count(it => it.pay() > 0).with_noun("client", "clients")}"
     </Figure>
-    <Figure label="True hourly rate" cents={true_rate(plan.month.clients, preferences.interest)}>
-      "over all {hours(plan.month.used_hours())}, paid or not"
-    </Figure>
+    <TrueRate/>
     <BestNextHour/>
     <BiggestRisk/>
   </dl>
+}
+
+view TrueRate() {
+  live owed = plan.month.clients.sum(hours_owed)
+  live counted = hours(plan.month.used_hours() + @owed)
+
+  <Figure label="True hourly rate" cents={true_rate(plan.month.clients, preferences.interest)}>
+    match @owed {
+      0 => "over all {@counted}, paid or not"
+      1 => "over {@counted}, of which 1 is still owed"
+      else => "over {@counted}, of which {@owed} are still owed"
+    }
+  </Figure>
 }
 
 view BestNextHour() {

@@ -11,7 +11,9 @@ pub view Method() {
         "A monthly fee is owed in full, and only the hours past those that it includes are billed."
       </Point>
       <Point title="True rate">
-        "It's the pay, less interest for the days that it's late, over every hour that you spend."
+        "It's the pay, less interest for the days that it's late, over every hour that you spend or still owe. "
+        "A client on a monthly fee counts for at least their meetings and included hours. "
+        "Agreed terms don't lower it."
       </Point>
       <Point title="Dates">
         "A monthly fee is invoiced on the first day, and hours on the last. "
