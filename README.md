@@ -47,7 +47,8 @@ Suggestions (suggestions):
 - A single move gives hours to at most one client, and takes them from at most one. A better move comes before a worse one.
 
 Losing a client (loss):
-- No client pays more than the one who's picked as the biggest.
+- No client pays more than the one who's picked as the biggest. Any who pays the same costs less to lose, or as much and is listed later.
+- The cost of losing the biggest client doesn't depend on the order in which the clients are listed.
 - Refilling uses only the lost client's hours, and takes none from anyone else. No other refill would be better.
 - The cost is the month's pay less the refilled month's, and is never more than the client paid.
 

@@ -1,5 +1,7 @@
 import test_tabs { css }
-import ./reading { client_hours, measure, open_sample, read }
+import ./reading { client_hours, measure, open_month, open_sample, read }
+import ./rules/client { Client }
+import ./rules/fixtures { hourly, month_of }
 
 with test_tabs
 
@@ -16,6 +18,16 @@ test "the biggest client is removed, and their hours refilled" {
   ]
   expect read(tab, "[aria-label='Hours after refilling'] b") == ["45", "27", "20", "29", "27", "12"]
   expect read(tab, ".caveat")[0].starts_with("Suggested moves would add $1,705 to this month")
+}
+
+test "of two who pay the same, both screens pick the costlier, whichever is listed first" {
+  bell = Client { ..hourly(50, 20, hours: 20), name: "Bell" }
+  ash = Client { ..hourly(100, 20, hours: 10), name: "Ash" }
+  tab = open_month(month_of(30, each([bell, ash], [ash, bell])))
+  expect read(tab, ".figure:last-child dd") == ["$1,000", "Ash, after refilling the time"]
+  tab.click("Stress test")
+  expect read(tab, ".verdict, .outcome h2")
+    == ["Losing Ash would cost $1,000", "Losing Ash would cost $1,000"]
 }
 
 test "any client can be tried, and the plan is left alone" {

@@ -24,7 +24,8 @@ pub view Method() {
         "You can slide below a promise, but a suggestion never will."
       </Point>
       <Point title="Losing a client">
-        "The biggest is the one who pays most. Their hours go to the best work that your other clients have. "
+        "The biggest is the one who pays most, or of several, the one who costs most to lose. "
+        "Their hours go to the best work that your other clients have. "
         "To count a prospect, add their hourly or milestone work and give it no hours."
       </Point>
     </dl>

@@ -1,5 +1,5 @@
 // What becomes of a month if a client leaves. It begins with the biggest, and any can be chosen.
-import ../rules/loss { Loss, biggest_client, lose }
+import ../rules/loss { Loss, lose, lose_biggest }
 import ../rules/month { Month }
 import ../rules/suggestions { best_month, changes_between }
 import ../rules/units { Cents, divide_rounded }
@@ -14,7 +14,7 @@ pub view StressTest(month: Month, title: Str) {
   live chosen = if month.position_of(@chosen_name) is some(at) {
     some(at)
   } else {
-    biggest_client(month)
+    lose_biggest(month)?.at
   }
 
   <div class="stress-test">
