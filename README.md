@@ -50,7 +50,8 @@ Losing a client (loss):
 - No client pays more than the one who's picked as the biggest. Any who pays the same costs less to lose, or as much and is listed later.
 - The cost of losing the biggest client doesn't depend on the order in which the clients are listed.
 - Refilling uses only the lost client's hours, and takes none from anyone else. No other refill would be better.
-- The cost is the month's pay less the refilled month's, and is never more than the client paid.
+- The cost as planned is the month's pay less the refilled month's, and is never more than the client paid.
+- The cost at your best is exactly the difference in pay between two months, one with the client and one without. Neither takes promised hours from a client who stays, or exceeds the month's hours, and no other such month is better.
 
 Payments (cash):
 - They add up to the month's pay, and are in the order in which they arrive.

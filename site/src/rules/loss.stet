@@ -9,7 +9,7 @@ part proofs/loss
 // `at` is the client's position in the month, and `emptied` is the month just after they've gone.
 pub data Loss { at: Size, client: Client, emptied: Month, refilled: Month }
 
-spec fn total_owed(clients: [Client]) -> Int { clients.sum(it => it.owes(it.hours)) }
+pub spec fn total_owed(clients: [Client]) -> Int { clients.sum(it => it.owes(it.hours)) }
 
 // Those who stay only gain time, for work that they have, and it comes to at most `hours` in all.
 spec fn is_refill(refill: [Client], staying: [Client], hours: Int) -> Bool {

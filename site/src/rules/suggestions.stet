@@ -19,7 +19,7 @@ pub type Suggestion { pub readonly before: Month, pub readonly after: Month }
 
 // Only the hours change, and a client who loses some still gets all the work that was promised,
 // and all that their monthly fee includes.
-spec fn is_fair(before: Client, after: Client) -> Bool {
+pub spec fn is_fair(before: Client, after: Client) -> Bool {
   work = after.hours - after.meetings
   keeps_promise = after.promised == 0 or work >= after.promised
   keeps_included = if after.deal is :retainer(retainer) { work >= retainer.included } else { true }
