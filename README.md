@@ -12,7 +12,7 @@ Run `stet run`, and open the address that it prints. The page opens on a sample 
 - **Edit** the clients, or **Clear all** and add your own. Set the month and its hours above the strip.
 - If the month's hours or the cost of late money can't take what you enter, the field goes back, and a notice says what's allowed.
 - Take a **suggested move**, or use **your best month** to rearrange all the unpromised hours at once.
-- **Save month** keeps a copy. **Stress test** lists the copies, takes the biggest client out of each and refills the time. You can try any other client too.
+- **Save month** keeps a copy. **Stress test** lists the copies, takes the biggest client out of each and refills the time. You can try any other client too, and see what each costs as planned and at your best.
 - Changes to the plan can be undone until the page is reloaded, or another tab changes it.
 - If another tab renames or removes a client whom you're editing, the form says so, and offers to add them as a new one.
 - If the browser's storage is full, you can go on planning. Changes that couldn't be kept show until you reload, under a warning that lasts until a save works. If another tab saves first, its work is what's kept, and this tab saves no more until it's reloaded.

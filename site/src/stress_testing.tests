@@ -1,7 +1,7 @@
 import test_tabs { css }
 import ./reading { client_hours, measure, open_month, open_sample, read }
 import ./rules/client { Client }
-import ./rules/fixtures { hourly, month_of }
+import ./rules/fixtures { hourly, month_of, project }
 
 with test_tabs
 
@@ -17,7 +17,39 @@ test "the biggest client is removed, and their hours refilled" {
     "Otto Cycles +3 h, +$165", "No paid work fits the other 8 h",
   ]
   expect read(tab, "[aria-label='Hours after refilling'] b") == ["45", "27", "20", "29", "27", "12"]
-  expect read(tab, ".caveat")[0].starts_with("Suggested moves would add $1,705 to this month")
+}
+
+test "each client has two labeled costs, in the plan and in a saved month, on a phone too" {
+  tab = open_sample()
+  tab.resize(each(1280, 360), 740)
+  if each("plan", "saved month") == "plan" {
+    tab.click("Stress test")
+  } else {
+    for label in ["Save month", "Save", "Plan", "Clear all", "Stress test"] { tab.click(label) }
+  }
+
+  expect read(tab, ".risk > :first-child") == [
+    "Harbor Bank", "Northlight Labs", "Juniper Coffee", "Otto Cycles", "Fern & Field", "Paper Moon",
+  ]
+  expect read(tab, ".risk .as-planned b")
+    == ["costs $1,495", "gains $700", "gains $600", "gains $1,165", "gains $1,230", "gains $1,070"]
+  expect read(tab, ".risk .at-best b")
+    == ["costs $3,200", "costs $420", "costs $940", "gains $130", "costs $180", "costs $140"]
+  expect read(tab, ".risk.tint-rose small") == ["As planned", "At your best"]
+  expect read(tab, ".outcome h2 + * .cost")
+    == ["As planned costs $1,495", "At your best costs $3,200"]
+  tab.click(css(".risk.tint-gold"))
+  expect read(tab, ".outcome h2 + * .cost")
+    == ["As planned gains $1,165", "At your best gains $130"]
+  expect read(tab, ".difference")[0].starts_with("The cost as planned refills only their hours")
+}
+
+test "only the cost at her best uses hours that were free" {
+  ash = Client { ..hourly(100, 10, hours: 10), name: "Ash" }
+  tab = open_month(month_of(20, [ash, Client { ..project([(15, 900)]), name: "Birch" }]))
+  tab.click("Stress test")
+  expect read(tab, ".outcome h2, .outcome .at-best b")
+    == ["Losing Ash would cost $1,000", "costs $500"]
 }
 
 test "of two who pay the same, both screens pick the costlier, whichever is listed first" {
@@ -36,9 +68,9 @@ test "any client can be tried, and the plan is left alone" {
   tab.click("Stress test")
 
   // What's left on offer is 12 hours at $55, Interior's 15 for $900 and Signage's 12 for $600.
-  expect read(tab, ".risk b")
+  expect read(tab, ".risk .as-planned b")
     == ["costs $3,200", "costs $940", "costs $420", "costs $180", "costs $140", "gains $130"]
-  expect read(tab, ".caveat").is_empty()
+  expect read(tab, ".risk .at-best b") == read(tab, ".risk .as-planned b")
   tab.click(css(".risk.tint-gold"))
   expect read(tab, ".outcome h2") == ["Other work would beat Otto Cycles by $130"]
   tab.click("Plan")

@@ -25,7 +25,8 @@ pub view Method() {
       </Point>
       <Point title="Losing a client">
         "The biggest is the one who pays most, or of several, the one who costs most to lose. "
-        "Their hours go to the best work that your other clients have. "
+        "As planned, only their hours go to the best work that your other clients have. "
+        "At your best, all the unpromised hours are rearranged, both with them and without them. "
         "To count a prospect, add their hourly or milestone work and give it no hours."
       </Point>
     </dl>

@@ -1,7 +1,8 @@
 // What becomes of a month if a client leaves. It begins with the biggest, and any can be chosen.
 import ../rules/loss { Loss, lose, lose_biggest }
+import ../rules/loss_at_best { LossAtBest, losses_at_best }
 import ../rules/month { Month }
-import ../rules/suggestions { best_month, changes_between }
+import ../rules/suggestions { changes_between }
 import ../rules/units { Cents, divide_rounded }
 import ./amount { Amount }
 import ./figures { Figure }
@@ -11,6 +12,7 @@ import ./words { hours, percent_of, signed_hours }
 pub view StressTest(month: Month, title: Str) {
   var chosen_name = ""
   live losses = List.filled_by(month.clients.size, at => lose(month, at))
+  live at_best = losses_at_best(month)
   live chosen = if month.position_of(@chosen_name) is some(at) {
     some(at)
   } else {
@@ -19,18 +21,28 @@ pub view StressTest(month: Month, title: Str) {
 
   <div class="stress-test">
     if @chosen is some(at) {
-      <Outcome month={month} title={title} loss={@losses[at]}/>
-      <Risks losses={@losses} chosen={month.clients[at].name} on.choose={@chosen_name = value}/>
+      <Outcome month={month} title={title} loss={@losses[at]} at_best={@at_best[at]}/>
+      <Risks
+        losses={@losses}
+        at_best={@at_best}
+        chosen={month.clients[at].name}
+        on.choose={@chosen_name = value}
+      />
     } else {
       <p class="card empty">"This month has no clients to lose."</p>
     }
   </div>
 }
 
-view Outcome(month: Month, title: Str, loss: Loss) {
+view Outcome(month: Month, title: Str, loss: Loss, at_best: LossAtBest) {
   <section class="card outcome">
     <p class="muted">{title}</p>
     <h2><Verdict loss={loss}/></h2>
+    <div class="costs"><Costs loss={loss} at_best={at_best}/></div>
+    <p class="muted difference">
+      "The cost as planned refills only their hours, while the cost at your best "
+      "compares your best month with them to your best month without them."
+    </p>
     <dl class="figures">
       <Figure label="As planned" cents={month.pay()}>"for {hours(month.used_hours())}"</Figure>
       <Figure label="Lost" cents={-loss.client.pay()} is_signed>
@@ -48,22 +60,20 @@ view Outcome(month: Month, title: Str, loss: Loss) {
     <h3>"Without {loss.client.name}, and refilled"</h3>
     <HoursBar month={loss.refilled} label="Hours after refilling"/>
     <Refill loss={loss}/>
-    <Caveat month={month}/>
   </section>
 }
 
-// Without this, a badly planned month would look like a safe one.
-view Caveat(month: Month) {
-  live missed = best_month(month)?.gain() else 0
+view Costs(loss: Loss, at_best: LossAtBest) {
+  <span class="cost as-planned"><Cost label="As planned" cents={loss.cost()}/></span>
+  <span class="cost at-best"><Cost label="At your best" cents={at_best.cost()}/></span>
+}
 
-  if @missed > 0 {
-    <p class="muted caveat">
-      "Suggested moves would add "
-      <Amount cents={@missed}/>
-      " to this month without losing anyone. "
-      "Until you make them, a client can look cheaper to lose than they are."
-    </p>
-  }
+view Cost(label: Str, cents: Cents) {
+  <small class="muted">"{label} "</small>
+  <b>
+    if cents >= 0 { "costs " } else { "gains " }
+    <Amount cents={cents.abs()}/>
+  </b>
 }
 
 pub view Verdict(loss: Loss) {
@@ -92,7 +102,7 @@ view Refill(loss: Loss) {
   </ul>
 }
 
-view Risks(losses: List<Loss>, chosen: Str, on.choose: Text) {
+view Risks(losses: List<Loss>, at_best: List<LossAtBest>, chosen: Str, on.choose: Text) {
   live top_pay = losses.map(it => it.client.pay()).max() else 0
 
   <section class="card">
@@ -107,6 +117,7 @@ view Risks(losses: List<Loss>, chosen: Str, on.choose: Text) {
       for at, loss in losses.sorted_by(it => -it.client.pay()) key at {
         <Risk
           loss={loss}
+          at_best={at_best[loss.at]}
           top_pay={@top_pay}
           aria-pressed={loss.client.name == chosen}
           on.click={on.choose(loss.client.name)}
@@ -116,7 +127,7 @@ view Risks(losses: List<Loss>, chosen: Str, on.choose: Text) {
   </section>
 }
 
-view Risk(loss: Loss, top_pay: Cents, ...button) {
+view Risk(loss: Loss, at_best: LossAtBest, top_pay: Cents, ...button) {
   live gone = max(loss.cost(), 0)
 
   <button class="plain risk tint-{loss.client.color.name}" ...>
@@ -125,9 +136,6 @@ view Risk(loss: Loss, top_pay: Cents, ...button) {
       <span class="solid" style.width="{percent_of(@gone, top_pay)}%"></span>
       <span class="pale" style.width="{percent_of(loss.client.pay() - @gone, top_pay)}%"></span>
     </span>
-    <b>
-      if loss.cost() >= 0 { "costs " } else { "gains " }
-      <Amount cents={loss.cost().abs()}/>
-    </b>
+    <Costs loss={loss} at_best={at_best}/>
   </button>
 }
