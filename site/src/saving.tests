@@ -57,6 +57,44 @@ test "restoring a deleted month doesn't overwrite a newer one of the same name" 
   expect read(tab, ".saved b") == ["Draft (restored)", "Draft"]
 }
 
+fn replace_march(tab: BrowserTab, otto_hours: Int) {
+  tab.click("Plan")
+  tab.type("Hours for Otto Cycles", "{otto_hours}")
+  save_as(tab, "March", button: "Replace it")
+}
+
+test "a replaced month can be restored beside the new one" {
+  tab = open_sample()
+  save_as(tab, "March")
+  expect not tab.is_visible("Restore")
+  replace_march(tab, 20)
+  expect tab.is_visible("Replaced March.")
+  tab.click("Restore")
+  tab.reload()
+  tab.click("Stress test")
+  expect read(tab, ".saved b, .saved .pay") == ["March (restored)", "$10,835", "March", "$10,615"]
+}
+
+test "each tab restores the month that it replaced, and neither overwrites the other's" {
+  (first, second) = (open_sample(), open_sample())
+  save_as(first, "March")
+  replace_march(first, 20)
+  replace_march(second, 10)
+  first.click("Restore")
+  second.click("Restore")
+  expect read(first, ".saved b") == ["March (restored) (restored)", "March (restored)", "March"]
+  expect read(first, ".saved .pay") == ["$10,615", "$10,835", "$10,065"]
+}
+
+test "a replaced month can be restored while storage is full" {
+  tab = open_sample()
+  save_as(tab, "March")
+  tab.set_storage_full(true)
+  replace_march(tab, 20)
+  tab.click("Restore")
+  expect read(tab, ".saved .pay") == ["$10,835", "$10,615"]
+}
+
 test "two tabs that are saving at once keep both months" {
   (first, second) = (open_sample(), open_sample())
   first.click("Save month")

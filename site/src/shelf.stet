@@ -39,11 +39,13 @@ pub live has_failed = @stored.has_failed
 
 pub fn find(name: Str) -> SavedMonth? { @months.first_where(it => it.name == name) }
 
-// The newest comes first, and replaces any that has the same name.
-pub fn save(saved: SavedMonth) {
+// The newest comes first. It replaces any that has the same name, and returns that one.
+pub fn save(saved: SavedMonth) -> SavedMonth? {
   @stored.change(shelf => {
+    replaced = copy shelf.months.first_where(it => it.name == saved.name)
     shelf.months.retain(it => it.name != saved.name)
     shelf.months.insert(0, copy saved)
+    replaced
   })
 }
 
@@ -51,10 +53,10 @@ pub fn delete(name: Str) {
   @stored.change(shelf => shelf.months.retain(it => it.name != name))
 }
 
-// If its name has been used again since it was deleted, both months are kept.
-pub fn restore(deleted: SavedMonth) {
-  var name = copy deleted.name
+// Brings back a month that was deleted or replaced. If its name is taken, both months are kept.
+pub fn restore(lost: SavedMonth) {
+  var name = copy lost.name
   while find(name) is not none { name += " (restored)" }
 
-  save(SavedMonth { ..deleted, name })
+  _ = save(SavedMonth { ..lost, name })
 }

@@ -1,6 +1,7 @@
 // The dialog that names a month and saves it.
 import unicode
 import widgets/dialog
+import widgets/toasts
 import ../plan
 import ../shelf { SavedMonth }
 import ./words { month_name }
@@ -11,7 +12,7 @@ pub view SaveForm(on.save: Text, on.close) {
   live is_taken = shelf.find(@name) is not none
 
   fn save() {
-    shelf.save(SavedMonth { name: @name, month: plan.month })
+    shelve(SavedMonth { name: @name, month: plan.month })
     on.save(@name)
     on.close()
   }
@@ -34,4 +35,12 @@ pub view SaveForm(on.save: Text, on.close) {
       </footer>
     </form>
   </dialog.Dialog>
+}
+
+// It's outside the form, so that its notice outlasts the dialog.
+action shelve(saved: SavedMonth) {
+  overlap if running
+
+  replaced = shelf.save(saved) else return
+  if await toasts.show_with_button("Replaced {saved.name}.", "Restore") { shelf.restore(replaced) }
 }
