@@ -133,6 +133,8 @@ pub proof fn the_biggest_costs_the_same_in_any_order(month: Month, reordered: Mo
   claim lose_biggest(month)?.cost() == lose_biggest(reordered)?.cost()
 
   if month.clients.is_empty() { return }
+
+  // Neither order costs more than the other.
   the_biggest_costs_no_more(month, reordered)
   the_biggest_costs_no_more(reordered, month)
 }
