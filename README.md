@@ -84,6 +84,7 @@ These are compared with slow, plain versions, on generated months of six clients
 These rest on examples:
 - The rate on paper, and turning what's typed in the form into a client.
 - All that the page shows and does. Page tests read back its figures, lists and drawings, and try the forms, Undo, two tabs at once, damaged or full storage, the keyboard, a phone's width and random clicking.
+- That no amount is split or cut off. Every amount on both screens is measured, at prices up to the highest and in windows from 320 to 1280 wide.
 
 ## What the brief left open
 
@@ -99,6 +100,7 @@ These rest on examples:
 - A refill uses only the lost client's hours, on whatever work the other clients still have on offer. It covers promises first, as a suggestion does.
 - The stress test gives two costs for each client. The cost **as planned** is the month's pay less the refilled month's. The cost **at your best** is the pay of your best month with them, less that of your best month without them. Each of those may use all the month's hours, and is the month as it stands if nothing is better. A negative cost is shown as a gain.
 - Deleting a saved month, or saving over it with **Replace it**, gives a notice that offers **Restore**. If the name is taken, the month comes back beside the other, with "(restored)" added.
+- Escape or a reload drops a half-filled client form. The plan from before **Open** or **Clear all** is kept only by Undo. A browser that's killed can lose its last minute of saves.
 - An amount is never split or cut off. A label under a slider is left out if its price doesn't fit, and its tooltip still has it.
 - Choosing a currency changes the symbol, and converts nothing.
 
@@ -107,11 +109,13 @@ These rest on examples:
 | In site/src | |
 |-|-|
 | rules/ | The types, the sums and their claims, with no vars or views |
-| rules/proofs/ | The lemmas that show that the search finds the best division, and that cuts take promised work last |
+| rules/proofs/ | The lemmas that show that the search finds the best division, that cuts take promised work last, and that the biggest client costs the same in any order |
 | rules/*.tests | The rules' tests, with generated months in fixtures.tests and a plain version of the pay in model.tests |
 | plan.stet, shelf.stet, preferences.stet | The state: the current month, the saved months and the settings |
 | app.stet, views/ | The views, with their styles beside them |
 | *.tests | The page tests |
+
+The stress test searches for a best month once for each client, so its time grows with the square of their number. Where each offers all of a 744-hour month, it opens in under a second for six clients, and in about 8 for 24.
 
 Check it with `stet prove --thorough` and `stet test --thorough --scripts`.
 
