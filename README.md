@@ -46,7 +46,7 @@ Suggestions (suggestions):
 - No arrangement that leaves promised hours alone is better than the best month. If no best month is found, none is better than the month as it is.
 - A single move gives hours to at most one client, and takes them from at most one. A better move comes before a worse one.
 
-Losing a client (loss):
+Losing a client (loss and loss_at_best):
 - No client pays more than the one who's picked as the biggest. Any who pays the same costs less to lose, or as much and is listed later.
 - The cost of losing the biggest client doesn't depend on the order in which the clients are listed.
 - Refilling uses only the lost client's hours, and takes none from anyone else. No other refill would be better.
