@@ -89,12 +89,13 @@ These rest on examples:
 ## What the brief left open
 
 - Time is planned in whole hours. A client's meetings come out of their hours first, and the rest is work.
-- Milestones are done in order. Each month stands alone, so for one that's part done, enter the hours that are left.
-- A monthly fee is owed in full, and its included hours count as promised. Extra hours have their own rate, or go unpaid.
+- Milestones are done in order. The first may have hours done already, which must be fewer than its hours, and go if it's removed. It pays its whole fee once the rest are covered.
+- A monthly fee is owed in full, and its included hours count as promised. Hours carried over are worked first, and are promised on top of the month's own promise. Extra hours begin after the carried and included ones, and have their own rate, or go unpaid.
 - The time that's promised to a client includes their meetings, so a suggestion takes neither. A shortened month that can't keep every promise keeps the most promised work, whatever that costs, and even if it drops a client who has long meetings. Its notice names each client who lost promised work, with the hours of it that this cut took.
 - You can slide below a promise, and a badge says how much of the promised work is missing. The line on how many more hours the month needs includes meetings too. Suggestions cover promises first, even at a loss, and then go for the most pay, whenever it arrives.
 - The true rate is the pay, less interest for the days that it's late, over every hour spent or still owed. Agreed terms don't lower it. The interest starts at 12% a year, and can be changed.
-- In every true rate, a client on a monthly fee counts for at least their meetings and included hours, even if they're given none. The month's rate says how many of its hours are still owed.
+- In every true rate, a client on a monthly fee counts for at least their meetings and included hours, even if they're given none.
+- Rates count the hours that the pay bought. A milestone's earlier hours join the true rates once it pays, or if it has no fee, once a later one pays in the month that finishes it. Its rate on paper is always over all its hours. A monthly fee's carried hours are left out of every rate. The month's rate says how many hours were worked earlier, are still owed or are left out.
 - A monthly fee is invoiced on the first day, and hours on the last. A milestone is invoiced when it's finished, with the work spread evenly. Money arrives after the client's terms and their usual lateness. Payments aren't dated for a month after 9997, since the calendar ends with 9999.
 - The biggest client is the one who pays most. Of several, it's the one who costs most to lose after refilling, and only if that ties too is it the first listed.
 - A refill uses only the lost client's hours, on whatever work the other clients still have on offer. It covers promises first, as a suggestion does.
@@ -103,6 +104,23 @@ These rest on examples:
 - Escape or a reload drops a half-filled client form. The plan from before **Open** or **Clear all** is kept only by Undo. A browser that's killed can lose its last minute of saves.
 - An amount is never split or cut off. A label under a slider is left out if its price doesn't fit, and its tooltip still has it.
 - Choosing a currency changes the symbol, and converts nothing.
+
+## Finishing a month
+
+- **Finish March** takes the planned hours as worked. It first shows what will carry over and who will leave. Confirming saves the month as "March 2027 (finished)", replacing any of that name as **Replace it** does, and opens April with the same length. One Undo brings March back, and leaves the saved copy.
+- Finished milestones go, and so does a client with none left. A part-done milestone keeps its hours done. A project's promise falls by the work done, to no less than zero.
+- A monthly fee's included hours that weren't worked carry over, without meetings, until they're worked.
+- Everything else about a client repeats, and so does any promise but a project's. Each starts at exactly their promised time. If that doesn't fit, it's cut as a shortened month is, with that notice.
+- Every payment is listed, earlier months' too. Those expected by the month's last day start ticked as received. The unticked carry over with their client, charge, amount and dates, whatever later happens to that client.
+- Carried payments are listed by date among the month's own, ahead of any on the same day, and count in the totals. One that's expected before the plan's month is marked late, and counts in the plan's month. They're no part of the pay, rates, suggestions or stress test.
+- **Clear all** drops the carried payments, and is offered for them even if no client is left. **Load the sample** keeps them. The arrows move only the month's own dates.
+- Finishing is refused if payments can't be dated in either month, or if a client's work and meetings would pass 744 hours. As in the form, that work includes their extra hours.
+- If the plan changes while the list is open, as it may in another tab, that list can't be confirmed.
+
+These must always hold:
+- Finishing a month neither loses nor doubles money: every cent earned or carried in is either ticked as received or carried out, once.
+- However its hours are split among months, a milestone is paid exactly once, in the month that covers its last hour.
+- Hours that a monthly fee bought are never billed again or taken by a suggestion, in that month or any later one.
 
 ## The code
 
