@@ -9,6 +9,7 @@ test "the biggest client is removed, and their hours refilled" {
   tab = open_sample()
   tab.click("Stress test")
   expect read(tab, ".outcome h2") == ["Losing Harbor Bank would cost $1,495"]
+  expect read(tab, ".outcome dt") == ["The month pays", "Lost", "Won back", "You'd earn"]
   expect read(tab, ".outcome .value") == ["$10,835", "−$4,800", "+$3,305", "$9,340"]
   expect read(tab, ".outcome dd.muted")
     == ["for 156 h", "44% of the month", "in 40 h of their 48 h", "for 148 h"]

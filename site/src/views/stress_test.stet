@@ -44,7 +44,7 @@ view Outcome(month: Month, title: Str, loss: Loss, at_best: LossAtBest) {
       "compares your best month with them to your best month without them."
     </p>
     <dl class="figures">
-      <Figure label="As planned" cents={month.pay()}>"for {hours(month.used_hours())}"</Figure>
+      <Figure label="The month pays" cents={month.pay()}>"for {hours(month.used_hours())}"</Figure>
       <Figure label="Lost" cents={-loss.client.pay()} is_signed>
         "{divide_rounded(100 * loss.client.pay(), max(month.pay(), 1))}% of the month"
       </Figure>
