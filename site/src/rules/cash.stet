@@ -1,7 +1,7 @@
 // When the month's pay is invoiced, and when it arrives.
 import time { Date, YearMonth }
 import ./client { Client }
-import ./deal { Milestone, Retainer, count_finished, total_hours }
+import ./deal { Milestone, Retainer, count_finished, total_left }
 import ./month { Month }
 import ./units { Cents, Hours, Period }
 
@@ -46,7 +46,7 @@ pub spec fn Invoice.is_for_milestone(
 ) -> Bool {
   require 0 <= at < all.size
 
-  needed = all[..at + 1].sum(it => it.hours)
+  needed = all[..at + 1].sum(it => it.hours - it.done)
   needed <= work
     and @charge == :milestone(all[at].name)
     and @amount == all[at].fee
@@ -79,7 +79,7 @@ fn milestone_invoices(milestones: [Milestone], work: Hours, last_day: Day) -> Li
 
   var found = List<Invoice>()
   for at, milestone in milestones[..count_finished(milestones, work)] {
-    sent = (total_hours(milestones[..at + 1]) * last_day).ceil_div(work)
+    sent = (total_left(milestones[..at + 1]) * last_day).ceil_div(work)
     found.push(Invoice { charge: :milestone(milestone.name), amount: milestone.fee, sent })
   }
 

@@ -52,9 +52,9 @@ fn invoices_day_by_day(client: Client, days: Int) -> List<Invoice> {
       }
       :milestones(all) => {
         while all.get(found.size) is some(next)
-            and hours_invoiced + next.hours <= work * sent / days {
+            and hours_invoiced + next.hours - next.done <= work * sent / days {
           found.push(Invoice { charge: :milestone(next.name), amount: next.fee, sent })
-          hours_invoiced += next.hours
+          hours_invoiced += next.hours - next.done
         }
       }
     }

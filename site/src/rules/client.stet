@@ -1,6 +1,6 @@
 // One client, and what the hours that she gives them earn.
 import json { Json }
-import ./deal { Deal, Milestone, count_finished, total_hours }
+import ./deal { Deal, Milestone, count_finished, total_left }
 import ./units { Cents, Days, Hours, hours_in_longest_month }
 
 pub type Color = blue | orange | violet | green | rose | gold | teal | red | olive | slate
@@ -41,7 +41,7 @@ pub spec fn Client.owes(self, hours: Int) -> Int {
 pub spec fn fee_if_covered(milestones: [Milestone], at: Int, work: Int) -> Int {
   require 0 <= at < milestones.size
 
-  if milestones[..at + 1].sum(it => it.hours) <= work { milestones[at].fee } else { 0 }
+  if milestones[..at + 1].sum(it => it.hours - it.done) <= work { milestones[at].fee } else { 0 }
 }
 
 pub fn Client.pay_for(self, hours: Hours) -> Cents {
@@ -175,7 +175,7 @@ pub fn Client.next_hour(self) -> NextHour {
     :retainer(retainer) => :billed(retainer.extra_rate)
     :milestones(milestones) => {
       at = count_finished(milestones, @work())
-      hours_left = total_hours(milestones[..at + 1]) - @work()
+      hours_left = total_left(milestones[..at + 1]) - @work()
       if hours_left == 1 { :finishes(milestones[at]) } else { :toward(milestones[at], hours_left) }
     }
   }

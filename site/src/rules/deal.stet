@@ -5,7 +5,9 @@ import ./units { Cents, Hours, Price, SomeHours }
 // `offered` is the most work that the client has this month.
 pub data Hourly is Json { rate: Price, offered: SomeHours }
 
-pub data Milestone is Json { name: Text, hours: SomeHours, fee: Price }
+// `done` is how many of its hours were worked before this month.
+pub data Milestone is Json { name: Text, hours: SomeHours, fee: Price, done: Hours = 0 }
+  where done < hours
 
 // A monthly fee that covers `included` hours. The client has up to `extra_offered` more, and an
 // `extra_rate` of zero means that those go unpaid.
@@ -20,20 +22,22 @@ pub data Retainer is Json {
 pub type Deal = hourly(Hourly) | milestones(List<Milestone>) | retainer(Retainer)
 pub Deal is Json
 
-pub fn total_hours(milestones: [Milestone]) -> Int { milestones.sum(it => it.hours) }
+pub fn Milestone.hours_left(self) -> SomeHours { @hours - @done }
+
+pub fn total_left(milestones: [Milestone]) -> Int { milestones.sum(it => it.hours_left()) }
 
 pub fn total_fees(milestones: [Milestone]) -> Cents { milestones.sum(it => it.fee) }
 
 // Counts the milestones, from the first, whose hours are all covered.
 pub fn count_finished(milestones: [Milestone], work: Hours) -> Size {
   claim result <= milestones.size
-  claim total_hours(milestones[..result]) <= work
-  claim result == milestones.size or total_hours(milestones[..result + 1]) > work
+  claim total_left(milestones[..result]) <= work
+  claim result == milestones.size or total_left(milestones[..result + 1]) > work
 
   var covered = 0
   for at, milestone in milestones {
-    if covered + milestone.hours > work { return at }
-    covered += milestone.hours
+    if covered + milestone.hours_left() > work { return at }
+    covered += milestone.hours_left()
   }
 
   milestones.size
@@ -66,7 +70,7 @@ pub fn Deal.pay(self, work: Hours) -> Cents {
 pub fn Deal.offered(self) -> Int {
   match self {
     :hourly(hourly) => hourly.offered
-    :milestones(milestones) => total_hours(milestones)
+    :milestones(milestones) => total_left(milestones)
     :retainer(retainer) => retainer.included + retainer.extra_offered
   }
 }
@@ -77,7 +81,7 @@ pub fn Deal.paid_hours(self, work: Hours) -> Int {
   if @pay(work) == 0 { return 0 }
   match self {
     :hourly(_) => work
-    :milestones(milestones) => total_hours(milestones[..count_paid(milestones, work)])
+    :milestones(milestones) => total_left(milestones[..count_paid(milestones, work)])
     :retainer(retainer) => if retainer.extra_rate == 0 {
       min(work, retainer.included)
     } else {
@@ -93,12 +97,14 @@ pub proof fn a_milestone_pays_only_when_covered(
   work: Hours,
 ) {
   require at < milestones.size
-  require milestones[..at].sum(it => it.hours) <= work < milestones[..at + 1].sum(it => it.hours)
+  require milestones[..at].sum(it => it.hours - it.done)
+    <= work
+    < milestones[..at + 1].sum(it => it.hours - it.done)
   claim Deal.milestones(milestones).pay(work) == milestones[..at].sum(it => it.fee)
 }
 
 pub proof fn a_finished_project_pays_in_full(milestones: List<Milestone>, work: Hours) {
-  require work >= milestones.sum(it => it.hours)
+  require work >= milestones.sum(it => it.hours - it.done)
   claim Deal.milestones(milestones).pay(work) == milestones.sum(it => it.fee)
 }
 

@@ -10,8 +10,9 @@ pub type Name = Text where not unicode.trim(it).is_empty(), "Give it a name."
 
 pub data HourlyEntry { rate: Amount, offered: SomeHours }
 
-// The id tells the form's rows apart.
-pub data MilestoneEntry { key id: Int, name: Name, hours: SomeHours, fee: Amount }
+// The id tells the form's rows apart. The range of `done` depends on `hours`, so `problem` checks
+// it.
+pub data MilestoneEntry { key id: Int, name: Name, hours: SomeHours, fee: Amount, done: Int? }
 
 pub data RetainerEntry {
   fee: Amount,
@@ -64,6 +65,7 @@ fn DealEntry.of(agreed: Deal) -> DealEntry {
       name: name_or_unnamed(all[id].name),
       hours: all[id].hours,
       fee: amount(all[id].fee),
+      done: all[id].done,
     }))
     :retainer(it) => :retainer(RetainerEntry {
       fee: amount(it.fee),
@@ -74,6 +76,7 @@ fn DealEntry.of(agreed: Deal) -> DealEntry {
   }
 }
 
+// It's for an entry that has no `problem`.
 pub fn Entry.client(self) -> Client {
   Client {
     name: unicode.trim(@name),
@@ -93,6 +96,7 @@ fn DealEntry.agreed(self) -> Deal {
       name: unicode.trim(it.name),
       hours: it.hours,
       fee: it.fee.units,
+      done: it.done else 0,
     }))
     :retainer(it) => :retainer(Retainer {
       fee: it.fee.units,
@@ -104,7 +108,16 @@ fn DealEntry.agreed(self) -> Deal {
 }
 
 // Returns what's wrong with a client whose fields are each fine by themselves.
-pub fn problem_with(client: Client, others: [Client]) -> Text? {
+pub fn Entry.problem(self, others: [Client]) -> Text? {
+  if @deal is :milestones(all)
+      and all.first_where(it => not (0 <= (it.done else 0) < it.hours)) is some(wrong) {
+    return "The hours done on {unicode.trim(wrong.name)} must be fewer than its {wrong.hours}. Use whole hours, from 0 to {wrong.hours - 1}."
+  }
+
+  problem_with(@client(), others)
+}
+
+fn problem_with(client: Client, others: [Client]) -> Text? {
   offered = client.deal.offered()
   if others.any(it => unicode.name_key(it.name) == unicode.name_key(client.name)) {
     "You already have a client called {client.name}."

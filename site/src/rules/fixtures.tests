@@ -11,9 +11,10 @@ pub fn hourly(rate: Int, offered: Int, hours: Int = 0, promised: Int = 0) -> Cli
   Client { name: "Hourly", deal: :hourly(Hourly { rate: rate * 100, offered }), hours, promised }
 }
 
-// Each stage is a milestone's hours and its fee.
-pub fn project(stages: [(Int, Int)], hours: Int = 0) -> Client {
-  milestones = stages.map(it => Milestone { name: "Stage", hours: it.0, fee: it.1 * 100 })
+// Each stage is a milestone's hours and its fee. The first has `done` hours done.
+pub fn project(stages: [(Int, Int)], hours: Int = 0, done: Int = 0) -> Client {
+  var milestones = stages.map(it => Milestone { name: "Stage", hours: it.0, fee: it.1 * 100 })
+  if done > 0 { milestones[0] = Milestone { ..milestones[0], done } }
   Client { name: "Project", deal: :milestones(milestones), hours }
 }
 
@@ -48,7 +49,10 @@ pub data Sketch {
 fn Sketch.client(self) -> Client {
   plain = match @kind % 3 {
     0 => hourly(@a * 10, @b + 1)
-    1 => project([(@a + 1, @b * 25), (@c % 3 + 1, @c * 15)])
+    1 => project(
+      [(@a + 1, @b * 25), (@c % 3 + 1, @c * 15)],
+      done: if @kind > 2 { @c % (@a + 1) } else { 0 },
+    )
     else => retained(@a * 40, @b + 1, @c * 10)
   }
 
@@ -86,7 +90,10 @@ fn real_client(seed: u64) -> Client {
   var rng = random.new(seed)
   plain = match rng.below(3) {
     0 => hourly(rng.below(6) * 25, 1 + rng.below(60))
-    1 => project(List.filled_by(1 + rng.below(4), _ => (1 + rng.below(20), rng.below(8) * 250)))
+    1 => {
+      stages = List.filled_by(1 + rng.below(4), _ => (1 + rng.below(20), rng.below(8) * 250))
+      project(stages, done: rng.below(2) * rng.below(stages[0].0))
+    }
     else => retained(
       rng.below(9) * 500,
       1 + rng.below(40),

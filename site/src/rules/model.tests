@@ -6,7 +6,7 @@ import ./client { Client }
 pub fn hour_by_hour(client: Client) -> List<Int> {
   work: List<Int> = match client.deal {
     :hourly(it) => List.filled(it.offered, Int(it.rate))
-    :milestones(all) => all.flat_map(it => List.filled(it.hours - 1, 0) + [Int(it.fee)])
+    :milestones(all) => all.flat_map(it => List.filled(it.hours - it.done - 1, 0) + [Int(it.fee)])
     :retainer(it) => List.filled(it.included, 0) + List.filled(it.extra_offered, Int(it.extra_rate))
   }
 

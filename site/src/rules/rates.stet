@@ -1,6 +1,6 @@
 // What an hour earns on paper, and what it earns once unpaid time and late payment are counted.
 import ./client { Client }
-import ./deal { count_finished, total_fees, total_hours }
+import ./deal { count_finished, total_fees }
 import ./units { Cents, Percent, divide_rounded, is_rounded }
 
 // What it would cost to borrow the client's pay, at a yearly `interest`, for the days that it's
@@ -17,22 +17,35 @@ pub fn cost_of_waiting(client: Client, interest: Percent) -> Cents {
 
 // The time that a monthly fee has bought, with its meetings, and that she hasn't given yet.
 pub fn hours_owed(client: Client) -> Int {
-  claim client.hours + result == hours_that_count(client)
-
   :retainer(retainer) = client.deal else return 0
   max(client.meetings + retainer.included - client.hours, 0)
 }
 
-// A monthly fee counts in full, and so do the hours that it bought.
+// The hours of earlier months that this month's milestones pay for.
+pub fn hours_worked_earlier(client: Client) -> Int {
+  :milestones(all) = client.deal else return 0
+  if client.pay() == 0 { return 0 }
+  all[..count_finished(all, client.work())].sum(it => it.done)
+}
+
+pub fn hours_counted(client: Client) -> Int {
+  claim result == hours_that_count(client)
+
+  client.hours + hours_owed(client) + hours_worked_earlier(client)
+}
+
+// A monthly fee counts in full, and so do the hours that it bought. Once a project pays, so do the
+// earlier hours of the milestones that are covered.
 pub spec fn hours_that_count(client: Client) -> Int {
   match client.deal {
     :retainer(retainer) => max(client.hours, client.meetings + retainer.included)
+    :milestones(all) if client.owes(client.hours) > 0 =>
+      client.hours + all[..count_finished(all, client.work())].sum(it => it.done)
     else => client.hours
   }
 }
 
-// What's left after the cost of waiting, over all the hours that are spent or still owed. It's none
-// if there are no such hours.
+// What's left after the cost of waiting, over the hours that count. It's none if there are none.
 pub fn true_rate(clients: [Client], interest: Percent) -> Cents? {
   spec hours = clients.sum(hours_that_count)
   claim (result is none) == (hours == 0)
@@ -41,10 +54,7 @@ pub fn true_rate(clients: [Client], interest: Percent) -> Cents? {
       and is_rounded(rate, clients.sum(it => it.pay() - cost_of_waiting(it, interest)), hours)
   }
 
-  per_hour(
-    clients.sum(it => it.pay() - cost_of_waiting(it, interest)),
-    clients.sum(it => it.hours + hours_owed(it)),
-  )
+  per_hour(clients.sum(it => it.pay() - cost_of_waiting(it, interest)), clients.sum(hours_counted))
 }
 
 // Giving a client less time than their fee bought leaves the rate as it is with exactly that time.
@@ -70,7 +80,7 @@ pub fn paper_rate(client: Client) -> Cents? {
     :retainer(retainer) => per_hour(client.pay(), max(client.paid_hours(), retainer.included))
     :milestones(milestones) => {
       counted = min(max(count_finished(milestones, client.work()), 1), milestones.size)
-      per_hour(total_fees(milestones[..counted]), total_hours(milestones[..counted]))
+      per_hour(total_fees(milestones[..counted]), milestones[..counted].sum(it => it.hours))
     }
   }
 }

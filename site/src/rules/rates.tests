@@ -32,3 +32,18 @@ test "other kinds of client count only for the hours that they're given" {
   ]
   expect true_rate(clients, 0) == 50_00
 }
+
+test "a milestone's earlier hours count once it pays" {
+  resumed = project([(10, 1000), (5, 200)], done: 6)
+  other = hourly(100, 9, hours: 1)
+  expect true_rate([Client { ..resumed, hours: 3 }, other], 0) == 25_00
+  expect true_rate([Client { ..resumed, hours: 4 }, other], 0) == 100_00
+  expect true_rate([Client { ..resumed, hours: 9 }], 0) == 80_00
+  expect [3, 4, 9].map(hours => paper_rate(Client { ..resumed, hours }) else 0)
+    == [100_00, 100_00, 80_00]
+}
+
+test "those of a milestone with no fee count once a later one pays" {
+  resumed = project([(10, 0), (5, 300)], done: 6)
+  expect [4, 9].map(hours => hours_counted(Client { ..resumed, hours })) == [4, 15]
+}

@@ -6,6 +6,7 @@ input, select { width: 100%; min-width: 0; }
 .fields, .milestone { display: grid; grid-auto-flow: dense; align-items: end; gap: 0.7rem; }
 .fields { grid-template-columns: 1fr 1fr; }
 .milestone { grid-template-columns: minmax(0, 1fr) 3.8rem 5.8rem auto; gap: 0.4rem; }
+.inline-field input { width: 3.8rem; }
 
 /* A message goes on a line of its own, under the row that has the mistake. */
 form :global(.field-error) { grid-column: 1 / -1; margin: 0; }

@@ -7,7 +7,7 @@ import widgets/dialog
 import widgets/toasts
 import ../plan
 import ../rules/client { Client, Color }
-import ../rules/entry { DealEntry, Entry, MilestoneEntry, RetainerEntry, problem_with }
+import ../rules/entry { DealEntry, Entry, MilestoneEntry, RetainerEntry }
 
 // `original` is none for a new client. A stray click outside doesn't throw away what's been typed.
 pub view ClientForm(original: Client?, on.close) {
@@ -24,10 +24,9 @@ pub view ClientForm(original: Client?, on.close) {
   fn save_edit(change: calls.Edit<Entry>) { save(form_state.typed(change)) }
 
   fn save(entry: Entry) {
-    client = entry.client()
-    @problem = problem_with(client, plan.month.clients.filter(it => it.name != original?.name))
+    @problem = entry.problem(plan.month.clients.filter(it => it.name != original?.name))
     if @problem is not none { return }
-    plan.put_client(client, original?.name)
+    plan.put_client(entry.client(), original?.name)
     on.close()
   }
 
@@ -156,6 +155,12 @@ view MilestoneFields(edit rows: Draft<List<MilestoneEntry>>) {
         <Icon name={icons.x}/>
       </button>
     </div>
+    if at == 0 {
+      <label class="inline-field">
+        "Hours already done"
+        <input inputmode="numeric" placeholder="0" value={edit @rows[at].done}/>
+      </label>
+    }
   }
   <div class="row">
     <button type="button" class="small" on.click={@rows.add().id.set(Random.below(1 << 50))}>

@@ -10,7 +10,7 @@ import ../rules/units { Hours }
 import ./amount { Amount }
 import ./client_form { ClientForm }
 import ./pay_slider { PaySlider }
-import ./words { hours, money }
+import ./words { hours, money, progress }
 
 type Form = closed | adding | editing(Client)
 
@@ -85,6 +85,7 @@ view ClientRow(at: Size, client: Client, reach: Hours, on.edit) {
     <div class="who">
       <h3><i class="dot"></i>{client.name}</h3>
       <p>{describe_deal(client.deal)}</p>
+      if describe_carried(client.deal) is some(carried) { <p class="carried"><b>{carried}</b></p> }
       <p>{describe_habit(client)}</p>
       <button class="link" aria-label="Edit {client.name}" on.click={on.edit()}>"Edit"</button>
     </div>
@@ -137,6 +138,13 @@ fn describe_deal(deal: Deal) -> Text {
     :hourly(hourly) => "By the hour, up to {hours(hourly.offered)}"
     :milestones(milestones) => milestones.size.with_noun("milestone", "milestones")
     :retainer(retainer) => "Monthly fee for {hours(retainer.included)}"
+  }
+}
+
+fn describe_carried(deal: Deal) -> Text? {
+  match deal {
+    :milestones([first, ..]) if first.done > 0 => "{first.name}: {progress(first)}"
+    else => none
   }
 }
 

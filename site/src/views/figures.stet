@@ -1,8 +1,9 @@
 // The four figures that sum up the month.
 import ../plan
 import ../preferences
+import ../rules/client { Client }
 import ../rules/loss { lose_biggest }
-import ../rules/rates { hours_owed, true_rate }
+import ../rules/rates { hours_counted, hours_owed, hours_worked_earlier, true_rate }
 import ../rules/units { Cents }
 import ./amount { Amount }
 import ./words { hours }
@@ -19,16 +20,20 @@ pub view Figures() {
 }
 
 view TrueRate() {
-  live owed = plan.month.clients.sum(hours_owed)
-  live counted = hours(plan.month.used_hours() + @owed)
-
   <Figure label="True hourly rate" cents={true_rate(plan.month.clients, preferences.interest)}>
-    match @owed {
-      0 => "over all {@counted}, paid or not"
-      1 => "over {@counted}, of which 1 is still owed"
-      else => "over {@counted}, of which {@owed} are still owed"
-    }
+    {account_for_hours(plan.month.clients)}
   </Figure>
+}
+
+// Says how the hours in the rate differ from those that are planned.
+fn account_for_hours(clients: [Client]) -> Text {
+  counted = hours(clients.sum(hours_counted))
+  (earlier, owed) = (clients.sum(hours_worked_earlier), clients.sum(hours_owed))
+  var added = List<Text>()
+  if earlier > 0 { added.push("{earlier.with_noun("was", "were")} worked earlier") }
+  if owed > 0 { added.push("{owed.with_noun("is", "are")} still owed") }
+  if added.is_empty() { return "over all {counted}, paid or not" }
+  "over {counted}, of which {added.join(" and ")}"
 }
 
 view BestNextHour() {

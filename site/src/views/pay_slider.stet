@@ -72,7 +72,7 @@ fn stretches(client: Client) -> List<Stretch> {
   work: List<Stretch> = match client.deal {
     :hourly(hourly) => [Stretch { price: hourly.rate, after: " an hour", hours: hourly.offered }]
     :milestones(all) =>
-      all.map(it => Stretch { before: "{it.name} ", price: it.fee, hours: it.hours })
+      all.map(it => Stretch { before: "{it.name} ", price: it.fee, hours: it.hours_left() })
     :retainer(retainer) => {
       extra = if retainer.extra_rate == 0 {
         Stretch { before: "Unpaid extras", hours: retainer.extra_offered }

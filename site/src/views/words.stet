@@ -3,6 +3,7 @@ import locale
 import time { YearMonth }
 import ../preferences
 import ../rules/cash { Day, date_of }
+import ../rules/deal { Milestone }
 import ../rules/units { Cents, Period }
 
 // Cents are shown only if there are some.
@@ -16,6 +17,8 @@ pub fn money(amount: Cents) -> Text {
 
 // The space is one that doesn't break.
 pub fn hours(count: Int) -> Text { "{count}\u{a0}h" }
+
+pub fn progress(milestone: Milestone) -> Text { "{milestone.done} of {hours(milestone.hours)} done" }
 
 pub fn month_name(period: YearMonth) -> Text { locale.date(period.first_day(), :month_and_year) }
 

@@ -1,0 +1,81 @@
+// Clients who bring hours with them from an earlier month.
+import test_tabs { css }
+import ./reading { alerts, client_hours, month_pay, open_month, open_sample, read }
+import ./rules/fixtures { month_of, project }
+
+with test_tabs
+
+test "hours done bring a milestone's payment forward, and are kept" {
+  tab = open_sample()
+  tab.click("Edit Paper Moon")
+  tab.type("Hours already done", "4")
+  tab.click("Save client")
+  tab.reload()
+  expect read(tab, ".carried") == ["Cover: 4 of 10 h done"]
+  expect read(tab, ".tint-rose .earnings p") == ["$850", "for 14 h", "$46.99/h true"]
+  expect read(tab, ".tint-rose .when") == ["May 3"]
+  expect read(tab, ".tint-rose .next-hour")
+    == ["Next hour $0. 11 h more finishes Interior, for $900."]
+  expect read(tab, ".figure .muted")[1] == "over 160 h, of which 4 were worked earlier"
+  expect tab.attribute(css(".tint-rose .stretches li:nth-child(2)"), "data-tip")
+    == "Cover $850, 6\u{a0}h"
+  tab.click("Edit Paper Moon")
+  expect tab.value("Hours already done") == "4"
+}
+
+test "hours done must be fewer than the milestone's, and the form says what's allowed" {
+  tab = open_sample()
+  tab.click("Edit Paper Moon")
+  for text in ["10", "-1", "800"] {
+    tab.type("Hours already done", text)
+    tab.click("Save client")
+    expect alerts(tab)
+      == ["The hours done on Cover must be fewer than its 10. Use whole hours, from 0 to 9."]
+    expect tab.stored_keys(:local).is_empty()
+  }
+
+  tab.type("Hours already done", "9")
+  tab.click("Save client")
+  expect read(tab, ".carried") == ["Cover: 9 of 10 h done"]
+}
+
+test "hours done go with their milestone" {
+  tab = open_month(month_of(20, [project([(16, 1200), (12, 600)], done: 10)]))
+  tab.click("Edit Project")
+  tab.click("Remove milestone 1")
+  expect tab.value("Hours already done") == "0"
+  tab.click("Save client")
+  expect read(tab, ".carried, .next-hour") == ["Next hour $0. 12 h more finishes Stage, for $600."]
+}
+
+test "a stored milestone with all its hours done is refused" {
+  tab = open_month(month_of(20, [project([(16, 1200)], done: 15)]))
+  expect alerts(tab).is_empty()
+  text = tab.stored(:local, "plan") else panic("nothing was stored")
+  tab.store(:local, "plan", text.replace(`"done":15`, `"done":16`))
+  expect alerts(tab)[0].contains("couldn't be read")
+}
+
+test "a plan and a saved month from before anything was carried open as they were" {
+  month = """
+    \{"period":"2027-03","capacity":160,"clients":[
+    \{"name":"Harbor Bank","color":"blue",
+    "deal":\{"retainer":\{"fee":480000,"included":40,"extra_rate":7000,"extra_offered":8\}\},
+    "meetings":8,"promised":0,"terms":30,"days_late":10,"hours":56\},
+    \{"name":"Paper Moon","color":"rose",
+    "deal":\{"milestones":[\{"name":"Cover","hours":10,"fee":85000\}]\},
+    "meetings":4,"promised":10,"terms":30,"days_late":15,"hours":14\}]\}
+    """
+  tab = open_sample()
+  tab.store(:local, "plan", month)
+  tab.store(
+    :local,
+    "saved-months",
+    `{"months":[{"name":"Old","month":` + month + `}],"damaged":[]}`,
+  )
+  tab.reload()
+  expect client_hours(tab) == "56 14" and month_pay(tab) == "$6,210"
+  expect read(tab, ".carried, .payment .when") == ["Apr 10", "May 10", "May 15"]
+  tab.click("Stress test")
+  expect read(tab, ".saved .pay") == ["$6,210"] and alerts(tab).is_empty()
+}
