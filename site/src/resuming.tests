@@ -1,7 +1,7 @@
 // Clients who bring hours with them from an earlier month.
 import test_tabs { css }
 import ./reading { alerts, client_hours, month_pay, open_month, open_sample, read }
-import ./rules/fixtures { month_of, project }
+import ./rules/fixtures { month_of, project, retained }
 
 with test_tabs
 
@@ -46,6 +46,38 @@ test "hours done go with their milestone" {
   expect tab.value("Hours already done") == "0"
   tab.click("Save client")
   expect read(tab, ".carried, .next-hour") == ["Next hour $0. 12 h more finishes Stage, for $600."]
+}
+
+test "hours carried over are promised, drawn first and left out of the rates" {
+  tab = open_sample()
+  tab.click("Edit Harbor Bank")
+  tab.type("Hours carried over", "10")
+  tab.click("Save client")
+  tab.reload()
+  expect read(tab, ".carried, .client .badge")
+    == ["10 h carried over", "10 h short of your promise"]
+  expect read(tab, ".tint-blue .stretches span")
+    == ["Meetings", "Carried over", "Included in the $4,800 fee", "$70/h"]
+  expect read(tab, ".figure:nth-child(2) dd")
+    == ["$69.21", "over 156 h, of which 10 are still owed, leaving out 10 h carried over"]
+
+  // After the meetings, this is time for only 3 of them.
+  tab.type("Hours for Harbor Bank", "11")
+  expect read(tab, ".figure:nth-child(2) dd")
+    == ["$69.21", "over 156 h, of which 40 are still owed, leaving out 3 h carried over"]
+  tab.click("Edit Harbor Bank")
+  expect tab.value("Hours carried over") == "10"
+}
+
+test "the month's rate accounts for every kind of difference at once" {
+  tab = open_month(month_of(20, [
+    project([(5, 500)], hours: 4, done: 1),
+    retained(1000, 10, 0, hours: 14, carried: 6),
+  ]))
+  expect read(tab, ".figure:nth-child(2) dd") == [
+    "$100",
+    "over 15 h, of which 1 was worked earlier and 2 are still owed, leaving out 6 h carried over",
+  ]
 }
 
 test "a stored milestone with all its hours done is refused" {

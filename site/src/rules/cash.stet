@@ -28,7 +28,8 @@ pub spec fn Invoice.is_owed_by(self, client: Client, last_day: Day) -> Bool {
     (:hourly(hourly), :hours(count)) =>
       count == work and @amount == hourly.rate * count and @sent == last_day
     (:retainer(retainer), :monthly_fee) => @amount == retainer.fee and @sent == 1
-    (:retainer(retainer), :extra_hours(count)) => count == work - retainer.included
+    (:retainer(retainer), :extra_hours(count)) => count
+        == work - retainer.carried - retainer.included
       and @amount == retainer.extra_rate * count
       and @sent == last_day
     (:milestones(all), _) => any at in 0..all.size { @is_for_milestone(all, at, work, last_day) }

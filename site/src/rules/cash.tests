@@ -41,7 +41,7 @@ fn invoices_day_by_day(client: Client, days: Int) -> List<Invoice> {
         found.push(Invoice { charge: :hours(work), amount: work * it.rate, sent })
       }
       :retainer(it) => {
-        extra = work - it.included
+        extra = work - it.carried - it.included
         if sent == 1 {
           found.push(Invoice { charge: :monthly_fee, amount: it.fee, sent })
         }

@@ -13,7 +13,7 @@ pub data Client is Json {
   deal: Deal,
   // The unpaid meetings of any month in which she works for them.
   meetings: Hours = 0,
-  // The work that she has promised, without the meetings.
+  // The work that she has promised, without the meetings or a monthly fee's carried hours.
   promised: Hours = 0,
   // An invoice is due after `terms` days, and they pay it `days_late` after that.
   terms: Days = 0,
@@ -33,7 +33,8 @@ pub spec fn Client.owes(self, hours: Int) -> Int {
   match @deal {
     :hourly(hourly) => hourly.rate * max(work, 0)
     :milestones(all) => range_list(0, all.size).sum(at => fee_if_covered(all, at, work))
-    :retainer(retainer) => retainer.fee + retainer.extra_rate * max(work - retainer.included, 0)
+    :retainer(retainer) =>
+      retainer.fee + retainer.extra_rate * max(work - retainer.carried - retainer.included, 0)
   }
 }
 
@@ -100,7 +101,8 @@ pub proof fn every_hour_is_accounted_for(client: Client) {
 // She can't do less than the paid hours for the same pay, unless a monthly fee has bought them.
 pub proof fn paid_hours_earn_something(client: Client) {
   spec paid = client.paid_hours()
-  spec are_included = client.deal is :retainer(retainer) and paid <= retainer.included
+  spec are_included =
+    client.deal is :retainer(retainer) and paid <= retainer.carried + retainer.included
   claim if paid > 0 { client.owes(client.hours) > 0 }
   claim if paid > 0 and not are_included {
     client.owes(client.meetings + paid - 1) < client.owes(client.hours)
@@ -110,20 +112,23 @@ pub proof fn paid_hours_earn_something(client: Client) {
 // The time that it would take to do all the work that they have.
 pub fn Client.most_hours(self) -> Hours { min(@meetings + @deal.offered(), hours_in_longest_month) }
 
-// A monthly fee has bought the hours that it includes, so those are promised too.
-fn Client.promised_work(self) -> Hours {
-  if @deal is :retainer(retainer) { max(@promised, retainer.included) } else { @promised }
+// A monthly fee has bought the hours that it includes, so those are promised too. Any that are
+// carried over come on top.
+fn Client.promised_work(self) -> Int {
+  :retainer(retainer) = @deal else return @promised
+  retainer.carried + max(@promised, retainer.included)
 }
 
 // The time that it takes to keep her word.
 pub fn Client.promised_hours(self) -> Int {
-  claim if @promised > 0 { result >= @meetings + @promised }
-  claim if @deal is :retainer(retainer) { result >= @meetings + retainer.included }
+  spec carried = if @deal is :retainer(retainer) { retainer.carried } else { 0 }
+  claim if @promised > 0 { result >= @meetings + carried + @promised }
+  claim if @deal is :retainer(retainer) { result >= @meetings + carried + retainer.included }
 
   // Nor does it hold back any more than that.
   claim result == 0
-    or (@promised > 0 and result == @meetings + @promised)
-    or (@deal is :retainer(retainer) and result == @meetings + retainer.included)
+    or (@promised > 0 and result == @meetings + carried + @promised)
+    or (@deal is :retainer(retainer) and result == @meetings + carried + retainer.included)
 
   if @promised_work() == 0 { 0 } else { @meetings + @promised_work() }
 }
@@ -134,13 +139,13 @@ pub fn Client.reserved_hours(self) -> Hours { min(@hours, @promised_hours()) }
 // The promised work that they'd go without, if they had `hours` of her time. Meetings deliver none
 // of it. It calls none of the code that it checks.
 pub spec fn Client.misses(self, hours: Int) -> Int {
-  included = if @deal is :retainer(retainer) { retainer.included } else { 0 }
-  max(max(@promised, included) - max(hours - @meetings, 0), 0)
+  (carried, included) = if @deal is :retainer(it) { (it.carried, it.included) } else { (0, 0) }
+  max(carried + max(@promised, included) - max(hours - @meetings, 0), 0)
 }
 
 pub spec fn work_missed(clients: [Client]) -> Int { clients.sum(it => it.misses(it.hours)) }
 
-pub fn Client.work_short(self, hours: Hours) -> Hours {
+pub fn Client.work_short(self, hours: Hours) -> Int {
   claim result == @misses(hours)
 
   max(@promised_work() - @work_in(hours), 0)
@@ -171,7 +176,7 @@ pub fn Client.next_hour(self) -> NextHour {
   if @hours < @meetings { return :meeting }
   match @deal {
     :hourly(hourly) => :billed(hourly.rate)
-    :retainer(retainer) if @work() < retainer.included => :included_in_fee
+    :retainer(retainer) if @work() < retainer.bought() => :included_in_fee
     :retainer(retainer) => :billed(retainer.extra_rate)
     :milestones(milestones) => {
       at = count_finished(milestones, @work())

@@ -26,3 +26,11 @@ test "a promise brings its meetings with it, and a monthly fee's hours are promi
   expect Client { ..hourly(50, 10, promised: 4), meetings: 2 }.promised_hours() == 6
   expect Client { ..retained(900, 10, 80), meetings: 2 }.work_short(5) == 7
 }
+
+test "carried hours are promised on top of the month's own promise, and extras begin after them" {
+  client = Client { ..retained(900, 10, 80, carried: 5), meetings: 2 }
+  expect client.promised_hours() == 17 and Client { ..client, promised: 12 }.promised_hours() == 19
+  expect client.pay_for(17) == 900_00 and client.pay_for(18) == 980_00
+  expect client.most_hours() == 20
+  expect retained(900, 10, 0, hours: 17, carried: 5).unpaid_work() == 2
+}

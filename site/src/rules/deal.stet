@@ -10,12 +10,14 @@ pub data Milestone is Json { name: Text, hours: SomeHours, fee: Price, done: Hou
   where done < hours
 
 // A monthly fee that covers `included` hours. The client has up to `extra_offered` more, and an
-// `extra_rate` of zero means that those go unpaid.
+// `extra_rate` of zero means that those go unpaid. `carried` hours were bought by earlier months'
+// fees, and are worked first.
 pub data Retainer is Json {
   fee: Price,
   included: SomeHours,
   extra_rate: Price,
   extra_offered: Hours,
+  carried: Hours = 0,
 }
 
 // Milestones are worked on in order.
@@ -56,7 +58,14 @@ fn count_paid(milestones: [Milestone], work: Hours) -> Size {
   count
 }
 
-pub fn Retainer.extra_hours(self, work: Hours) -> Hours { max(work - @included, 0) }
+// The work that this month's fee and earlier ones have paid for.
+pub fn Retainer.bought(self) -> Int { @carried + @included }
+
+pub fn Retainer.extra_hours(self, work: Hours) -> Hours { max(work - @bought(), 0) }
+
+pub fn Deal.carried(self) -> Hours {
+  if self is :retainer(retainer) { retainer.carried } else { 0 }
+}
 
 pub fn Deal.pay(self, work: Hours) -> Cents {
   match self {
@@ -71,7 +80,7 @@ pub fn Deal.offered(self) -> Int {
   match self {
     :hourly(hourly) => hourly.offered
     :milestones(milestones) => total_left(milestones)
-    :retainer(retainer) => retainer.included + retainer.extra_offered
+    :retainer(retainer) => retainer.bought() + retainer.extra_offered
   }
 }
 
@@ -83,7 +92,7 @@ pub fn Deal.paid_hours(self, work: Hours) -> Int {
     :hourly(_) => work
     :milestones(milestones) => total_left(milestones[..count_paid(milestones, work)])
     :retainer(retainer) => if retainer.extra_rate == 0 {
-      min(work, retainer.included)
+      min(work, retainer.bought())
     } else {
       work
     }
@@ -110,10 +119,9 @@ pub proof fn a_finished_project_pays_in_full(milestones: List<Milestone>, work: 
 
 pub proof fn included_hours_are_never_billed_again(retainer: Retainer, work: Hours) {
   spec pay = Deal.retainer(retainer).pay(work)
-  claim if work <= retainer.included { pay == retainer.fee }
-  claim if work > retainer.included {
-    pay == retainer.fee + (work - retainer.included) * retainer.extra_rate
-  }
+  spec bought = retainer.carried + retainer.included
+  claim if work <= bought { pay == retainer.fee }
+  claim if work > bought { pay == retainer.fee + (work - bought) * retainer.extra_rate }
 }
 
 // Whatever the deal, she never owes a client money, and never loses any by working more.

@@ -19,6 +19,7 @@ pub data RetainerEntry {
   included: SomeHours,
   extra_rate: Amount?,
   extra_offered: Hours?,
+  carried: Hours?,
 }
 
 pub type DealEntry =
@@ -72,6 +73,7 @@ fn DealEntry.of(agreed: Deal) -> DealEntry {
       included: it.included,
       extra_rate: amount(it.extra_rate),
       extra_offered: it.extra_offered,
+      carried: it.carried,
     })
   }
 }
@@ -103,6 +105,7 @@ fn DealEntry.agreed(self) -> Deal {
       included: it.included,
       extra_rate: it.extra_rate?.units else 0,
       extra_offered: it.extra_offered else 0,
+      carried: it.carried else 0,
     })
   }
 }
@@ -118,13 +121,14 @@ pub fn Entry.problem(self, others: [Client]) -> Text? {
 }
 
 fn problem_with(client: Client, others: [Client]) -> Text? {
-  offered = client.deal.offered()
+  (offered, carried) = (client.deal.offered(), client.deal.carried())
   if others.any(it => unicode.name_key(it.name) == unicode.name_key(client.name)) {
     "You already have a client called {client.name}."
   } else if offered == 0 {
     "Add at least one milestone."
-  } else if client.promised > offered {
-    "You've promised {client.promised} hours of work, but they only have {offered}."
+  } else if client.promised > offered - carried {
+    besides = if carried > 0 { ", besides those carried over" } else { "" }
+    "You've promised {client.promised} hours of work, but they only have {offered - carried}{besides}."
   } else if client.meetings + offered > hours_in_longest_month {
     "Their work and meetings come to more than the {hours_in_longest_month} hours in any month."
   } else {

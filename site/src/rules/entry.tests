@@ -1,4 +1,4 @@
-import ./fixtures { april, hourly, project }
+import ./fixtures { april, hourly, project, retained }
 import ./sample { sample_month }
 
 test "opening a client's form and saving it changes none of their terms" {
@@ -17,4 +17,12 @@ test "terms that can't be met are refused" {
 
 test "names that differ only in case are the same" {
   expect problem_with(Client { ..hourly(50, 8), name: "HOURLY" }, [hourly(60, 9)]) is not none
+}
+
+test "carried hours count toward the longest month, but can't be promised a second time" {
+  client = retained(900, 10, 80, carried: 731)
+  expect problem_with(Client { ..client, promised: 13 }, []) is none
+  expect problem_with(Client { ..client, promised: 14 }, [])
+    == "You've promised 14 hours of work, but they only have 13, besides those carried over."
+  expect problem_with(Client { ..client, meetings: 1 }, []) is not none
 }

@@ -24,8 +24,16 @@ pub fn retained(
   extra_rate: Int,
   hours: Int = 0,
   extra_offered: Int = 3,
+  carried: Int = 0,
 ) -> Client {
-  terms = Retainer { fee: fee * 100, included, extra_rate: extra_rate * 100, extra_offered }
+  terms = Retainer {
+    fee: fee * 100,
+    included,
+    extra_rate: extra_rate * 100,
+    extra_offered,
+    carried,
+  }
+
   Client { name: "Retained", deal: :retainer(terms), hours }
 }
 
@@ -53,13 +61,13 @@ fn Sketch.client(self) -> Client {
       [(@a + 1, @b * 25), (@c % 3 + 1, @c * 15)],
       done: if @kind > 2 { @c % (@a + 1) } else { 0 },
     )
-    else => retained(@a * 40, @b + 1, @c * 10)
+    else => retained(@a * 40, @b + 1, @c * 10, carried: if @kind > 2 { @a % 3 } else { 0 })
   }
 
   Client {
     ..plain,
     meetings: @meetings % 3,
-    promised: min(@promised, plain.deal.offered()),
+    promised: min(@promised, plain.deal.offered() - plain.deal.carried()),
     days_late: @c * 7,
   }
 }
@@ -99,13 +107,18 @@ fn real_client(seed: u64) -> Client {
       1 + rng.below(40),
       rng.below(5) * 25,
       extra_offered: rng.below(15),
+      carried: rng.below(2) * rng.below(15),
     )
   }
 
   Client {
     ..plain,
     meetings: rng.below(10),
-    promised: if rng.below(2) == 0 { 0 } else { rng.below(plain.deal.offered() + 1) },
+    promised: if rng.below(2) == 0 {
+      0
+    } else {
+      rng.below(plain.deal.offered() - plain.deal.carried() + 1)
+    },
     terms: rng.below(61),
     days_late: rng.below(46),
   }

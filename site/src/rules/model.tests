@@ -7,15 +7,20 @@ pub fn hour_by_hour(client: Client) -> List<Int> {
   work: List<Int> = match client.deal {
     :hourly(it) => List.filled(it.offered, Int(it.rate))
     :milestones(all) => all.flat_map(it => List.filled(it.hours - it.done - 1, 0) + [Int(it.fee)])
-    :retainer(it) => List.filled(it.included, 0) + List.filled(it.extra_offered, Int(it.extra_rate))
+    :retainer(it) =>
+      List.filled(it.carried + it.included, 0) + List.filled(it.extra_offered, Int(it.extra_rate))
   }
 
   List.filled(client.meetings, 0) + work
 }
 
 pub fn time_promised(client: Client) -> Int {
-  included = if client.deal is :retainer(it) { Int(it.included) } else { 0 }
-  if client.promised + included == 0 { 0 } else { client.meetings + max(client.promised, included) }
+  work: Int = match client.deal {
+    :retainer(it) => it.carried + max(client.promised, it.included)
+    else => client.promised
+  }
+
+  if work == 0 { 0 } else { client.meetings + work }
 }
 
 fn promised_work_done(client: Client, hours: Int) -> Int {

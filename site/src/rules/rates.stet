@@ -1,7 +1,7 @@
 // What an hour earns on paper, and what it earns once unpaid time and late payment are counted.
 import ./client { Client }
 import ./deal { count_finished, total_fees }
-import ./units { Cents, Percent, divide_rounded, is_rounded }
+import ./units { Cents, Hours, Percent, divide_rounded, is_rounded }
 
 // What it would cost to borrow the client's pay, at a yearly `interest`, for the days that it's
 // late.
@@ -15,10 +15,13 @@ pub fn cost_of_waiting(client: Client, interest: Percent) -> Cents {
   divide_rounded(client.pay() * interest * client.days_late, 100 * 365)
 }
 
-// The time that a monthly fee has bought, with its meetings, and that she hasn't given yet.
+// The work that goes to a monthly fee's carried hours, which their own month has counted.
+pub fn hours_left_out(client: Client) -> Hours { min(client.work(), client.deal.carried()) }
+
+// The time that this month's fee has bought, with its meetings, and that she hasn't given yet.
 pub fn hours_owed(client: Client) -> Int {
   :retainer(retainer) = client.deal else return 0
-  max(client.meetings + retainer.included - client.hours, 0)
+  max(client.meetings + retainer.included - (client.hours - hours_left_out(client)), 0)
 }
 
 // The hours of earlier months that this month's milestones pay for.
@@ -31,14 +34,14 @@ pub fn hours_worked_earlier(client: Client) -> Int {
 pub fn hours_counted(client: Client) -> Int {
   claim result == hours_that_count(client)
 
-  client.hours + hours_owed(client) + hours_worked_earlier(client)
+  client.hours + hours_owed(client) + hours_worked_earlier(client) - hours_left_out(client)
 }
 
-// A monthly fee counts in full, and so do the hours that it bought. Once a project pays, so do the
-// earlier hours of the milestones that are covered.
+// A monthly fee counts in full, and so do the hours that it bought, but not those carried over.
+// Once a project pays, the earlier hours of the milestones that are covered count too.
 pub spec fn hours_that_count(client: Client) -> Int {
   match client.deal {
-    :retainer(retainer) => max(client.hours, client.meetings + retainer.included)
+    :retainer(retainer) => max(client.hours - retainer.carried, client.meetings + retainer.included)
     :milestones(all) if client.owes(client.hours) > 0 =>
       client.hours + all[..count_finished(all, client.work())].sum(it => it.done)
     else => client.hours
@@ -67,7 +70,7 @@ pub proof fn shorting_a_monthly_fee_flatters_no_rate(
 ) {
   require shorted.size == exact.size and at < exact.size
   require exact[at].deal is :retainer(retainer)
-    and exact[at].hours == exact[at].meetings + retainer.included
+    and exact[at].hours == exact[at].meetings + retainer.carried + retainer.included
   require shorted[at] == Client { ..exact[at], hours: shorted[at].hours }
   require shorted[at].hours < exact[at].hours and shorted.without(at) == exact.without(at)
   claim true_rate(shorted, interest) == true_rate(exact, interest)
@@ -77,7 +80,8 @@ pub proof fn shorting_a_monthly_fee_flatters_no_rate(
 pub fn paper_rate(client: Client) -> Cents? {
   match client.deal {
     :hourly(hourly) => hourly.rate
-    :retainer(retainer) => per_hour(client.pay(), max(client.paid_hours(), retainer.included))
+    :retainer(retainer) =>
+      per_hour(client.pay(), max(client.paid_hours() - retainer.carried, retainer.included))
     :milestones(milestones) => {
       counted = min(max(count_finished(milestones, client.work()), 1), milestones.size)
       per_hour(total_fees(milestones[..counted]), milestones[..counted].sum(it => it.hours))

@@ -18,13 +18,16 @@ pub type Suggestion { pub readonly before: Month, pub readonly after: Month }
   claim @after.pay() > @before.pay() or work_missed(@after.clients) < work_missed(@before.clients)
 
 // Only the hours change, and a client who loses some still gets all the work that was promised,
-// and all that their monthly fee includes.
+// and all that their monthly fee includes, on top of all that earlier fees bought.
 pub spec fn is_fair(before: Client, after: Client) -> Bool {
   work = after.hours - after.meetings
-  keeps_promise = after.promised == 0 or work >= after.promised
-  keeps_included = if after.deal is :retainer(retainer) { work >= retainer.included } else { true }
+  keeps_promise = match after.deal {
+    :retainer(it) => work >= it.carried + it.included and work >= it.carried + after.promised
+    else => after.promised == 0 or work >= after.promised
+  }
+
   after == Client { ..before, hours: after.hours }
-    and (after.hours >= before.hours or (keeps_promise and keeps_included))
+    and (after.hours >= before.hours or keeps_promise)
 }
 
 spec fn is_fair_to_all(before: Month, after: Month) -> Bool {

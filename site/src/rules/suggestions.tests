@@ -25,6 +25,12 @@ test "a move stops at promised hours, and at those that a monthly fee includes" 
   expect best_month(month).map(outcome) == some(([7, 10, 3], 570_00))
 }
 
+test "a move stops at the hours that an earlier month's fee bought" {
+  month = month_of(17, [retained(500, 10, 0, hours: 17, carried: 5), hourly(200, 20)])
+  expect single_moves(month).map(outcome) == [([15, 2], 400_00)]
+  expect best_month(month).map(outcome) == some(([15, 2], 400_00))
+}
+
 test "a broken promise is mended first, even at a loss" {
   month = month_of(10, [hourly(10, 20, promised: 4), hourly(50, 20, hours: 10), hourly(60, 20)])
   expect single_moves(month).map(outcome) == [([4, 6, 0], -160_00), ([0, 0, 10], 100_00)]

@@ -182,6 +182,10 @@ view RetainerFields(edit retainer: Draft<RetainerEntry>) {
       "Extra hours available"
       <input inputmode="numeric" placeholder="0" value={edit @retainer.extra_offered}/>
     </label>
+    <label>
+      "Hours carried over"
+      <input inputmode="numeric" placeholder="0" value={edit @retainer.carried}/>
+    </label>
   </div>
-  <small class="muted">"The included hours always count as promised."</small>
+  <small class="muted">"The included hours always count as promised. Hours carried over are promised on top."</small>
 }

@@ -144,6 +144,7 @@ fn describe_deal(deal: Deal) -> Text {
 fn describe_carried(deal: Deal) -> Text? {
   match deal {
     :milestones([first, ..]) if first.done > 0 => "{first.name}: {progress(first)}"
+    :retainer(retainer) if retainer.carried > 0 => "{hours(retainer.carried)} carried over"
     else => none
   }
 }

@@ -3,7 +3,7 @@ import ../plan
 import ../preferences
 import ../rules/client { Client }
 import ../rules/loss { lose_biggest }
-import ../rules/rates { hours_counted, hours_owed, hours_worked_earlier, true_rate }
+import ../rules/rates { hours_counted, hours_left_out, hours_owed, hours_worked_earlier, true_rate }
 import ../rules/units { Cents }
 import ./amount { Amount }
 import ./words { hours }
@@ -32,8 +32,13 @@ fn account_for_hours(clients: [Client]) -> Text {
   var added = List<Text>()
   if earlier > 0 { added.push("{earlier.with_noun("was", "were")} worked earlier") }
   if owed > 0 { added.push("{owed.with_noun("is", "are")} still owed") }
-  if added.is_empty() { return "over all {counted}, paid or not" }
-  "over {counted}, of which {added.join(" and ")}"
+
+  left_out = clients.sum(it => hours_left_out(it))
+  var notes = List<Text>()
+  if not added.is_empty() { notes.push("of which {added.join(" and ")}") }
+  if left_out > 0 { notes.push("leaving out {hours(left_out)} carried over") }
+  if notes.is_empty() { return "over all {counted}, paid or not" }
+  "over {counted}, {notes.join(", ")}"
 }
 
 view BestNextHour() {

@@ -81,6 +81,7 @@ fn stretches(client: Client) -> List<Stretch> {
       }
 
       [
+        Stretch { before: "Carried over", hours: retainer.carried },
         Stretch {
           before: "Included in the ",
           price: retainer.fee,
