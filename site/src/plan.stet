@@ -116,6 +116,10 @@ pub fn remove_client(name: Str) {
   change_to(next)
 }
 
-pub fn remove_all_clients() { change_to(Month.empty(@month.period, @month.capacity)) }
+pub fn clear() { change_to(Month.empty(@month.period, @month.capacity)) }
 
-pub fn load_sample() { change_to(sample_month(@month.period)) }
+pub fn load_sample() {
+  var next = sample_month(@month.period)
+  next.awaited = @month.awaited
+  change_to(next)
+}

@@ -3,6 +3,7 @@ import time { Date, YearMonth }
 import ./client { Client }
 import ./deal { Milestone, Retainer, count_finished, total_left }
 import ./month { Month }
+import ./receivable { Charge, Receivable, total_amount }
 import ./units { Cents, Hours, Period }
 
 // Days are numbered from the first of the month, which is 1, and go on past its end.
@@ -14,9 +15,11 @@ pub fn date_of(period: Period, day: Day) -> Date {
   period.first_day().plus_days(day - 1) else panic("the calendar ends in the year 9999")
 }
 
-pub fn days_in(period: YearMonth) -> Int { period.last_day().day }
+pub fn day_of(period: YearMonth, date: Date) -> Day {
+  date.day_number() - period.first_day().day_number() + 1
+}
 
-pub type Charge = hours(Int) | milestone(Text) | monthly_fee | extra_hours(Int)
+pub fn days_in(period: YearMonth) -> Int { period.last_day().day }
 
 pub data Invoice { charge: Charge, amount: Cents, sent: Day }
 
@@ -143,16 +146,71 @@ pub fn payments(month: Month) -> List<Payment> {
   found.sorted_by(it => it.arrives())
 }
 
+// The receivable has this payment's client, charge, amount and dates.
+spec fn Payment.is_dated_as(self, dated: Receivable, period: YearMonth) -> Bool {
+  eve = period.first_day().day_number() - 1
+  dated.client == @client.name
+    and dated.charge == @invoice.charge
+    and dated.amount == @amount()
+    and dated.sent.day_number() == eve + @invoice.sent
+    and dated.due.day_number() == eve + @due()
+    and dated.expected.day_number() == eve + @arrives()
+}
+
+fn Payment.dated(self, period: Period) -> Receivable {
+  claim @is_dated_as(result, period)
+
+  Receivable {
+    client: @client.name,
+    color: @client.color,
+    charge: @invoice.charge,
+    amount: @amount(),
+    sent: date_of(period, @invoice.sent),
+    due: date_of(period, @due()),
+    expected: date_of(period, @arrives()),
+  }
+}
+
+pub data Arrival { payment: Receivable, is_carried: Bool }
+
+// The month's own payments and those that it awaits from earlier months, by date.
+pub fn all_arrivals(month: Month) -> List<Arrival> {
+  require Period.of(month.period) is not none
+  claim result.sum(it => it.payment.amount) == month.pay() + total_amount(month.awaited)
+  claim every at in 1..result.size {
+    result[at - 1].payment.expected <= result[at].payment.expected
+  }
+
+  // What's carried in is listed once, just as it was.
+  claim every payment: Receivable {
+    result.count(it => it.is_carried and it.payment == payment)
+      == month.awaited.count(it => it == payment)
+  }
+
+  var found = List<Arrival>()
+  for payment in month.awaited { found.push(Arrival { payment, is_carried: true }) }
+  for own in payments(month) {
+    found.push(Arrival { payment: own.dated(month.period), is_carried: false })
+  }
+
+  found.sorted_by(it => it.payment.expected)
+}
+
 // What arrives in one calendar month.
 pub data Intake { key period: YearMonth, first_day: Day, last_day: Day, amount: Cents }
 
+// A payment that's late counts in the planned month.
+fn Arrival.counted_on(self, planned: Period) -> Day { max(day_of(planned, @payment.expected), 1) }
+
 // Runs from the planned month to that of the last payment, including any in which nothing arrives.
-pub fn intakes(planned: Period, expected: [Payment]) -> List<Intake> {
-  last_arrival = expected.map(it => it.arrives()).max() else 1
+pub fn intakes(planned: Period, expected: [Arrival]) -> List<Intake> {
+  last_arrival = expected.map(it => it.counted_on(planned)).max() else 1
   var found = List<Intake>(), first_day = 1
   for period in planned.through(date_of(planned, last_arrival).year_month()) {
     last_day = first_day + days_in(period) - 1
-    amount = expected.filter(it => first_day <= it.arrives() <= last_day).sum(it => it.amount())
+    amount = expected
+      .filter(it => first_day <= it.counted_on(planned) <= last_day)
+      .sum(it => it.payment.amount)
     found.push(Intake { period, first_day, last_day, amount })
     first_day = last_day + 1
   }

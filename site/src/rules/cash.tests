@@ -22,13 +22,13 @@ test "a milestone is invoiced when it's finished, and an unfinished one never is
 
 test "a month in which nothing arrives is still listed" {
   clients = [hourly(10, 9, hours: 1), Client { ..hourly(50, 9, hours: 1), terms: 32 }]
-  found = intakes(april, payments(month_of(9, clients)))
+  found = intakes(april, all_arrivals(month_of(9, clients)))
   expect found.map(it => "{it.period} {it.amount}") == ["2027-04 1000", "2027-05 0", "2027-06 5000"]
 }
 
 test "the calendar months add up to the pay" (sketches: List<Sketch>, size: u8) {
   month = sketched_month(sketches, size)
-  expect intakes(april, payments(month)).sum(it => it.amount) == month.pay()
+  expect intakes(april, all_arrivals(month)).sum(it => it.amount) == month.pay()
 }
 
 // Works through the month a day at a time, and notes each invoice as it goes out.
@@ -86,7 +86,7 @@ test "a calendar month's total is the payments that are dated in it" (
 ) {
   month = real_month_in(seed, later)
   (planned, expected) = (month.period, payments(month))
-  found = intakes(planned, expected)
+  found = intakes(planned, all_arrivals(month))
   expect found.sum(it => it.amount) == month.pay()
   for at, intake in found {
     expect planned.months_until(intake.period) == at

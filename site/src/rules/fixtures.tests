@@ -1,9 +1,10 @@
 // Clients and months for the tests. Prices here are in whole dollars.
 import random
-import time { YearMonth }
+import time { Date, YearMonth }
 import ./client { Client }
 import ./deal { Hourly, Milestone, Retainer }
 import ./month { Month }
+import ./receivable { Receivable }
 
 pub const april = YearMonth { year: 2027, month: 4 }
 
@@ -37,8 +38,25 @@ pub fn retained(
   Client { name: "Retained", deal: :retainer(terms), hours }
 }
 
-pub fn month_of(capacity: Int, clients: [Client]) -> Month {
-  Month.of(april, capacity, clients) else panic("the test's clients don't fit in its month")
+fn date(text: Str) -> Date { Date.parse(text) else panic("the test's date doesn't exist") }
+
+pub fn owed(amount: Int, sent: Str, expected: Str) -> Receivable {
+  Receivable {
+    client: "Elm",
+    color: :teal,
+    charge: :monthly_fee,
+    amount: amount * 100,
+    sent: date(sent),
+    due: date(sent),
+    expected: date(expected),
+  }
+}
+
+pub fn month_of(capacity: Int, clients: [Client], awaited: List<Receivable> = []) -> Month {
+  var month =
+    Month.of(april, capacity, clients) else panic("the test's clients don't fit in its month")
+  month.awaited = awaited
+  month
 }
 
 type Small = Int where 0 <= it <= 5

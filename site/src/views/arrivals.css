@@ -1,3 +1,5 @@
+.to-come { margin: 0 0 0.7rem; font-size: 0.85rem; }
+
 .intakes { display: flex; flex-wrap: wrap; row-gap: 0.4rem; margin: 0 0 0.6rem; }
 .intakes div { flex: 1 0 4.2rem; padding: 0 0.4rem; border-left: 1px solid var(--input); white-space: nowrap; }
 dt { color: var(--muted-foreground); font-size: 0.75rem; }
@@ -8,6 +10,7 @@ dd { margin: 0; font: 500 1.15rem / 1.2 var(--font-heading); }
 .payment p { display: flex; gap: 0.4rem; margin: 0; font-size: 0.8rem; white-space: nowrap; }
 .when { min-width: 3rem; }
 .what { flex: 1; overflow: hidden; text-overflow: ellipsis; }
+.payment .marks { padding-left: 3.4rem; white-space: normal; }
 b { flex: none; font-weight: 600; }
 
 .timeline { position: relative; height: 12px; background: linear-gradient(var(--border) 0 0) center / 100% 1px no-repeat; }

@@ -1,22 +1,39 @@
 // When the money arrives, as a total for each calendar month and a timeline for each payment.
+import time { Date, YearMonth }
 import ../plan
-import ../rules/cash { Charge, Day, Intake, Payment, intakes, payments }
+import ../rules/cash { Arrival, Day, Intake, all_arrivals, day_of, intakes }
+import ../rules/receivable { Receivable, total_amount }
 import ../rules/units { Period }
 import ./amount { Amount }
-import ./words { day_name, hours, percent_of, short_month_name }
+import ./words { charge_name, day_name, long_month_name, percent_of, short_month_name }
 
 pub view Arrivals() {
   <section class="card arrivals">
     <header><h2>"When the money arrives"</h2></header>
+    <StillToCome period={plan.month.period} awaited={plan.month.awaited}/>
     if Period.of(plan.month.period) is some(period) {
-      <Schedule period={period} expected={payments(plan.month)}/>
+      <Schedule period={period} expected={all_arrivals(plan.month)}/>
     } else {
       <p class="muted">"This month is too far ahead to date its payments."</p>
     }
   </section>
 }
 
-view Schedule(period: Period, expected: List<Payment>) {
+view StillToCome(period: YearMonth, awaited: List<Receivable>) {
+  earned_in = awaited.first()?.earned_in() else return
+
+  <p class="to-come">
+    <b><Amount cents={total_amount(awaited)}/></b>
+    " is still to come from "
+    if awaited.all(it => it.earned_in() == earned_in) {
+      "{long_month_name(period, earned_in)}."
+    } else {
+      "earlier months."
+    }
+  </p>
+}
+
+view Schedule(period: Period, expected: List<Arrival>) {
   live months = intakes(period, expected)
 
   if expected.is_empty() {
@@ -31,8 +48,8 @@ view Schedule(period: Period, expected: List<Payment>) {
       }
     </dl>
     <ol class="payments">
-      for at, payment in expected key at {
-        <Timeline period={period} payment={payment} months={@months}/>
+      for at, arrival in expected key at {
+        <Timeline period={period} arrival={arrival} months={@months}/>
       }
     </ol>
     <ul class="legend">
@@ -43,50 +60,46 @@ view Schedule(period: Period, expected: List<Payment>) {
   }
 }
 
-view Timeline(period: Period, payment: Payment, months: List<Intake>) {
+view Timeline(period: Period, arrival: Arrival, months: List<Intake>) {
   fn percent(days: Day) -> F64 { percent_of(days, months.last()?.last_day else 0) }
 
-  <li
-    class="payment tint-{payment.client.color.name}"
-    tabindex="0"
-    data-tip={history(period, payment)}
-  >
+  // The drawing begins with the planned month, so an earlier date is at its edge.
+  fn day(date: Date) -> Day { max(day_of(period, date), 0) }
+
+  payment = arrival.payment
+  (sent, due, expected) = (day(payment.sent), day(payment.due), day(payment.expected))
+
+  <li class="payment tint-{payment.color.name}" tabindex="0" data-tip={history(period, payment)}>
     <p>
-      <b class="when">{day_name(period, payment.arrives())}</b>
+      <b class="when">{day_name(period, payment.expected)}</b>
       <span class="what">
-        "{payment.client.name} " <span class="muted">{describe(payment.invoice.charge)}</span>
+        "{payment.client} " <span class="muted">{charge_name(payment.charge)}</span>
       </span>
-      <b class="amount"><Amount cents={payment.amount()}/></b>
+      <b class="amount"><Amount cents={Int(payment.amount)}/></b>
     </p>
+    if arrival.is_carried {
+      <p class="marks"><Origin period={period} payment={payment}/></p>
+    }
     <div class="timeline" role="img" aria-label={history(period, payment)}>
       for month in months {
         <i class="first-day" style.left="{percent(month.first_day - 1)}%"></i>
       }
-      <i
-        class="waiting"
-        style.left="{percent(payment.invoice.sent)}%"
-        style.width="{percent(payment.client.terms)}%"
-      ></i>
-      <i
-        class="overdue"
-        style.left="{percent(payment.due())}%"
-        style.width="{percent(payment.client.days_late)}%"
-      ></i>
-      <i class="paid" style.left="{percent(payment.arrives())}%"></i>
+      <i class="waiting" style.left="{percent(sent)}%" style.width="{percent(due - sent)}%"></i>
+      <i class="overdue" style.left="{percent(due)}%" style.width="{percent(expected - due)}%"></i>
+      <i class="paid" style.left="{percent(expected)}%"></i>
     </div>
   </li>
 }
 
-fn describe(charge: Charge) -> Text {
-  match charge {
-    :hours(count) => hours(count)
-    :milestone(name) => name
-    :monthly_fee => "monthly fee"
-    :extra_hours(count) => "{hours(count)} extra"
-  }
+// Marks a payment that's carried into `period`.
+pub view Origin(period: YearMonth, payment: Receivable) {
+  <span class="origin">
+    <span class="badge">"from {long_month_name(period, payment.earned_in())}"</span>
+    if payment.is_late_in(period) { " " <span class="badge danger">"late"</span> }
+  </span>
 }
 
-fn history(period: Period, payment: Payment) -> Text {
-  (sent, due) = (day_name(period, payment.invoice.sent), day_name(period, payment.due()))
-  "Invoiced {sent}, due {due}, expected {day_name(period, payment.arrives())}"
+fn history(period: Period, payment: Receivable) -> Text {
+  (sent, due) = (day_name(period, payment.sent), day_name(period, payment.due))
+  "Invoiced {sent}, due {due}, expected {day_name(period, payment.expected)}"
 }

@@ -187,5 +187,7 @@ view RetainerFields(edit retainer: Draft<RetainerEntry>) {
       <input inputmode="numeric" placeholder="0" value={edit @retainer.carried}/>
     </label>
   </div>
-  <small class="muted">"The included hours always count as promised. Hours carried over are promised on top."</small>
+  <small class="muted">
+    "The included hours always count as promised. Hours carried over are promised on top."
+  </small>
 }

@@ -22,7 +22,8 @@ pub view Clients() {
       <h2>"Your clients"</h2>
       if plan.month.clients.is_empty() {
         <button class="ghost small" on.click={plan.load_sample()}>"Load the sample"</button>
-      } else {
+      }
+      if not (plan.month.clients.is_empty() and plan.month.awaited.is_empty()) {
         <button class="ghost small" on.click={clear_all()}>"Clear all"</button>
       }
       <button class="small" on.click={@open_form = :adding}>
@@ -62,8 +63,11 @@ fn longest_pay(clients: [Client]) -> Int {
 }
 
 fn clear_all() {
-  plan.remove_all_clients()
-  toasts.show("Removed every client. Undo brings them back.")
+  var removed = List<Text>()
+  if not plan.month.clients.is_empty() { removed.push("every client") }
+  if not plan.month.awaited.is_empty() { removed.push("the payments from earlier months") }
+  plan.clear()
+  toasts.show("Removed {removed.join(" and ")}. Undo brings them back.")
 }
 
 // Both hints always take up room, so that the sliders don't jump in the middle of a drag.

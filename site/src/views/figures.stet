@@ -30,7 +30,10 @@ fn account_for_hours(clients: [Client]) -> Text {
   counted = hours(clients.sum(hours_counted))
   (earlier, owed) = (clients.sum(hours_worked_earlier), clients.sum(hours_owed))
   var added = List<Text>()
-  if earlier > 0 { added.push("{earlier.with_noun("was", "were")} worked earlier") }
+  if earlier > 0 {
+    added.push("{earlier.with_noun("was", "were")} worked earlier")
+  }
+
   if owed > 0 { added.push("{owed.with_noun("is", "are")} still owed") }
 
   left_out = clients.sum(it => hours_left_out(it))

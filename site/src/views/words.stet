@@ -1,10 +1,10 @@
 // How figures are written.
 import locale
-import time { YearMonth }
+import time { Date, YearMonth }
 import ../preferences
-import ../rules/cash { Day, date_of }
 import ../rules/deal { Milestone }
-import ../rules/units { Cents, Period }
+import ../rules/receivable { Charge }
+import ../rules/units { Cents }
 
 // Cents are shown only if there are some.
 pub fn money(amount: Cents) -> Text {
@@ -18,7 +18,9 @@ pub fn money(amount: Cents) -> Text {
 // The space is one that doesn't break.
 pub fn hours(count: Int) -> Text { "{count}\u{a0}h" }
 
-pub fn progress(milestone: Milestone) -> Text { "{milestone.done} of {hours(milestone.hours)} done" }
+pub fn progress(milestone: Milestone) -> Text {
+  "{milestone.done} of {hours(milestone.hours)} done"
+}
 
 pub fn month_name(period: YearMonth) -> Text { locale.date(period.first_day(), :month_and_year) }
 
@@ -31,17 +33,30 @@ fn sign(number: Int) -> Str {
 }
 
 // A date needs its year only once the months have come round again.
-pub fn day_name(planned: Period, day: Day) -> Text {
-  date = date_of(planned, day)
-  locale.date(
-    date,
-    if planned.months_until(date.year_month()) < 12 { :month_and_day } else { :medium },
-  )
+fn needs_year(planned: YearMonth, period: YearMonth) -> Bool {
+  planned.months_until(period).abs() >= 12
+}
+
+pub fn day_name(planned: YearMonth, date: Date) -> Text {
+  locale.date(date, if needs_year(planned, date.year_month()) { :medium } else { :month_and_day })
+}
+
+pub fn long_month_name(planned: YearMonth, period: YearMonth) -> Text {
+  if needs_year(planned, period) { month_name(period) } else { locale.month_name(period.month) }
 }
 
 pub fn short_month_name(planned: YearMonth, period: YearMonth) -> Text {
   name = locale.month_name(period.month, short: true)
-  if planned.months_until(period) < 12 { name } else { "{name} {period.year}" }
+  if needs_year(planned, period) { "{name} {period.year}" } else { name }
+}
+
+pub fn charge_name(charge: Charge) -> Text {
+  match charge {
+    :hours(count) => hours(count)
+    :milestone(name) => name
+    :monthly_fee => "monthly fee"
+    :extra_hours(count) => "{hours(count)} extra"
+  }
 }
 
 pub fn percent_of(part: Int, whole: Int) -> F64 {

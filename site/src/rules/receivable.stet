@@ -1,0 +1,28 @@
+// A payment that stands by itself, so that nothing that happens to its client or month changes it.
+import json { Json }
+import time { Date, YearMonth }
+import ./client { Color }
+import ./units { hours_in_longest_month, max_price }
+
+pub type Charge = hours(Int) | milestone(Text) | monthly_fee | extra_hours(Int)
+pub Charge is Json
+
+// No invoice is for more than the longest month at the highest rate.
+pub type Invoiced = Int where 0 < it <= hours_in_longest_month * max_price
+
+pub data Receivable is Json {
+  client: Text,
+  color: Color,
+  charge: Charge,
+  amount: Invoiced,
+  sent: Date,
+  due: Date,
+  expected: Date,
+}
+
+// A month sends all its invoices before it ends.
+pub fn Receivable.earned_in(self) -> YearMonth { @sent.year_month() }
+
+pub fn Receivable.is_late_in(self, period: YearMonth) -> Bool { @expected < period.first_day() }
+
+pub fn total_amount(payments: [Receivable]) -> Int { payments.sum(it => it.amount) }
