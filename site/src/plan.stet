@@ -85,7 +85,7 @@ pub fn accept(suggestion: Suggestion) {
 pub fn resize(capacity: SomeHours) -> List<Change> {
   var next = copy @month
   next.resize(capacity)
-  cuts = changes_between(@month, next)
+  cuts = changes_between(@month.clients, next.clients)
   change_to(next)
   cuts
 }

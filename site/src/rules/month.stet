@@ -137,6 +137,24 @@ pub fn Month.resize(edit self, capacity: SomeHours) {
   @capacity = capacity
 }
 
+// If the clients' hours don't fit, they're cut as in a month that's shortened.
+pub fn Month.cut_to_fit(period: YearMonth, capacity: SomeHours, clients: [Client]) -> Month {
+  proved require every client in clients { client.hours <= client.most_hours() }
+  claim result.period == period and result.capacity == capacity
+  claim Freedom.only_take.allows(clients, result.clients, capacity)
+
+  spec fits = clients.sum(it => it.hours) <= capacity
+  claim if fits { result.clients == clients }
+  claim every rivals: List<Client> {
+    if not fits and Freedom.only_take.allows(clients, rivals, capacity) {
+      do_as_well(result.clients, rivals)
+    }
+  }
+
+  if clients.sum(it => it.hours) <= capacity { return Month { period, capacity, clients } }
+  Month { period, capacity, clients: divide(clients, capacity, :only_take) }
+}
+
 pub fn Month.position_of(self, name: Str) -> Size? { @clients.find_where(it => it.name == name) }
 
 // A new client starts with as much of their promise as the free hours cover.

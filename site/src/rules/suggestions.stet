@@ -67,14 +67,11 @@ pub fn Change.promised_work_taken(self) -> Int {
 }
 
 // The clients whose hours change, from the one who gains most to the one who loses most.
-pub fn changes_between(before: Month, after: Month) -> List<Change> {
-  require before.clients.size == after.clients.size
+pub fn changes_between(before: [Client], after: [Client]) -> List<Change> {
+  require before.size == after.size
 
   List
-    .filled_by(before.clients.size, at => Change {
-      before: before.clients[at],
-      after: after.clients[at],
-    })
+    .filled_by(before.size, at => Change { before: before[at], after: after[at] })
     .filter(it => it.hours() != 0)
     .sorted_by(it => -it.hours())
 }

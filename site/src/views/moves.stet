@@ -58,7 +58,7 @@ view BestMonth(best: Suggestion) {
       "Use"
     </button>
     <ul class="changes">
-      for at, change in changes_between(best.before, best.after) key at {
+      for at, change in changes_between(best.before.clients, best.after.clients) key at {
         <li class="tint-{change.after.color.name}">
           <i class="dot"></i>"{change.after.name} {signed_hours(change.hours())}"
         </li>
@@ -74,7 +74,9 @@ view Gain(suggestion: Suggestion) {
 }
 
 // A move that helps always gives some client more hours.
-fn receiver(move: Suggestion) -> Change { changes_between(move.before, move.after)[0] }
+fn receiver(move: Suggestion) -> Change {
+  changes_between(move.before.clients, move.after.clients)[0]
+}
 
 fn headline(move: Suggestion) -> Text {
   "Give {receiver(move).after.name} {hours(receiver(move).hours())}"
@@ -84,7 +86,7 @@ fn explain(move: Suggestion) -> Text {
   var sources = List<Text>()
   from_free = move.before.free_hours() - move.after.free_hours()
   if from_free > 0 { sources.push("{hours(from_free)} of free time") }
-  for change in changes_between(move.before, move.after) {
+  for change in changes_between(move.before.clients, move.after.clients) {
     if change.hours() < 0 {
       sources.push("{hours(-change.hours())} from {change.after.name}")
     }

@@ -90,7 +90,7 @@ pub view Verdict(loss: Loss) {
 
 view Refill(loss: Loss) {
   <ul class="refill">
-    for at, change in changes_between(loss.emptied, loss.refilled) key at {
+    for at, change in changes_between(loss.emptied.clients, loss.refilled.clients) key at {
       <li class="tint-{change.after.color.name}">
         <i class="dot"></i>"{change.after.name} {signed_hours(change.hours())}, "
         <b><Amount cents={change.after.pay() - change.before.pay()} is_signed/></b>
