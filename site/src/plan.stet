@@ -4,6 +4,7 @@ import storage
 import time { YearMonth }
 import extra/undo
 import ./rules/client { Client }
+import ./rules/handover { Handover }
 import ./rules/month { Month }
 import ./rules/sample { sample_month }
 import ./rules/suggestions { Change, Suggestion, changes_between }
@@ -80,6 +81,9 @@ pub fn step_forward() {
 pub fn accept(suggestion: Suggestion) {
   if suggestion.before == @month { change_to(suggestion.after) }
 }
+
+// The ticks are only known to be right for the month that they were made for.
+pub fn can_finish(handover: Handover) -> Bool { handover.finished == @month }
 
 // Returns the hours that had to go.
 pub fn resize(capacity: SomeHours) -> List<Change> {

@@ -36,3 +36,15 @@ pub fn measure(tab: BrowserTab, whole: Str, part: Str, total: F64) -> F64 {
   share = tab.bounding_box(css("{whole} {part}")).width / tab.bounding_box(css(whole)).width
   (share * total).round()
 }
+
+// Finishes `month`, and leaves the ticks alone.
+pub fn finish(tab: BrowserTab, month: Str) {
+  tab.click("Finish {month}")
+  tab.click(css("dialog .primary"))
+}
+
+pub fn open_april() -> BrowserTab {
+  tab = open_sample()
+  finish(tab, "March")
+  tab
+}

@@ -38,7 +38,7 @@ pub view SaveForm(on.save: Text, on.close) {
 }
 
 // It's outside the form, so that its notice outlasts the dialog.
-action shelve(saved: SavedMonth) {
+pub action shelve(saved: SavedMonth) {
   overlap if running
 
   replaced = shelf.save(saved) else return
