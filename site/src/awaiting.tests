@@ -5,7 +5,7 @@ import ./rules/fixtures { hourly, month_of, owed }
 
 with test_tabs
 
-fn open_april() -> BrowserTab {
+fn open_awaiting() -> BrowserTab {
   open_month(month_of(20, [hourly(50, 9, hours: 4)], awaited: [
     owed(1000, "2027-03-31", "2027-06-01"),
     owed(30, "2027-03-01", "2027-04-01"),
@@ -14,7 +14,7 @@ fn open_april() -> BrowserTab {
 }
 
 test "carried payments are listed by date, marked and counted in the totals" {
-  tab = open_april()
+  tab = open_awaiting()
   tab.reload()
   expect read(tab, ".to-come") == ["$1,034 is still to come from earlier months."]
   expect read(tab, ".when, .origin")
@@ -25,7 +25,7 @@ test "carried payments are listed by date, marked and counted in the totals" {
 test "they're no part of the pay, the rates, the suggestions or the stress test" {
   figures = ".figure, .client, .rates, .moves, .saved-months"
   screen = each("Plan", "Stress test")
-  tab = open_april()
+  tab = open_awaiting()
   tab.click(screen)
   with_them = read(tab, figures)
   _ = open_month(month_of(20, [hourly(50, 9, hours: 4)]))
@@ -33,7 +33,7 @@ test "they're no part of the pay, the rates, the suggestions or the stress test"
 }
 
 test "a carried payment's timeline begins with the planned month" {
-  tab = open_april()
+  tab = open_awaiting()
   timeline = ".payment:last-child .timeline"
   expect tab.name_of(css(timeline)) == "Invoiced Mar 31, due Mar 31, expected Jun 1"
   expect measure(tab, timeline, ".overdue", 91.0) == 62.0
@@ -41,7 +41,7 @@ test "a carried payment's timeline begins with the planned month" {
 }
 
 test "the arrows move only the month's own dates" {
-  tab = open_april()
+  tab = open_awaiting()
   tab.click("Next month")
   expect read(tab, ".when, .origin .danger")
     == ["Mar 31", "late", "Apr 1", "late", "May 31", "Jun 1"]
@@ -59,7 +59,7 @@ test "a payment from a year ago shows its year" {
 }
 
 test "carried payments outlast their month's clients and the sample, until Clear all" {
-  tab = open_april()
+  tab = open_awaiting()
   for label in ["Edit Hourly", "Remove client", "Load the sample", "Undo"] {
     tab.click(label)
     expect read(tab, ".to-come b") == ["$1,034"]
