@@ -1,5 +1,7 @@
 import test_tabs { css }
-import ./reading { open_sample }
+import time { YearMonth }
+import ./reading { open_month, open_sample }
+import ./rules/sample { sample_month }
 
 with test_tabs
 
@@ -35,4 +37,21 @@ test "a fee with cents is paid on one line" {
   tab.click("Save client")
   expect tab.texts(pay) == ["$12,345.50"] and tab.bounding_box(pay).height == one_line
   expect not tab.overflows_horizontally(pay) and not tab.overflows_horizontally(css("html"))
+}
+
+test "finishing fits a phone, and its button is beside even the longest month's name" {
+  set_time_limit(120s)
+  tab = open_month(sample_month(YearMonth { year: 2027, month: 8 }))
+  tab.resize(each(320, 390, 460), 740)
+  tab.click("Edit Juniper Coffee")
+  tab.type("Name", "Juniper".repeat(12))
+  tab.type("Milestone 2", "Packaging".repeat(12))
+  tab.click("Save client")
+  tab.click("Finish August")
+  expect not tab.overflows_horizontally(css("dialog, dialog footer, dialog button"))
+  expect tab.bounding_box(css("dialog h2")).y > 0.0
+  tab.click("Finish and open September")
+  expect not tab.overflows_horizontally(css("html, .period, .finish"))
+  (name, button) = (tab.bounding_box(css(".period h2")), tab.bounding_box("Finish September"))
+  expect button.x > name.x + name.width and button.y < name.y + name.height
 }

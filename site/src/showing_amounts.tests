@@ -64,6 +64,19 @@ test "no amount is split or cut off, whatever its size and the window's" {
   }
 }
 
+test "nor is one in the list for finishing a month, or among the payments carried over" {
+  set_time_limit(120s)
+  tab = open_month(each(sample_month(april), month_at(max_price - 1)))
+  tab.store(:local, "preferences", `{"currency":"cad"}`)
+  for label in ["Finish April", "Finish and open May", "Finish May"] {
+    tab.click(label)
+    for width in [320, 390, 705, 1025, 1280] {
+      tab.resize(width, 800)
+      expect_whole_amounts(tab)
+    }
+  }
+}
+
 test "a slider keeps its length while its client's pay grows" {
   tab = open_month(month_at(12_345_50))
   tab.resize(1280, 800)

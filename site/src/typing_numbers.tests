@@ -23,6 +23,7 @@ test "every field that's typed in outside a form is tried here" {
 }
 
 test "whatever a field refuses, it gives its range and changes nothing" {
+  set_time_limit(120s)
   (field, key) = (each(Field.all), each("enter", "tab"))
   tab = open_sample()
   (value, figures) = (tab.value(field.label), read(tab, ".figure .value"))

@@ -13,3 +13,9 @@ form :global(.field-error) { grid-column: 1 / -1; margin: 0; }
 
 .deal { display: grid; gap: 0.7rem; margin: 0 -0.7rem; padding: 0.7rem; border-radius: 10px; background: var(--paper); }
 .remove { margin-right: auto; }
+
+/* On a phone a milestone's name gets its own line, so that it's clear whose hours are done. */
+@media (max-width: 28rem) {
+  .milestone { grid-template-columns: 3.8rem minmax(0, 1fr) auto; }
+  .milestone label:first-child { grid-column: 1 / -1; }
+}

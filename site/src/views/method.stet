@@ -8,11 +8,12 @@ pub view Method() {
       </Point>
       <Point title="Pay">
         "Milestones are done in order, and each pays nothing until all its hours are covered. "
-        "A monthly fee is owed in full, and only the hours past those that it includes are billed."
+        "A monthly fee is owed in full, and only the hours past those that it includes, and any carried over, are billed."
       </Point>
       <Point title="True rate">
         "It's the pay, less interest for the days that it's late, over every hour that you spend or still owe. "
         "A client on a monthly fee counts for at least their meetings and included hours. "
+        "A milestone's earlier hours count once it pays. Hours carried over don't, since their own month counted them. "
         "Agreed terms don't lower it."
       </Point>
       <Point title="Dates">
@@ -22,6 +23,10 @@ pub view Method() {
       <Point title="Suggestions">
         "They cover the work that you've promised first, and then go for the most pay, whenever that arrives. "
         "You can slide below a promise, but a suggestion never will."
+      </Point>
+      <Point title="Finishing a month">
+        "Unfinished milestones, a monthly fee's unworked hours and the payments that you haven't received go on to the next month. "
+        "Those payments are no part of its pay or rates. The arrows only move a month's own dates."
       </Point>
       <Point title="Losing a client">
         "The biggest is the one who pays most, or of several, the one who costs most to lose. "

@@ -10,5 +10,5 @@ label { margin-right: auto; }
 @media (max-width: 28rem) {
   .period { width: calc(100% + 0.5rem); }
   h2 { flex: none; min-width: 7.4rem; font-size: 1.05rem; }
-  .period .finish { flex: initial; height: auto; margin-left: auto; line-height: 1.1; white-space: normal; overflow-wrap: normal; }
+  .period .finish { flex: initial; height: auto; margin-left: auto; padding-inline: 0.4rem; line-height: 1.1; white-space: normal; overflow-wrap: normal; }
 }
