@@ -3,7 +3,7 @@ import time { Date, YearMonth }
 import ./client { Client }
 import ./deal { Milestone, Retainer, count_finished, total_left }
 import ./month { Month }
-import ./receivable { Charge, Receivable, total_amount }
+import ./receivable { Charge, Receivable }
 import ./units { Cents, Hours, Period }
 
 // Days are numbered from the first of the month, which is 1, and go on past its end.
@@ -171,12 +171,16 @@ fn Payment.dated(self, period: Period) -> Receivable {
   }
 }
 
+pub spec fn earned_or_carried_in(month: Month) -> Int {
+  month.clients.sum(it => it.owes(it.hours)) + month.awaited.sum(it => it.amount)
+}
+
 pub data Arrival { payment: Receivable, is_carried: Bool }
 
 // The month's own payments and those that it awaits from earlier months, by date.
 pub fn all_arrivals(month: Month) -> List<Arrival> {
   require Period.of(month.period) is not none
-  claim result.sum(it => it.payment.amount) == month.pay() + total_amount(month.awaited)
+  claim result.sum(it => it.payment.amount) == earned_or_carried_in(month)
   claim every at in 1..result.size {
     result[at - 1].payment.expected <= result[at].payment.expected
   }
@@ -187,9 +191,20 @@ pub fn all_arrivals(month: Month) -> List<Arrival> {
       == month.awaited.count(it => it == payment)
   }
 
+  // The rest are the month's own.
+  claim every arrival in result {
+    arrival.is_carried
+      or any own in payments(month) { own.is_dated_as(arrival.payment, month.period) }
+  }
+
   var found = List<Arrival>()
   for payment in month.awaited { found.push(Arrival { payment, is_carried: true }) }
-  for own in payments(month) {
+
+  owed = payments(month)
+  for at, own in owed {
+    invariant found.sum(it => it.payment.amount)
+      == month.awaited.sum(it => it.amount) + owed[..at].sum(it => it.amount())
+
     found.push(Arrival { payment: own.dated(month.period), is_carried: false })
   }
 

@@ -1,11 +1,11 @@
 // Finishes a month, and opens the next with the work and the money that carry over.
 import time { YearMonth }
 import ./carry { carry_over, follows, has_finished, time_next_month }
-import ./cash { Arrival, all_arrivals }
+import ./cash { Arrival, all_arrivals, earned_or_carried_in }
 import ./client { Client }
 import ./division { Freedom }
 import ./month { Month }
-import ./receivable { Receivable, total_amount }
+import ./receivable { Receivable }
 import ./suggestions { Change, changes_between }
 import ./units { Period, hours_in_longest_month }
 
@@ -24,8 +24,7 @@ pub type Handover {
   pub readonly ticks: List<Tick>,
 }
   // The payments come to every cent that was earned or carried in.
-  claim @ticks.sum(it => it.arrival.payment.amount)
-    == @finished.pay() + total_amount(@finished.awaited)
+  claim @ticks.sum(it => it.arrival.payment.amount) == earned_or_carried_in(@finished)
 
 spec fn can_be_finished(month: Month) -> Bool {
   (month.period.year, month.period.month) < (9997, 12)
@@ -120,8 +119,8 @@ pub fn Handover.next_month(self) -> Month {
     and result.clients == @opening.clients
 
   // Every cent that was earned or carried in is either received or carried out, once.
-  claim total_amount(@received()) + total_amount(result.awaited)
-    == @finished.pay() + total_amount(@finished.awaited)
+  claim @received().sum(it => it.amount) + result.awaited.sum(it => it.amount)
+    == earned_or_carried_in(@finished)
 
   // What's carried out is exactly the unticked payments.
   claim every payment: Receivable {

@@ -60,6 +60,7 @@ pub fn Month.reach(self, at: Size) -> Hours {
 pub fn Month.slide(edit self, at: Size, wanted: Int) {
   require at < @clients.size
   claim @clients.size == old @clients.size and @capacity == old @capacity
+  claim @awaited == old @awaited
   claim if 0 <= wanted <= old @reach(at) { @clients[at].hours == wanted }
   claim @clients[at] == Client { ..old @clients[at], hours: @clients[at].hours }
   claim every other in 0..@clients.size { other == at or @clients[other] == old @clients[other] }
@@ -86,6 +87,7 @@ pub fn Month.at_its_best(self) -> Month {
 
 pub fn Month.remove(edit self, at: Size) {
   require at < @clients.size
+  claim @awaited == old @awaited
 
   _ = @clients.remove(at)
 }
@@ -104,7 +106,7 @@ pub spec fn Month.is_cut_from(self, longer: Month) -> Bool {
 
 // If the hours no longer fit, those that she can best spare go, and promised work goes last.
 pub fn Month.resize(edit self, capacity: SomeHours) {
-  claim @capacity == capacity and @period == old @period
+  claim @capacity == capacity and @period == old @period and @awaited == old @awaited
   claim if old @used_hours() <= capacity { @clients == old @clients }
   claim @is_cut_from(old self)
 
@@ -161,6 +163,7 @@ pub fn Month.position_of(self, name: Str) -> Size? { @clients.find_where(it => i
 pub fn Month.add(edit self, client: Client) {
   spec hours = min(min(client.promised_hours(), client.most_hours()), old @free_hours())
   claim @clients == old @clients + [Client { ..client, hours }] and @capacity == old @capacity
+  claim @awaited == old @awaited
 
   @clients.push(Client { ..client, hours: 0 })
   @slide(@clients.size - 1, client.promised_hours())
@@ -171,6 +174,7 @@ pub fn Month.add(edit self, client: Client) {
 pub fn Month.revise(edit self, at: Size, client: Client) {
   require at < @clients.size
   claim @clients.size == old @clients.size and @capacity == old @capacity
+  claim @awaited == old @awaited
   claim @clients[at] == Client { ..client, hours: @clients[at].hours }
   claim every other in 0..@clients.size { other == at or @clients[other] == old @clients[other] }
   claim @clients[at].work() == old @clients[at].work()

@@ -74,6 +74,14 @@ pub proof fn shorting_a_monthly_fee_flatters_no_rate(
   require shorted[at] == Client { ..exact[at], hours: shorted[at].hours }
   require shorted[at].hours < exact[at].hours and shorted.without(at) == exact.without(at)
   claim true_rate(shorted, interest) == true_rate(exact, interest)
+
+  prove every other, client in shorted {
+    hours_that_count(client) == hours_that_count(exact[other])
+      and client.pay() == exact[other].pay()
+      and cost_of_waiting(client, interest) == cost_of_waiting(exact[other], interest)
+  }
+
+  prove shorted.sum(hours_that_count) == exact.sum(hours_that_count)
 }
 
 // The pay over just the hours that it's for. Until a milestone is finished, it's the first one's.

@@ -10,6 +10,8 @@ pub type Suggestion { pub readonly before: Month, pub readonly after: Month }
   // It never exceeds the hours in the month.
   claim @after.period == @before.period and @after.capacity == @before.capacity
   claim @after.clients.sum(it => it.hours) <= @before.capacity
+  // It leaves the payments from earlier months alone.
+  claim @after.awaited == @before.awaited
   // It never takes promised hours.
   claim @after.clients.size == @before.clients.size
   claim every at in 0..@before.clients.size { is_fair(@before.clients[at], @after.clients[at]) }
