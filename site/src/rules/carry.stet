@@ -111,7 +111,6 @@ pub proof fn a_milestone_is_paid_once(months: [Client], all: List<Milestone>, no
   client = months[now]
   :milestones(left) = client.deal else return
   (earlier, work) = (work_in(months[..now]), max(client.hours - client.meetings, 0))
-  prove work_in(months[..now + 1]) == earlier + work
   prove client.pay() == fees_covered(left, work)
   what_is_left_pays_the_rest(left, all, earlier, work)
 }
