@@ -11,6 +11,7 @@ dd { margin: 0; font: 500 1.15rem / 1.2 var(--font-heading); }
 .when { min-width: 3rem; }
 .what { flex: 1; overflow: hidden; text-overflow: ellipsis; }
 .payment .marks { padding-left: 3.4rem; white-space: normal; }
+.origin .badge { font-size: 0.72rem; }
 b { flex: none; font-weight: 600; }
 
 .timeline { position: relative; height: 12px; background: linear-gradient(var(--border) 0 0) center / 100% 1px no-repeat; }
