@@ -13,6 +13,7 @@ Run `stet run`, and open the address that it prints. The page opens on a sample 
 - If the month's hours or the cost of late money can't take what you enter, the field goes back, and a notice says what's allowed.
 - Take a **suggested move**, or use **your best month** to rearrange all the unpromised hours at once.
 - **Save month** keeps a copy. **Stress test** lists the copies, takes the biggest client out of each and refills the time. You can try any other client too, and see what each costs as planned and at your best.
+- **Finish March** saves the month and opens April, with the unfinished work and the money that's still to come. See [Finishing a month](#finishing-a-month).
 - Changes to the plan can be undone until the page is reloaded, or another tab changes it.
 - If another tab renames or removes a client whom you're editing, the form says so, and offers to add them as a new one.
 - If the browser's storage is full, you can go on planning. Changes that couldn't be kept show until you reload, under a warning that lasts until a save works. If another tab saves first, its work is what's kept, and this tab saves no more until it's reloaded.
@@ -21,26 +22,27 @@ Run `stet run`, and open the address that it prints. The page opens on a sample 
 
 ### Proved
 
-The brief's rules are in bold. Each group names the files in site/src/rules that have its claims.
+The rules that must always hold are in bold. Each group names the files in site/src/rules that have its claims.
 
 Pay (deal, client, month and rates):
-- **A milestone pays nothing until all its hours are covered.** A client's pay is exactly the fees of those that are covered.
-- **Hours included in a monthly fee are never billed again.** A client's pay is the fee, plus the extra rate for each hour of work past them.
+- **A milestone pays nothing until all its hours are covered.** A client's pay is exactly the fees of those that are covered, counting any hours done.
+- **Hours included in a monthly fee are never billed again.** A client's pay is the fee, plus the extra rate for each hour of work past them and any that are carried over.
 - Meetings are unpaid, and count toward neither a milestone nor a fee's included hours.
 - The month's pay is the sum of what each client owes by those rules.
 - Every hour is a meeting, paid work or unpaid work. Dropping the unpaid work costs nothing, and dropping a paid hour as well costs something, unless a monthly fee includes it. A client who pays nothing has no paid hours.
 - Pay is never negative, and more time never pays less.
 - What the next hour earns is exactly what that hour would add to the client's pay, for as long as they have work.
-- The true rate is the pay, less the cost of waiting, over every hour spent or still owed, to the nearest cent. Waiting never costs more than the pay.
-- Giving a client on a monthly fee less time than their meetings and included hours leaves their true rate, and the month's, what it would be with exactly that time.
+- The true rate is the pay, less the cost of waiting, over every hour spent or still owed, to the nearest cent. Once a project pays, that includes the earlier hours of its finished milestones, and it leaves out a monthly fee's carried hours. Waiting never costs more than the pay.
+- Giving a client on a monthly fee less time than their meetings, carried and included hours leaves their true rate, and the month's, what it would be with exactly that time.
 
 Hours (month):
 - No slide, edit or refill leaves a month with more hours than it has.
 - Sliding, adding or editing a client takes no hours from another.
+- Sliding, adding, editing or removing a client, or shortening the month, leaves the carried payments as they were.
 - A shortened month gives up a client's promised work only if no free or unpromised hours are left, or too few to get past that client's meetings. No other cuts would be better.
 
 Suggestions (suggestions):
-- **Suggested moves never take promised hours, or exceed the hours in the month.** They change nothing about a client but their hours.
+- **Suggested moves never take promised hours, or exceed the hours in the month.** Carried hours count as promised. They change nothing about a client but their hours, and no carried payment.
 - Every suggestion makes the month better. The code checks that on every call and drops any that doesn't, and the proof is that none gets past the check.
 - A suggestion's gain, and the promised work that it covers, are exactly the difference that it makes.
 - No arrangement that leaves promised hours alone is better than the best month. If no best month is found, none is better than the month as it is.
@@ -56,6 +58,14 @@ Losing a client (loss and loss_at_best):
 Payments (cash):
 - They add up to the month's pay, and are in the order in which they arrive.
 - Each is put under a charge that its client owes, for exactly that charge's amount. It's invoiced on the day that's given below, and arrives after the client's terms and their usual lateness.
+- With those carried in, the list comes to the month's pay plus what it awaits, in date order. Each carried payment is in it once, unchanged.
+
+Finishing a month (handover and carry):
+- **Every cent earned or carried in is either ticked as received or carried out, once.** What's carried out is exactly the unticked payments, unchanged. Those that start ticked are the ones expected by the month's last day.
+- **However its hours are split among months, a milestone is paid exactly once.** Each month pays exactly the fees of those whose last hour it covers.
+- **Hours that a monthly fee bought are never billed again or taken by a suggestion,** however many months later.
+- Just the clients whose milestones are all finished leave. The rest keep their order and terms, apart from their hours done, their carried hours and a project's promise.
+- The next month is as long, and gives each client their promised time if that fits. Otherwise hours are only taken away.
 
 The form (entry):
 - Filling it in from a client never panics, whatever storage holds.
@@ -66,13 +76,14 @@ Here *better* means that more hours of the promised work get done, or as many fo
 
 - They cover the figures that the rules work out, for any number of clients. They don't cover what a view draws, or which rule a button calls.
 - They say nothing of a call that panics, as it would if a sum overflowed. A test divides the longest month at the highest prices.
+- The two rules about later months are for a client whose terms she doesn't edit in between.
 - They take the code's word for how much work a client has on offer, and Stet's for the calendar. The first is tested against a plain version.
 
 ### Checked at run time
 
-- A month that's read from storage is refused if it's overbooked, gives a client more hours than they have work for, or has a number out of range. The page says so, and shows the sample in place of such a plan. Such a saved month stays in storage, and the others are still listed. Unreadable settings are reported too.
-- A client's form is checked as it's saved. Only the form refuses a name that's taken, or a promise of more work than there is, so storage that's edited by hand can have either.
-- A suggestion is carried out only if the plan is still the month that it was made for.
+- A month that's read from storage is refused if it's overbooked, gives a client more hours than they have work for, or has a number out of range, such as a milestone with all its hours done. The page says so, and shows the sample in place of such a plan. Such a saved month stays in storage, and the others are still listed. Unreadable settings are reported too.
+- A client's form is checked as it's saved. Only the form refuses a name that's taken, or a promise of more work than there is, so storage that's edited by hand can have either. It can also give hours done to a later milestone, which count but aren't shown.
+- A suggestion is carried out, or a month finished, only if the plan is still the month that was shown.
 
 ### Only tested
 
@@ -80,11 +91,13 @@ These are compared with slow, plain versions, on generated months of six clients
 - That each client is offered the best of all the single moves to them, using free hours first.
 - That of equally good divisions, the search picks one that moves the fewest hours.
 - That each charge is invoiced exactly once, and the totals for each calendar month.
+- That a new month's promises are cut just as a shortened month's would be. This one compares the two, at 60 hours.
 
 These rest on examples:
+- The limit of 744 hours on finishing, which payments are late and the totals that include carried ones.
 - The rate on paper, and turning what's typed in the form into a client.
 - All that the page shows and does. Page tests read back its figures, lists and drawings, and try the forms, Undo, two tabs at once, damaged or full storage, the keyboard, a phone's width and random clicking.
-- That no amount is split or cut off. Every amount on both screens is measured, at prices up to the highest and in windows from 320 to 1280 wide.
+- That no amount is split or cut off. Every amount on both screens, and in the list for finishing, is measured, at prices up to the highest and in windows from 320 to 1280 wide.
 
 ## What the brief left open
 
@@ -117,11 +130,6 @@ These rest on examples:
 - Finishing is refused if payments can't be dated in either month, or if a client's work and meetings would pass 744 hours. As in the form, that work includes their extra hours.
 - If the plan changes while the list is open, as it may in another tab, that list can't be confirmed.
 
-These must always hold:
-- Finishing a month neither loses nor doubles money: every cent earned or carried in is either ticked as received or carried out, once.
-- However its hours are split among months, a milestone is paid exactly once, in the month that covers its last hour.
-- Hours that a monthly fee bought are never billed again or taken by a suggestion, in that month or any later one.
-
 ## The code
 
 | In site/src | |
@@ -133,8 +141,8 @@ These must always hold:
 | app.stet, views/ | The views, with their styles beside them |
 | *.tests | The page tests |
 
-The stress test searches for a best month once for each client, so its time grows with the square of their number. Where each offers all of a 744-hour month, it opens in under a second for six clients, and in about 8 for 24.
+The stress test searches for a best month once for each client, so its time grows with the square of their number. Where each offers all of a 744-hour month, it opens in under a second for six clients, and in about 8 for 24. Finishing such a month takes under a second.
 
 Check it with `stet prove --thorough` and `stet test --thorough --scripts`.
 
-It uses Stet's look, data table, undo history, dialogs, tabs, menus, toasts, tooltips, shortcuts and icons. It leaves out widgets/range_slider, which has two thumbs where a client needs one. The clients, the payments and the losses are lists and not data tables, since each row is mostly a slider or a drawing, and their order is fixed.
+It uses Stet's look, data table, undo history, dialogs, tabs, menus, toasts, tooltips, shortcuts and icons. It leaves out widgets/range_slider, which has two thumbs where a client needs one. The clients, the payments and the losses are lists and not data tables, since each row is mostly a slider or a drawing, and their order is fixed. The payments to tick are a form's checkboxes.
