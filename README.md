@@ -4,6 +4,10 @@ A page on which a freelancer divides a month's hours among clients who pay by th
 
 It's written in Stet, whose pages are experimental. It has only been tried in Chromium.
 
+## A question for the owner
+
+**What should a monthly fee bill if its hours end in the middle of a block?** Harbor Bank's fee includes 40 h, so with blocks of 3, rounding 40 h of work would bill 2 h extra although she did only what the fee covers. Included hours are never billed again, so that work isn't rounded, and they pay just the fee. Once she passes those hours, the month's work is rounded as the ticket says: 41 h make 42, and 2 h extra are billed. Rounding only the extra hours would bill 3. Say if that's what you meant.
+
 ## Using it
 
 Run `stet run`, and open the address that it prints. The page opens on a sample month.
@@ -118,17 +122,27 @@ These rest on examples:
 - An amount is never split or cut off. A label under a slider is left out if its price doesn't fit, and its tooltip still has it.
 - Choosing a currency changes the symbol, and converts nothing.
 
+## Billing in blocks
+
+- A client who pays by the hour or by a monthly fee can be **Billed in blocks of** 1 to 40 whole hours. Blank means 1, and so does a plan or a month that was stored without one. A longer block shows on the client, and repeats when a month is finished.
+- The month's work is rounded up to whole blocks, without the meetings. The hours billed may pass those available, and the payment names them.
+- A monthly fee bills nothing more until the work passes its carried and included hours. From then on, its extra hours are the rounded work less those.
+- Rounding takes none of her time. Sliders, the strip, promises, true rates and the hours that carry over go by the hours that she gives. Work in a billed block is paid work, and the rate on paper counts the hours billed.
+- The hour that begins a block earns all of it, and the rest of the block earns $0. The client's row says which the next hour is, and the line above their slider goes up in steps.
+- With blocks of 1 h, nothing is rounded. Rounding never lowers a client's pay, or adds more than one block's price.
+
 ## Finishing a month
 
 - **Finish March** takes the planned hours as worked. It first shows what will carry over and who will leave. Confirming saves the month as "March 2027 (finished)", replacing any of that name as **Replace it** does, and opens April with the same length. One Undo brings March back, and leaves the saved copy.
 - Finished milestones go, and so does a client with none left. A part-done milestone keeps its hours done. A project's promise falls by the work done, to no less than zero.
 - A monthly fee's included hours that weren't worked carry over, without meetings, until they're worked.
 - Everything else about a client repeats, and so does any promise but a project's. Each starts at exactly their promised time. If that doesn't fit, it's cut as a shortened month is, with that notice.
-- Every payment is listed, earlier months' too. Those expected by the month's last day start ticked as received. The unticked carry over with their client, charge, amount and dates, whatever later happens to that client.
+- Every payment is listed, earlier months' too. Those expected by the month's last day start ticked as received. The unticked carry over with their client, charge, amount and dates, whatever later happens to that client. Payments are ticked at no other time.
 - Carried payments are listed by date among the month's own, ahead of any on the same day, and count in the totals. One that's expected before the plan's month is marked late, and counts in the plan's month. They're no part of the pay, rates, suggestions or stress test.
 - **Clear all** drops the carried payments, and is offered for them even if no client is left. **Load the sample** keeps them. The arrows move only the month's own dates.
 - Finishing is refused if payments can't be dated in either month, or if a client's work and meetings would pass 744 hours. As in the form, that work includes their extra hours.
 - If the plan changes while the list is open, as it may in another tab, that list can't be confirmed.
+- If storage is full, finishing goes ahead under the usual warnings.
 
 ## The code
 
