@@ -1,6 +1,6 @@
 // What a client brings into the next month, once their hours in this one are worked.
 import ./client { Client, fee_if_covered }
-import ./deal { Milestone, Retainer, count_finished, total_left }
+import ./deal { Milestone, Retainer, billed_past, count_finished, total_left }
 import ./suggestions { is_fair }
 import ./units { Hours, hours_in_longest_month }
 
@@ -158,7 +158,8 @@ pub proof fn bought_hours_are_never_billed_or_taken(months: [Client], terms: Ret
   spec client = months[now]
   spec bought = still_bought(months[..now], terms) + terms.included
   claim client.pay()
-    == terms.fee + terms.extra_rate * max(client.hours - client.meetings - bought, 0)
+    == terms.fee
+      + terms.extra_rate * billed_past(bought, client.hours - client.meetings, terms.block)
   claim every after: Client {
     if is_fair(client, after) { after.hours >= min(client.hours, client.meetings + bought) }
   }

@@ -1,4 +1,4 @@
-import ./fixtures { hourly, project, retained }
+import ./fixtures { hourly, in_blocks, project, retained }
 
 test "an hourly client repeats, and starts at their promise" {
   client = Client { ..hourly(50, 20, hours: 15, promised: 6), meetings: 2, terms: 9, days_late: 4 }
@@ -24,6 +24,11 @@ test "a monthly fee carries its unworked hours, but no meetings, extras or large
       promised: 12,
     }
   }
+}
+
+test "a block repeats, and the hours carried over are those that she didn't really work" {
+  expect carry_over(in_blocks(4, retained(900, 10, 80, hours: 9)))
+    == in_blocks(4, retained(900, 10, 80, hours: 11, carried: 1))
 }
 
 type Few = Int where 0 <= it <= 12

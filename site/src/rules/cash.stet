@@ -1,7 +1,7 @@
 // When the month's pay is invoiced, and when it arrives.
 import time { Date, YearMonth }
 import ./client { Client }
-import ./deal { Milestone, Retainer, count_finished, total_left }
+import ./deal { Milestone, Retainer, billed_past, count_finished, in_whole_blocks, total_left }
 import ./month { Month }
 import ./receivable { Charge, Receivable }
 import ./units { Cents, Hours, Period }
@@ -28,11 +28,12 @@ pub data Invoice { charge: Charge, amount: Cents, sent: Day }
 pub spec fn Invoice.is_owed_by(self, client: Client, last_day: Day) -> Bool {
   work = client.hours - client.meetings
   match (client.deal, @charge) {
-    (:hourly(hourly), :hours(count)) =>
-      count == work and @amount == hourly.rate * count and @sent == last_day
+    (:hourly(hourly), :hours(count)) => count == in_whole_blocks(work, hourly.block)
+      and @amount == hourly.rate * count
+      and @sent == last_day
     (:retainer(retainer), :monthly_fee) => @amount == retainer.fee and @sent == 1
     (:retainer(retainer), :extra_hours(count)) => count
-        == work - retainer.carried - retainer.included
+        == billed_past(retainer.carried + retainer.included, work, retainer.block)
       and @amount == retainer.extra_rate * count
       and @sent == last_day
     (:milestones(all), _) => any at in 0..all.size { @is_for_milestone(all, at, work, last_day) }
@@ -67,9 +68,10 @@ fn invoices(client: Client, last_day: Day) -> List<Invoice> {
 
   work = client.work()
   match client.deal {
-    :hourly(hourly) => [
-      Invoice { charge: :hours(work), amount: hourly.rate * work, sent: last_day },
-    ]
+    :hourly(hourly) => {
+      billed = hourly.hours_billed(work)
+      [Invoice { charge: :hours(billed), amount: hourly.rate * billed, sent: last_day }]
+    }
     :milestones(milestones) => milestone_invoices(milestones, work, last_day)
     :retainer(retainer) => retainer_invoices(retainer, work, last_day)
   }
@@ -91,7 +93,7 @@ fn milestone_invoices(milestones: [Milestone], work: Hours, last_day: Day) -> Li
 }
 
 fn retainer_invoices(retainer: Retainer, work: Hours, last_day: Day) -> List<Invoice> {
-  extra = retainer.extra_hours(work)
+  extra = retainer.extra_billed(work)
   [
     Invoice { charge: :monthly_fee, amount: retainer.fee, sent: 1 },
     Invoice { charge: :extra_hours(extra), amount: retainer.extra_rate * extra, sent: last_day },

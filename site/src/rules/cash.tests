@@ -1,4 +1,7 @@
-import ./fixtures { Sketch, april, hourly, month_of, project, real_month, retained, sketched_month }
+import ./fixtures {
+  Sketch, april, hourly, in_blocks, month_of, project, real_month, retained, sketched_month,
+}
+import ./model { billed_by_hour }
 
 fn arrivals(clients: [Client]) -> List<Text> {
   payments(month_of(100, clients)).map(it => "{date_of(april, it.arrives())} {it.amount() / 100}")
@@ -20,6 +23,13 @@ test "a milestone is invoiced when it's finished, and an unfinished one never is
   expect arrivals([project(stages, hours: 4)]).is_empty()
 }
 
+test "the longest month is invoiced at the highest rate, in blocks of any length" {
+  block = each(1..=40)
+  client = each(hourly(10_000_000, 744), retained(0, 1, 10_000_000, extra_offered: 743))
+  month = month_of(744, [in_blocks(block, Client { ..client, hours: 744 })])
+  expect all_arrivals(month).map(it => Int(it.payment.amount)) == [month.pay()]
+}
+
 test "a month in which nothing arrives is still listed" {
   clients = [hourly(10, 9, hours: 1), Client { ..hourly(50, 9, hours: 1), terms: 32 }]
   found = intakes(april, all_arrivals(month_of(9, clients)))
@@ -38,10 +48,11 @@ fn invoices_day_by_day(client: Client, days: Int) -> List<Invoice> {
   for sent in 1..=days {
     match client.deal {
       :hourly(it) => if sent == days {
-        found.push(Invoice { charge: :hours(work), amount: work * it.rate, sent })
+        billed = billed_by_hour(0, it.offered, it.block)[..work].sum()
+        found.push(Invoice { charge: :hours(billed), amount: billed * it.rate, sent })
       }
       :retainer(it) => {
-        extra = work - it.carried - it.included
+        extra = billed_by_hour(it.carried + it.included, it.extra_offered, it.block)[..work].sum()
         if sent == 1 {
           found.push(Invoice { charge: :monthly_fee, amount: it.fee, sent })
         }

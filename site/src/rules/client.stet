@@ -1,6 +1,6 @@
 // One client, and what the hours that she gives them earn.
 import json { Json }
-import ./deal { Deal, Milestone, count_finished, total_left }
+import ./deal { Deal, Milestone, billed_past, count_finished, in_whole_blocks, total_left }
 import ./units { Cents, Days, Hours, hours_in_longest_month }
 
 pub type Color = blue | orange | violet | green | rose | gold | teal | red | olive | slate
@@ -31,10 +31,9 @@ pub fn Client.work(self) -> Hours { @work_in(@hours) }
 pub spec fn Client.owes(self, hours: Int) -> Int {
   work = hours - @meetings
   match @deal {
-    :hourly(hourly) => hourly.rate * max(work, 0)
+    :hourly(hourly) => hourly.rate * in_whole_blocks(max(work, 0), hourly.block)
     :milestones(all) => range_list(0, all.size).sum(at => fee_if_covered(all, at, work))
-    :retainer(retainer) =>
-      retainer.fee + retainer.extra_rate * max(work - retainer.carried - retainer.included, 0)
+    :retainer(it) => it.fee + it.extra_rate * billed_past(it.carried + it.included, work, it.block)
   }
 }
 

@@ -1,9 +1,10 @@
 // The three ways in which a client pays. Here `work` is a number of hours, without any meetings.
 import json { Json }
-import ./units { Cents, Hours, Price, SomeHours }
+import ./units { Block, Cents, Hours, Price, SomeHours }
 
-// `offered` is the most work that the client has this month.
-pub data Hourly is Json { rate: Price, offered: SomeHours }
+// `offered` is the most work that the client has this month. They pay for the whole of any `block`
+// that she begins.
+pub data Hourly is Json { rate: Price, offered: SomeHours, block: Block = 1 }
 
 // `done` is how many of its hours were worked before this month.
 pub data Milestone is Json { name: Text, hours: SomeHours, fee: Price, done: Hours = 0 }
@@ -18,6 +19,7 @@ pub data Retainer is Json {
   extra_rate: Price,
   extra_offered: Hours,
   carried: Hours = 0,
+  block: Block = 1,
 }
 
 // Milestones are worked on in order.
@@ -61,7 +63,15 @@ fn count_paid(milestones: [Milestone], work: Hours) -> Size {
 // The work that this month's fee and earlier ones have paid for.
 pub fn Retainer.bought(self) -> Int { @carried + @included }
 
-pub fn Retainer.extra_hours(self, work: Hours) -> Hours { max(work - @bought(), 0) }
+fn round_up(work: Hours, block: Block) -> Int { work.ceil_div(block) * block }
+
+pub fn Hourly.hours_billed(self, work: Hours) -> Int { round_up(work, @block) }
+
+// Work that the fees have bought isn't rounded, since its last block might reach past them and be
+// billed.
+pub fn Retainer.extra_billed(self, work: Hours) -> Int {
+  if work <= @bought() { 0 } else { round_up(work, @block) - @bought() }
+}
 
 pub fn Deal.carried(self) -> Hours {
   if self is :retainer(retainer) { retainer.carried } else { 0 }
@@ -69,9 +79,9 @@ pub fn Deal.carried(self) -> Hours {
 
 pub fn Deal.pay(self, work: Hours) -> Cents {
   match self {
-    :hourly(hourly) => hourly.rate * work
+    :hourly(hourly) => hourly.rate * hourly.hours_billed(work)
     :milestones(milestones) => total_fees(milestones[..count_finished(milestones, work)])
-    :retainer(retainer) => retainer.fee + retainer.extra_rate * retainer.extra_hours(work)
+    :retainer(retainer) => retainer.fee + retainer.extra_rate * retainer.extra_billed(work)
   }
 }
 
@@ -99,6 +109,19 @@ pub fn Deal.paid_hours(self, work: Hours) -> Int {
   }
 }
 
+// The end of the block that the last hour of `work` is in. It calls none of the code that it
+// checks.
+pub spec fn in_whole_blocks(work: Int, block: Block) -> Int {
+  claim result % block == 0 and work <= result < work + block
+
+  work + (-work).floor_mod(block)
+}
+
+// The extra hours that a monthly fee bills, if it and earlier ones have `bought` some of the work.
+pub spec fn billed_past(bought: Int, work: Int, block: Block) -> Int {
+  if work > bought { in_whole_blocks(work, block) - bought } else { 0 }
+}
+
 // While a milestone is even an hour short, the pay is exactly the fees of those before it.
 pub proof fn a_milestone_pays_only_when_covered(
   milestones: List<Milestone>,
@@ -121,7 +144,9 @@ pub proof fn included_hours_are_never_billed_again(retainer: Retainer, work: Hou
   spec pay = Deal.retainer(retainer).pay(work)
   spec bought = retainer.carried + retainer.included
   claim if work <= bought { pay == retainer.fee }
-  claim if work > bought { pay == retainer.fee + (work - bought) * retainer.extra_rate }
+  claim if work > bought {
+    pay == retainer.fee + (in_whole_blocks(work, retainer.block) - bought) * retainer.extra_rate
+  }
 }
 
 // Whatever the deal, she never owes a client money, and never loses any by working more.

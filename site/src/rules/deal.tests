@@ -30,3 +30,23 @@ test "a monthly fee bills only the hours past those that it includes" {
 test "extra hours with no rate are unpaid" {
   expect retainer(0).pay(22) == 2000_00 and retainer(0).paid_hours(22) == 20
 }
+
+test "a block that's begun is paid in full, even past the hours available" {
+  deal = Deal.hourly(Hourly { rate: 10_00, offered: 9, block: 4 })
+  expect [0, 1, 4, 5, 9].map(work => deal.pay(work)) == [0, 40_00, 40_00, 80_00, 120_00]
+  expect deal.paid_hours(5) == 5 and deal.offered() == 9
+}
+
+test "if a fee's hours end inside a block, the rest of it is billed only once she passes them" {
+  terms = Retainer {
+    fee: 900_00,
+    included: 8,
+    extra_rate: 10_00,
+    extra_offered: 5,
+    carried: 2,
+    block: 4,
+  }
+
+  expect [9, 10, 11, 12, 13].map(work => Deal.retainer(terms).pay(work))
+    == [900_00, 900_00, 920_00, 920_00, 960_00]
+}

@@ -5,6 +5,7 @@ import ./client { Client }
 import ./deal { Hourly, Milestone, Retainer }
 import ./month { Month }
 import ./receivable { Receivable }
+import ./units { Block }
 
 pub const april = YearMonth { year: 2027, month: 4 }
 
@@ -36,6 +37,15 @@ pub fn retained(
   }
 
   Client { name: "Retained", deal: :retainer(terms), hours }
+}
+
+// A project stays as it is, since it has no blocks.
+pub fn in_blocks(block: Block, client: Client) -> Client {
+  match client.deal {
+    :hourly(it) => Client { ..client, deal: :hourly(Hourly { ..it, block }) }
+    :milestones(_) => client
+    :retainer(it) => Client { ..client, deal: :retainer(Retainer { ..it, block }) }
+  }
 }
 
 fn date(text: Str) -> Date { Date.parse(text) else panic("the test's date doesn't exist") }
@@ -70,6 +80,7 @@ pub data Sketch {
   meetings: Small,
   promised: Small,
   hours: Small,
+  block: Small,
 }
 
 fn Sketch.client(self) -> Client {
@@ -83,7 +94,7 @@ fn Sketch.client(self) -> Client {
   }
 
   Client {
-    ..plain,
+    ..in_blocks(max(@block - 1, 1), plain),
     meetings: @meetings % 3,
     promised: min(@promised, plain.deal.offered() - plain.deal.carried()),
     days_late: @c * 7,
@@ -129,8 +140,9 @@ fn real_client(seed: u64) -> Client {
     )
   }
 
+  block = if rng.below(2) == 0 { 1 } else { [2, 3, 4, 8, 40][rng.below(5)] }
   Client {
-    ..plain,
+    ..in_blocks(block, plain),
     meetings: rng.below(10),
     promised: if rng.below(2) == 0 {
       0

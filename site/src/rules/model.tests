@@ -2,13 +2,30 @@
 // rules, so that it doesn't share their mistakes.
 import ./client { Client }
 
+// The hours that each hour of work puts on the invoice. One that isn't yet paid for is billed,
+// along with the rest of its block.
+pub fn billed_by_hour(bought: Int, offered: Int, block: Int) -> List<Int> {
+  var found = List<Int>(), paid_for = bought
+  for hour in 1..=bought + offered {
+    before = copy paid_for
+    if hour > paid_for {
+      paid_for = hour
+      while paid_for % block != 0 { paid_for += 1 }
+    }
+
+    found.push(paid_for - before)
+  }
+
+  found
+}
+
 // What each hour that a client could be given would add to their pay, in order.
 pub fn hour_by_hour(client: Client) -> List<Int> {
   work: List<Int> = match client.deal {
-    :hourly(it) => List.filled(it.offered, Int(it.rate))
+    :hourly(it) => billed_by_hour(0, it.offered, it.block).map(count => count * it.rate)
     :milestones(all) => all.flat_map(it => List.filled(it.hours - it.done - 1, 0) + [Int(it.fee)])
-    :retainer(it) =>
-      List.filled(it.carried + it.included, 0) + List.filled(it.extra_offered, Int(it.extra_rate))
+    :retainer(it) => billed_by_hour(it.carried + it.included, it.extra_offered, it.block)
+      .map(count => count * it.extra_rate)
   }
 
   List.filled(client.meetings, 0) + work

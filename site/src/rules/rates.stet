@@ -88,8 +88,10 @@ pub proof fn shorting_a_monthly_fee_flatters_no_rate(
 pub fn paper_rate(client: Client) -> Cents? {
   match client.deal {
     :hourly(hourly) => hourly.rate
-    :retainer(retainer) =>
-      per_hour(client.pay(), max(client.paid_hours() - retainer.carried, retainer.included))
+    :retainer(retainer) => {
+      extra = if retainer.extra_rate == 0 { 0 } else { retainer.extra_billed(client.work()) }
+      per_hour(client.pay(), retainer.included + extra)
+    }
     :milestones(milestones) => {
       counted = min(max(count_finished(milestones, client.work()), 1), milestones.size)
       per_hour(total_fees(milestones[..counted]), milestones[..counted].sum(it => it.hours))

@@ -1,4 +1,4 @@
-import ./fixtures { hourly, project, retained }
+import ./fixtures { hourly, in_blocks, project, retained }
 
 test "meetings and lateness both wear a rate down" {
   client = Client { ..hourly(100, 20, hours: 10), meetings: 2, terms: 30, days_late: 73 }
@@ -46,4 +46,12 @@ test "a milestone's earlier hours count once it pays" {
 test "those of a milestone with no fee count once a later one pays" {
   resumed = project([(10, 0), (5, 300)], done: 6)
   expect [4, 9].map(hours => hours_counted(Client { ..resumed, hours })) == [4, 15]
+}
+
+test "the rate on paper counts the hours billed, and the true rate those that she gives" {
+  (by_hour, by_fee) = (hourly(100, 9, hours: 1), retained(1000, 8, 50, hours: 13, carried: 4))
+  rates = [by_hour, by_fee, retained(1000, 8, 0, hours: 10)]
+    .map(it => in_blocks(4, it))
+    .map(it => (paper_rate(it) else 0, true_rate([it], 0) else 0))
+  expect rates == [(100_00, 400_00), (100_00, 133_33), (125_00, 100_00)]
 }

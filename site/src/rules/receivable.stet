@@ -2,13 +2,14 @@
 import json { Json }
 import time { Date, YearMonth }
 import ./client { Color }
-import ./units { hours_in_longest_month, max_price }
+import ./units { hours_in_longest_month, longest_block, max_price }
 
 pub type Charge = hours(Int) | milestone(Text) | monthly_fee | extra_hours(Int)
 pub Charge is Json
 
-// No invoice is for more than the longest month at the highest rate.
-pub type Invoiced = Int where 0 < it <= hours_in_longest_month * max_price
+// No invoice is for more than the longest month, with its last block filled up, at the highest
+// rate.
+pub type Invoiced = Int where 0 < it <= (hours_in_longest_month + longest_block - 1) * max_price
 
 pub data Receivable is Json {
   client: Text,

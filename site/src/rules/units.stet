@@ -2,10 +2,12 @@
 import time { YearMonth }
 
 pub const hours_in_longest_month = 31 * 24
+pub const longest_block = 40
 pub const max_price = 10_000_000_00
 
 pub type Hours = Int where 0 <= it <= hours_in_longest_month, "Use whole hours, from 0 to 744."
 pub type SomeHours = Int where 1 <= it <= hours_in_longest_month, "Use whole hours, from 1 to 744."
+pub type Block = Int where 1 <= it <= longest_block, "Use whole hours, from 1 to 40."
 pub type Days = Int where 0 <= it <= 365, "Use whole days, from 0 to 365."
 pub type Percent = Int where 0 <= it <= 100, "Use a whole number from 0 to 100."
 
