@@ -1,7 +1,7 @@
 // One client, and what the hours that she gives them earn.
 import json { Json }
 import ./deal { Deal, Milestone, billed_past, count_finished, in_whole_blocks, total_left }
-import ./units { Cents, Days, Hours, hours_in_longest_month }
+import ./units { Block, Cents, Days, Hours, Price, hours_in_longest_month }
 
 pub type Color = blue | orange | violet | green | rose | gold | teal | red | olive | slate
 
@@ -155,6 +155,8 @@ pub type NextHour =
   | no_more_work
   | meeting
   | billed(Cents)
+  | bills_block(hours: Int, rate: Price)
+  | in_billed_block
   | included_in_fee
   | finishes(Milestone)
   | toward(milestone: Milestone, hours_left: Int)
@@ -162,8 +164,9 @@ pub type NextHour =
 pub fn NextHour.earns(self) -> Cents {
   match self {
     :billed(rate) => rate
+    :bills_block(hours, rate) => hours * rate
     :finishes(milestone) => milestone.fee
-    :no_more_work | :meeting | :included_in_fee | :toward(_, _) => 0
+    :no_more_work | :meeting | :in_billed_block | :included_in_fee | :toward(_, _) => 0
   }
 }
 
@@ -174,13 +177,21 @@ pub fn Client.next_hour(self) -> NextHour {
   if @hours >= @most_hours() { return :no_more_work }
   if @hours < @meetings { return :meeting }
   match @deal {
-    :hourly(hourly) => :billed(hourly.rate)
+    :hourly(it) =>
+      next_billed(it.hours_billed(@work() + 1) - it.hours_billed(@work()), it.rate, it.block)
     :retainer(retainer) if @work() < retainer.bought() => :included_in_fee
-    :retainer(retainer) => :billed(retainer.extra_rate)
+    :retainer(it) =>
+      next_billed(it.extra_billed(@work() + 1) - it.extra_billed(@work()), it.extra_rate, it.block)
     :milestones(milestones) => {
       at = count_finished(milestones, @work())
       hours_left = total_left(milestones[..at + 1]) - @work()
       if hours_left == 1 { :finishes(milestones[at]) } else { :toward(milestones[at], hours_left) }
     }
   }
+}
+
+// The next hour would put `added` more hours on the invoice.
+fn next_billed(added: Int, rate: Price, block: Block) -> NextHour {
+  if block == 1 or rate == 0 { return :billed(rate) }
+  if added == 0 { :in_billed_block } else { :bills_block(added, rate) }
 }

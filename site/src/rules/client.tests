@@ -1,4 +1,5 @@
-import ./fixtures { hourly, project, retained }
+import ./fixtures { hourly, in_blocks, project, real_month, retained }
+import ./model { hour_by_hour }
 
 test "meetings come out of a client's hours first, and earn nothing" {
   client = Client { ..hourly(100, 10, hours: 7), meetings: 3 }
@@ -33,4 +34,31 @@ test "carried hours are promised on top of the month's own promise, and extras b
   expect client.pay_for(17) == 900_00 and client.pay_for(18) == 980_00
   expect client.most_hours() == 20
   expect retained(900, 10, 0, hours: 17, carried: 5).unpaid_work() == 2
+}
+
+fn next_hours(client: Client) -> List<NextHour> {
+  List.filled_by(client.most_hours() + 1, hours => Client { ..client, hours }.next_hour())
+}
+
+test "the hour that begins a block earns all of it, and meetings begin none" {
+  expect next_hours(in_blocks(2, Client { ..hourly(50, 3), meetings: 1 }))
+    == [:meeting, :bills_block(2, 50_00), :in_billed_block, :bills_block(2, 50_00), :no_more_work]
+}
+
+test "the first extra hour earns what's left of its block" {
+  expect next_hours(in_blocks(3, retained(900, 1, 80))) == [
+    :included_in_fee, :bills_block(2, 80_00), :in_billed_block, :bills_block(3, 80_00),
+    :no_more_work,
+  ]
+}
+
+test "hours that have no rate are in no billed block" {
+  client = in_blocks(4, each(hourly(0, 9, hours: 2), retained(900, 1, 0, hours: 2)))
+  expect client.next_hour() == :billed(0)
+}
+
+test "each next hour earns what the plain version says" (seed: u64) {
+  for client in real_month(seed).clients {
+    expect next_hours(client).map(it => it.earns()) == hour_by_hour(client) + [0]
+  }
 }

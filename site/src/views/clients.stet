@@ -165,6 +165,8 @@ view NextHourNote(client: Client) {
     :included_in_fee => "The monthly fee already covers it."
     :billed(0) => "They don't pay for more hours."
     :billed(_) => "They have {hours(client.most_hours() - client.hours)} more at that rate."
+    :bills_block(count, _) => "It's billed as {hours(count)}, to the end of a block."
+    :in_billed_block => "It's in a block that's already billed."
     :finishes(milestone) => "It finishes {milestone.name}."
     :toward(milestone, left) => {
       "{hours(left)} more finishes {milestone.name}, for " <Amount cents={milestone.fee}/> "."
