@@ -1,16 +1,12 @@
 // The months that follow a finished one.
 import test_tabs { BrowserTab, css }
-import ./reading { client_hours, finish, month_pay, open_april, open_month, open_sample, read }
+import ./reading {
+  client_hours, earnings, finish, month_pay, open_april, open_month, open_sample, read,
+}
 import ./rules/client { Client }
 import ./rules/fixtures { month_of, project }
 
 with test_tabs
-
-// A client's pay, their rate on paper and their true rate.
-fn earnings(tab: BrowserTab, color: Str) -> List<Text> {
-  row = read(tab, ".rates tr:has(.tint-{color}) > *")
-  read(tab, ".client.tint-{color} .pay") + [row[1], row[5]]
-}
 
 fn totals(tab: BrowserTab) -> Text { read(tab, ".intakes div > *").join(" ") }
 

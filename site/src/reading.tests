@@ -31,6 +31,12 @@ pub fn client_hours(tab: BrowserTab) -> Text {
   read(tab, ".client .earnings b").join(" ").replace(" h", "")
 }
 
+// A client's pay, their rate on paper and their true rate.
+pub fn earnings(tab: BrowserTab, color: Str) -> List<Text> {
+  row = read(tab, ".rates tr:has(.tint-{color}) > *")
+  read(tab, ".client.tint-{color} .pay") + [row[1], row[5]]
+}
+
 // How wide a part of a drawing is, if the `whole` stands for `total`.
 pub fn measure(tab: BrowserTab, whole: Str, part: Str, total: F64) -> F64 {
   share = tab.bounding_box(css("{whole} {part}")).width / tab.bounding_box(css(whole)).width

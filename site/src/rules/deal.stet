@@ -77,6 +77,14 @@ pub fn Deal.carried(self) -> Hours {
   if self is :retainer(retainer) { retainer.carried } else { 0 }
 }
 
+pub fn Deal.block(self) -> Block {
+  match self {
+    :hourly(hourly) => hourly.block
+    :milestones(_) => 1
+    :retainer(retainer) => retainer.block
+  }
+}
+
 pub fn Deal.pay(self, work: Hours) -> Cents {
   match self {
     :hourly(hourly) => hourly.rate * hourly.hours_billed(work)

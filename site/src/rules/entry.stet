@@ -2,13 +2,13 @@
 import unicode
 import ./client { Client, Color }
 import ./deal { Deal, Hourly, Milestone, Retainer }
-import ./units { Days, Hours, Price, SomeHours, hours_in_longest_month, max_price }
+import ./units { Block, Days, Hours, Price, SomeHours, hours_in_longest_month, max_price }
 
 pub type Money = Decimal(2)
 pub type Amount = Money where 0 <= it.units <= max_price, "Use an amount from 0 to 10 million."
 pub type Name = Text where not unicode.trim(it).is_empty(), "Give it a name."
 
-pub data HourlyEntry { rate: Amount, offered: SomeHours }
+pub data HourlyEntry { rate: Amount, offered: SomeHours, block: Block? }
 
 // The id tells the form's rows apart. The range of `done` depends on `hours`, so `problem` checks
 // it.
@@ -20,6 +20,7 @@ pub data RetainerEntry {
   extra_rate: Amount?,
   extra_offered: Hours?,
   carried: Hours?,
+  block: Block?,
 }
 
 pub type DealEntry =
@@ -27,7 +28,7 @@ pub type DealEntry =
   | milestones(List<MilestoneEntry>)
   | retainer(RetainerEntry)
 
-// An optional number that's left blank counts as zero.
+// An optional number that's left blank counts as zero, or as 1 if it's a block.
 pub data Entry {
   name: Name,
   color: Color,
@@ -60,7 +61,8 @@ fn amount(price: Price) -> Amount { Money.units(price) }
 
 fn DealEntry.of(agreed: Deal) -> DealEntry {
   match agreed {
-    :hourly(it) => :hourly(HourlyEntry { rate: amount(it.rate), offered: it.offered })
+    :hourly(it) =>
+      :hourly(HourlyEntry { rate: amount(it.rate), offered: it.offered, block: it.block })
     :milestones(all) => :milestones(List.filled_by(all.size, id => MilestoneEntry {
       id,
       name: name_or_unnamed(all[id].name),
@@ -74,6 +76,7 @@ fn DealEntry.of(agreed: Deal) -> DealEntry {
       extra_rate: amount(it.extra_rate),
       extra_offered: it.extra_offered,
       carried: it.carried,
+      block: it.block,
     })
   }
 }
@@ -93,7 +96,8 @@ pub fn Entry.client(self) -> Client {
 
 fn DealEntry.agreed(self) -> Deal {
   match self {
-    :hourly(it) => :hourly(Hourly { rate: it.rate.units, offered: it.offered })
+    :hourly(it) =>
+      :hourly(Hourly { rate: it.rate.units, offered: it.offered, block: it.block else 1 })
     :milestones(all) => :milestones(all.map(it => Milestone {
       name: unicode.trim(it.name),
       hours: it.hours,
@@ -106,6 +110,7 @@ fn DealEntry.agreed(self) -> Deal {
       extra_rate: it.extra_rate?.units else 0,
       extra_offered: it.extra_offered else 0,
       carried: it.carried else 0,
+      block: it.block else 1,
     })
   }
 }

@@ -1,4 +1,4 @@
-import ./fixtures { april, hourly, project, retained }
+import ./fixtures { april, hourly, in_blocks, project, retained }
 import ./sample { sample_month }
 
 test "opening a client's form and saving it changes none of their terms" {
@@ -6,6 +6,11 @@ test "opening a client's form and saving it changes none of their terms" {
     expect Entry.of(client).client() == Client { ..client, hours: 0 }
     expect problem_with(client, []) is none
   }
+}
+
+test "nor does it change their block" {
+  client = in_blocks(each(1, 40), each(hourly(50, 8), retained(900, 10, 80)))
+  expect Entry.of(client).client() == client
 }
 
 test "terms that can't be met are refused" {

@@ -8,6 +8,7 @@ import widgets/toasts
 import ../plan
 import ../rules/client { Client, Color }
 import ../rules/entry { DealEntry, Entry, MilestoneEntry, RetainerEntry }
+import ../rules/units { Block }
 
 // `original` is none for a new client. A stray click outside doesn't throw away what's been typed.
 pub view ClientForm(original: Client?, on.close) {
@@ -119,10 +120,14 @@ view DealFields(edit deal: Draft<DealEntry>) {
         <label>
           "Hours of work available" <input inputmode="numeric" value={edit @deal.hourly.offered}/>
         </label>
+        <BlockField block={edit @deal.hourly.block}/>
       </div>
     }
     if @deal.milestones.is_on() { <MilestoneFields rows={edit @deal.milestones}/> }
     if @deal.retainer.is_on() { <RetainerFields retainer={edit @deal.retainer}/> }
+    if @deal.hourly.is_on() or @deal.retainer.is_on() {
+      <small class="muted">"A block is a number of hours. They pay for the whole of any that you begin."</small>
+    }
   </div>
 }
 
@@ -186,8 +191,19 @@ view RetainerFields(edit retainer: Draft<RetainerEntry>) {
       "Hours carried over"
       <input inputmode="numeric" placeholder="0" value={edit @retainer.carried}/>
     </label>
+    <BlockField block={edit @retainer.block}/>
   </div>
   <small class="muted">
     "The included hours always count as promised. Hours carried over are promised on top."
   </small>
+}
+
+// Stet's own message for an entry such as 2.5 wouldn't give the range.
+view BlockField(edit block: Draft<Block?>) {
+  live is_refused = @block.value() is none and not @block.text().is_blank()
+
+  <label>
+    "Billed in blocks of"
+    <input inputmode="numeric" placeholder="1" value={edit @block} form-problem={if @is_refused { "Use whole hours, from 1 to 40." } else { none }}/>
+  </label>
 }

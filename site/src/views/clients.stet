@@ -89,6 +89,9 @@ view ClientRow(at: Size, client: Client, reach: Hours, on.edit) {
     <div class="who">
       <h3><i class="dot"></i>{client.name}</h3>
       <p>{describe_deal(client.deal)}</p>
+      if client.deal.block() > 1 {
+        <p class="blocks">"Billed in blocks of {hours(client.deal.block())}"</p>
+      }
       if describe_carried(client.deal) is some(carried) { <p class="carried"><b>{carried}</b></p> }
       <p>{describe_habit(client)}</p>
       <button class="link" aria-label="Edit {client.name}" on.click={on.edit()}>"Edit"</button>
