@@ -10,6 +10,10 @@ pub view Method() {
         "Milestones are done in order, and each pays nothing until all its hours are covered. "
         "A monthly fee is owed in full, and only the hours past those that it includes, and any carried over, are billed."
       </Point>
+      <Point title="Blocks">
+        "The month's work is rounded up to whole blocks on the invoice, which takes none of your time. "
+        "With a monthly fee, that begins once you pass the hours that it includes, and any carried over."
+      </Point>
       <Point title="True rate">
         "It's the pay, less interest for the days that it's late, over every hour that you spend or still owe. "
         "A client on a monthly fee counts for at least their meetings and included hours. "

@@ -1,5 +1,5 @@
 // A client's slider. Above the track is the shape of their pay, which is flat through meetings,
-// steps up at each milestone and slopes wherever hours are billed.
+// steps up at each milestone or block, and slopes wherever single hours are billed.
 import icons { Icon }
 import ../rules/client { Client }
 import ../rules/units { Cents, Hours }
@@ -99,10 +99,11 @@ fn stretches(client: Client) -> List<Stretch> {
 // The pay at each hour up to `end`, as points. Nothing is at 100, and the client's most is at 0.
 fn pay_curve(client: Client, end: Hours) -> Text {
   top = max(client.pay_for(client.most_hours()), 1)
+  has_steps = client.deal is :milestones(_) or client.deal.block() > 1
   var points = List<Text>(), last_y = 100.0
   for x in 0..=end {
     y = 100.0 - 100.0 * F64(client.pay_for(x)) / F64(top)
-    if client.deal is :milestones(_) and y != last_y { points.push("{x},{last_y.to_fixed(1)}") }
+    if has_steps and x > 0 and y != last_y { points.push("{x},{last_y.to_fixed(1)}") }
     points.push("{x},{y.to_fixed(1)}")
     last_y = y
   }
