@@ -1,5 +1,7 @@
 import test_tabs { BrowserTab, css }
-import ./reading { client_hours, earnings, finish, month_pay, open_sample, read }
+import ./reading { client_hours, earnings, finish, month_pay, open_month, open_sample, read }
+import ./rules/client { Client }
+import ./rules/fixtures { hourly, in_blocks, month_of }
 
 with test_tabs
 
@@ -168,4 +170,38 @@ test "a stored block that's out of range is refused" {
   text = tab.stored(:local, "plan") else panic("nothing was stored")
   tab.store(:local, "plan", text.replace(`"block":4`, each(`"block":0`, `"block":41`)))
   expect tab.has_text(css(".alert"), "couldn't be read")
+}
+
+test "a plan and a saved month from before there were blocks open as they were" {
+  month = """
+    \{"period":"2027-04","capacity":160,"clients":[
+    \{"name":"Harbor Bank","color":"blue","deal":\{"retainer":
+    \{"fee":480000,"included":40,"extra_rate":7000,"extra_offered":8,"carried":2\}\},
+    "meetings":8,"promised":0,"terms":30,"days_late":10,"hours":51\},
+    \{"name":"Otto Cycles","color":"gold","deal":\{"hourly":\{"rate":5500,"offered":26\}\},
+    "meetings":1,"promised":6,"terms":14,"days_late":3,"hours":8\}],
+    "awaited":[\{"client":"Otto Cycles","color":"gold","charge":\{"hours":23\},"amount":126500,
+    "sent":"2027-03-31","due":"2027-04-14","expected":"2027-04-17"\}]\}
+    """
+  tab = open_sample()
+  tab.store(:local, "plan", month)
+  tab.store(
+    :local,
+    "saved-months",
+    `{"months":[{"name":"Old","month":` + month + `}],"damaged":[]}`,
+  )
+  tab.reload()
+  expect month_pay(tab) == "$5,255" and read(tab, ".blocks, .alert").is_empty()
+  expect payments(tab, "gold")
+    == ["Apr 17", "Otto Cycles 23 h", "$1,265", "May 17", "Otto Cycles 7 h", "$385"]
+  tab.click("Stress test")
+  expect read(tab, ".saved .pay") == ["$5,255"]
+}
+
+test "the largest invoice is carried over, though it's for more hours than any month has" {
+  busy = in_blocks(39, hourly(10_000_000, 744, hours: 744))
+  tab = open_month(month_of(744, [Client { ..busy, terms: 30 }]))
+  finish(tab, "April")
+  tab.reload()
+  expect payments(tab, "blue") == ["May 30", "Hourly 780 h", "$7,800,000,000"]
 }
