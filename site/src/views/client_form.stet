@@ -126,7 +126,9 @@ view DealFields(edit deal: Draft<DealEntry>) {
     if @deal.milestones.is_on() { <MilestoneFields rows={edit @deal.milestones}/> }
     if @deal.retainer.is_on() { <RetainerFields retainer={edit @deal.retainer}/> }
     if @deal.hourly.is_on() or @deal.retainer.is_on() {
-      <small class="muted">"A block is a number of hours. They pay for the whole of any that you begin."</small>
+      <small class="muted">
+        "A block is a number of hours. They pay for the whole of any that you begin."
+      </small>
     }
   </div>
 }
@@ -204,6 +206,11 @@ view BlockField(edit block: Draft<Block?>) {
 
   <label>
     "Billed in blocks of"
-    <input inputmode="numeric" placeholder="1" value={edit @block} form-problem={if @is_refused { "Use whole hours, from 1 to 40." } else { none }}/>
+    <input
+      inputmode="numeric"
+      placeholder="1"
+      value={edit @block}
+      form-problem={if @is_refused { "Use whole hours, from 1 to 40." } else { none }}
+    />
   </label>
 }
