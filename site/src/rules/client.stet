@@ -97,14 +97,23 @@ pub proof fn every_hour_is_accounted_for(client: Client) {
   claim client.pay_for(client.hours - client.unpaid_work()) == client.pay()
 }
 
-// She can't do less than the paid hours for the same pay, unless a monthly fee has bought them.
+// She can't do without the last block of paid hours for the same pay, unless a monthly fee has
+// bought them.
 pub proof fn paid_hours_earn_something(client: Client) {
   spec paid = client.paid_hours()
+  spec before_last_block = in_whole_blocks(paid, client.deal.block()) - client.deal.block()
   spec are_included =
     client.deal is :retainer(retainer) and paid <= retainer.carried + retainer.included
   claim if paid > 0 { client.owes(client.hours) > 0 }
   claim if paid > 0 and not are_included {
-    client.owes(client.meetings + paid - 1) < client.owes(client.hours)
+    client.owes(client.meetings + before_last_block) < client.owes(client.hours)
+  }
+
+  if paid == 0 or are_included { return }
+  match client.deal {
+    :hourly(it) => prove in_whole_blocks(before_last_block, it.block) == before_last_block
+    :milestones(_) => prove client.pay_for(client.meetings + paid - 1) < client.pay()
+    :retainer(it) => prove in_whole_blocks(before_last_block, it.block) == before_last_block
   }
 }
 

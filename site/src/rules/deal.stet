@@ -157,6 +157,19 @@ pub proof fn included_hours_are_never_billed_again(retainer: Retainer, work: Hou
   }
 }
 
+// Rounding never lowers the pay, and adds less than one block's price. So blocks of 1 h add
+// nothing.
+pub proof fn rounding_adds_less_than_a_block(deal: Deal, work: Hours) {
+  claim if deal is :hourly(it) {
+    0 <= deal.pay(work) - it.rate * work <= it.rate * (it.block - 1)
+  }
+
+  claim if deal is :retainer(it) {
+    unrounded = it.fee + it.extra_rate * max(work - it.carried - it.included, 0)
+    0 <= deal.pay(work) - unrounded <= it.extra_rate * (it.block - 1)
+  }
+}
+
 // Whatever the deal, she never owes a client money, and never loses any by working more.
 pub proof fn more_work_never_pays_less(deal: Deal, less: Hours, more: Hours) {
   require less <= more

@@ -1,6 +1,6 @@
 // What an hour earns on paper, and what it earns once unpaid time and late payment are counted.
 import ./client { Client }
-import ./deal { count_finished, total_fees }
+import ./deal { Hourly, Retainer, billed_past, count_finished, total_fees }
 import ./units { Cents, Hours, Percent, divide_rounded, is_rounded }
 
 // What it would cost to borrow the client's pay, at a yearly `interest`, for the days that it's
@@ -84,8 +84,34 @@ pub proof fn shorting_a_monthly_fee_flatters_no_rate(
   prove shorted.sum(hours_that_count) == exact.sum(hours_that_count)
 }
 
+spec fn in_single_hours(client: Client) -> Client {
+  match client.deal {
+    :hourly(it) => Client { ..client, deal: :hourly(Hourly { ..it, block: 1 }) }
+    :milestones(_) => client
+    :retainer(it) => Client { ..client, deal: :retainer(Retainer { ..it, block: 1 }) }
+  }
+}
+
+// The hours behind the sliders, the strip, the promises and the true rates are the same with any
+// block.
+pub proof fn rounding_takes_no_time(client: Client) {
+  spec plain = in_single_hours(client)
+  claim client.most_hours() == plain.most_hours()
+  claim client.paid_hours() == plain.paid_hours() and client.unpaid_work() == plain.unpaid_work()
+  claim client.promised_hours() == plain.promised_hours()
+  claim client.work_short(client.hours) == plain.work_short(client.hours)
+  claim hours_counted(client) == hours_counted(plain)
+}
+
 // The pay over just the hours that it's for. Until a milestone is finished, it's the first one's.
 pub fn paper_rate(client: Client) -> Cents? {
+  // A monthly fee's is over the hours that it includes, and any extra ones that are billed.
+  claim if client.deal is :retainer(it) {
+    extra = billed_past(it.carried + it.included, client.hours - client.meetings, it.block)
+    billed = it.included + if it.extra_rate > 0 { extra } else { 0 }
+    result is some(rate) and is_rounded(rate, client.owes(client.hours), billed)
+  }
+
   match client.deal {
     :hourly(hourly) => hourly.rate
     :retainer(retainer) => {
