@@ -14,6 +14,7 @@ Run `stet run`, and open the address that it prints. The page opens on a sample 
 
 - **Slide** a client's hours. The line above the slider is their pay, and the lock marks what you've promised.
 - **Edit** the clients, or **Clear all** and add your own. Set the month and its hours above the strip.
+- If a client buys half days or whole days, set **Billed in blocks of** in their form. See [Billing in blocks](#billing-in-blocks).
 - If the month's hours or the cost of late money can't take what you enter, the field goes back, and a notice says what's allowed.
 - Take a **suggested move**, or use **your best month** to rearrange all the unpromised hours at once.
 - **Save month** keeps a copy. **Stress test** lists the copies, takes the biggest client out of each and refills the time. You can try any other client too, and see what each costs as planned and at your best.
@@ -30,12 +31,16 @@ The rules that must always hold are in bold. Each group names the files in site/
 
 Pay (deal, client, month and rates):
 - **A milestone pays nothing until all its hours are covered.** A client's pay is exactly the fees of those that are covered, counting any hours done.
-- **Hours included in a monthly fee are never billed again.** A client's pay is the fee, plus the extra rate for each hour of work past them and any that are carried over.
+- **Hours included in a monthly fee are never billed again.** A client pays just the fee until the work passes them and any that are carried over. After that, they also pay the extra rate for each hour past those, to the end of the last block that's begun.
+- An hourly client pays their rate for the work, rounded up to whole blocks.
+- **Rounding never lowers a client's pay, and adds less than one block's price.** With blocks of 1 h it adds nothing.
+- Rounding takes no time. A client's hours on offer, their paid, unpaid and promised hours, and those in a true rate are the same with any block.
 - Meetings are unpaid, and count toward neither a milestone nor a fee's included hours.
 - The month's pay is the sum of what each client owes by those rules.
-- Every hour is a meeting, paid work or unpaid work. Dropping the unpaid work costs nothing, and dropping a paid hour as well costs something, unless a monthly fee includes it. A client who pays nothing has no paid hours.
+- Every hour is a meeting, paid work or unpaid work. Dropping the unpaid work costs nothing, and dropping the last block of paid work as well (an hour, if there are no blocks) costs something, unless a monthly fee includes it. A client who pays nothing has no paid hours.
 - Pay is never negative, and more time never pays less.
-- What the next hour earns is exactly what that hour would add to the client's pay, for as long as they have work.
+- **What the next hour earns is exactly what that hour would add to the client's pay,** for as long as they have work.
+- A monthly fee's rate on paper is its pay over the included hours and any extra ones that are billed, to the nearest cent.
 - The true rate is the pay, less the cost of waiting, over every hour spent or still owed, to the nearest cent. Once a project pays, that includes the earlier hours of its finished milestones, and it leaves out a monthly fee's carried hours. Waiting never costs more than the pay.
 - Giving a client on a monthly fee less time than their meetings, carried and included hours leaves their true rate, and the month's, what it would be with exactly that time.
 
@@ -61,7 +66,7 @@ Losing a client (loss and loss_at_best):
 
 Payments (cash):
 - They add up to the month's pay, and are in the order in which they arrive.
-- Each is put under a charge that its client owes, for exactly that charge's amount. It's invoiced on the day that's given below, and arrives after the client's terms and their usual lateness.
+- Each is put under a charge that its client owes, for exactly that charge's amount, and a charge for hours names those billed. It's invoiced on the day that's given below, and arrives after the client's terms and their usual lateness.
 - With those carried in, the list comes to the month's pay plus what it awaits, in date order. Each carried payment is in it once, unchanged.
 
 Finishing a month (handover and carry):
@@ -79,7 +84,7 @@ Here *better* means that more hours of the promised work get done, or as many fo
 ### Where the proofs stop
 
 - They cover the figures that the rules work out, for any number of clients. They don't cover what a view draws, or which rule a button calls.
-- They say nothing of a call that panics, as it would if a sum overflowed. A test divides the longest month at the highest prices.
+- They say nothing of a call that panics, as it would if a sum overflowed. Tests divide the longest month at the highest prices, and invoice it in blocks of every length.
 - The two rules about later months are for a client whose terms she doesn't edit in between.
 - They take the code's word for how much work a client has on offer, and Stet's for the calendar. The first is tested against a plain version.
 
@@ -91,7 +96,7 @@ Here *better* means that more hours of the promised work get done, or as many fo
 
 ### Only tested
 
-These are compared with slow, plain versions, on generated months of six clients and 120 to 200 hours:
+These are compared with slow, plain versions, on generated months of six clients and 120 to 200 hours, with and without blocks:
 - That each client is offered the best of all the single moves to them, using free hours first.
 - That of equally good divisions, the search picks one that moves the fewest hours.
 - That each charge is invoiced exactly once, and the totals for each calendar month.
@@ -99,7 +104,7 @@ These are compared with slow, plain versions, on generated months of six clients
 
 These rest on examples:
 - The limit of 744 hours on finishing, which payments are late and the totals that include carried ones.
-- The rate on paper, and turning what's typed in the form into a client.
+- The other rates on paper, the reason that's given for the next hour's pay, and turning what's typed in the form into a client.
 - All that the page shows and does. Page tests read back its figures, lists and drawings, and try the forms, Undo, two tabs at once, damaged or full storage, the keyboard, a phone's width and random clicking.
 - That no amount is split or cut off. Every amount on both screens, and in the list for finishing, is measured, at prices up to the highest and in windows from 320 to 1280 wide.
 
@@ -129,7 +134,7 @@ These rest on examples:
 - A monthly fee bills nothing more until the work passes its carried and included hours. From then on, its extra hours are the rounded work less those.
 - Rounding takes none of her time. Sliders, the strip, promises, true rates and the hours that carry over go by the hours that she gives. Work in a billed block is paid work, and the rate on paper counts the hours billed.
 - The hour that begins a block earns all of it, and the rest of the block earns $0. The client's row says which the next hour is, and the line above their slider goes up in steps.
-- With blocks of 1 h, nothing is rounded. Rounding never lowers a client's pay, or adds more than one block's price.
+- **With blocks of 1 h, every figure is as it would be without blocks.** That's proved of the pay and the hours, as above, and tested of what the page shows.
 
 ## Finishing a month
 
