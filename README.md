@@ -29,19 +29,22 @@ Run `stet run`, and open the address that it prints. The page opens on a sample 
 
 The rules that must always hold are in bold. Each group names the files in site/src/rules that have its claims.
 
+Here a month is *better* if more hours of the promised work get done, or as many for more pay. Meetings aren't work, so no pay is given up for meetings alone. *Pay* is what this month earns, so hours toward a milestone that would be finished in a later month count for nothing.
+
 Pay (deal, client, month and rates):
 - **A milestone pays nothing until all its hours are covered.** A client's pay is exactly the fees of those that are covered, counting any hours done.
-- **Hours included in a monthly fee are never billed again.** A client pays just the fee until the work passes them and any that are carried over. After that, they also pay the extra rate for each hour past those, to the end of the last block that's begun.
+- **Hours included in a monthly fee are never billed again.** A client pays just the fee until the work passes them and any that are carried over. After that, they also pay the extra rate for each hour past those, to the end of the last block that's begun. Blocks are counted from the month's first hour of work, so the extra hours may not be whole blocks.
 - An hourly client pays their rate for the work, rounded up to whole blocks.
 - **Rounding never lowers a client's pay, and adds less than one block's price.** With blocks of 1 h it adds nothing.
 - Rounding takes no time. A client's hours on offer, their paid, unpaid and promised hours, and those in a true rate are the same with any block.
 - Meetings are unpaid, and count toward neither a milestone nor a fee's included hours.
 - The month's pay is the sum of what each client owes by those rules.
-- Every hour is a meeting, paid work or unpaid work. Dropping the unpaid work costs nothing, and dropping the last block of paid work as well (an hour, if there are no blocks) costs something, unless a monthly fee includes it. A client who pays nothing has no paid hours.
+- Every hour is a meeting, paid work or unpaid work. A client who pays nothing has no paid hours.
+- Dropping the unpaid work leaves the pay as it is. Dropping the last block of paid work as well (an hour, if there are no blocks) lowers it, unless a monthly fee includes that work.
 - Pay is never negative, and more time never pays less.
 - **What the next hour earns is exactly what that hour would add to the client's pay,** for as long as they have work.
 - A monthly fee's rate on paper is its pay over the included hours and any extra ones that are billed, to the nearest cent.
-- The true rate is the pay, less the cost of waiting, over every hour spent or still owed, to the nearest cent. Once a project pays, that includes the earlier hours of its finished milestones, and it leaves out a monthly fee's carried hours. Waiting never costs more than the pay.
+- The true rate is the pay, less the cost of waiting, over every hour spent or still owed, to the nearest cent. Once a project pays, the hours that earlier months put into its finished milestones count too. A monthly fee's carried hours don't count. Waiting never costs more than the pay.
 - Giving a client on a monthly fee less time than their meetings, carried and included hours leaves their true rate, and the month's, what it would be with exactly that time.
 
 Hours (month):
@@ -58,7 +61,7 @@ Suggestions (suggestions):
 - A single move gives hours to at most one client, and takes them from at most one. A better move comes before a worse one.
 
 Losing a client (loss and loss_at_best):
-- No client pays more than the one who's picked as the biggest. Any who pays the same costs less to lose, or as much and is listed later.
+- No client pays more than the one who's picked as the biggest. Of several who pay the same, it's the one who costs most to lose, and then the first listed.
 - The cost of losing the biggest client doesn't depend on the order in which the clients are listed.
 - Refilling uses only the lost client's hours, and takes none from anyone else. No other refill would be better.
 - The cost as planned is the month's pay less the refilled month's, and is never more than the client paid.
@@ -66,8 +69,9 @@ Losing a client (loss and loss_at_best):
 
 Payments (cash):
 - They add up to the month's pay, and are in the order in which they arrive.
-- Each is put under a charge that its client owes, for exactly that charge's amount, and a charge for hours names those billed. It's invoiced on the day that's given below, and arrives after the client's terms and their usual lateness.
-- With those carried in, the list comes to the month's pay plus what it awaits, in date order. Each carried payment is in it once, unchanged.
+- Each is for exactly what its client owes for a milestone, a monthly fee or some hours, and names any hours that it bills.
+- A monthly fee is invoiced on the first day, hours on the last, and a milestone when it's finished, with the work spread evenly. The money arrives after the client's terms and their usual lateness.
+- Each payment that's carried in from an earlier month is listed among them once, unchanged and in date order. The whole list comes to the month's pay plus those payments.
 
 Finishing a month (handover and carry):
 - **Every cent earned or carried in is either ticked as received or carried out, once.** What's carried out is exactly the unticked payments, unchanged. Those that start ticked are the ones expected by the month's last day.
@@ -77,15 +81,13 @@ Finishing a month (handover and carry):
 - The next month is as long, and gives each client their promised time if that fits. Otherwise hours are only taken away.
 
 The form (entry):
-- Filling it in from a client never panics, whatever storage holds.
-
-Here *better* means that more hours of the promised work get done, or as many for more pay. Meetings aren't work, so no pay is given up for meetings alone.
+- Reading a stored client into the form never crashes, even if their name is blank.
 
 ### Where the proofs stop
 
-- They cover the figures that the rules work out, for any number of clients. They don't cover what a view draws, or which rule a button calls.
-- They say nothing of a call that panics, as it would if a sum overflowed. Tests divide the longest month at the highest prices, and invoice it in blocks of every length.
-- The two rules about later months are for a client whose terms she doesn't edit in between.
+- They cover the figures that the rules work out, for any number of clients. They don't cover what the page draws or says about those figures, or which rule a button calls.
+- They say nothing of a calculation that crashes, as it would if a sum overflowed. Tests divide the longest month at the highest prices, and invoice it in blocks of every length.
+- The two rules about milestones and bought hours in later months hold only if she gets there by **Finish**, and doesn't edit that client's terms in between. The arrows carry nothing over, so they show the same milestones paid again. Changing a monthly fee to another way of paying drops its carried hours.
 - They take the code's word for how much work a client has on offer, and Stet's for the calendar. The first is tested against a plain version.
 
 ### Checked at run time
