@@ -32,3 +32,40 @@ Each of these could hurt her, but the rules allow it or name it as a gap. I saw 
 6. **Suggestions give no value to work that would pay next month.** In a 20 h month, Birch has all 20, unpromised, toward a 40 h milestone of $4,000. Ash offers 20 h at $10. The page suggests moving all 20 to Ash for "+$200", and doesn't mention the milestone.
 7. **In a full month, an edit can undo a milestone with no notice.** Slide Otto Cycles to 27 h and Northlight Labs to 24, and raise Paper Moon's meetings to 5. Their $850 becomes $0. Only their row shows why.
 8. **An open form's edits move to another milestone if a second tab finishes the month.** Type 1500 as Packaging's fee, and finish in another tab. The 1500 is now beside Signage. Saving is refused until she chooses, but the message offers "Keep mine" and doesn't say that the row is another milestone's.
+
+## 2027-01-08, a second look, at 6ade833
+
+Two more bugs: scrolling on a touch screen can change her hours, and the table of rates stops at 25 clients. I found no wrong amount and no panic. No code has changed since the review above, so its findings stand.
+
+### What I tried
+
+All of it was in the built page, in Chromium, and mostly where the review above didn't look.
+
+- 200 random months of up to four clients, against a separate model that tries every move and cut. It agreed on 264 single moves, as worded, made and undone, and on 189 shortened months. It also agreed on each client's rates and cost of lateness, at 0% to 100%, and on each calendar month's total.
+- Mouse drags, touch, the keyboard, repeated clicks on one spot, and typing the month's hours and then clicking elsewhere.
+- Ten languages and regions, with ten ways to write an amount in each, and the turn of the month in time zones at both ends of the day.
+- Storage that's blocked, and a tab that was frozen, or left and reached by Back, while another finished the month.
+- Sixty months finished with nothing received, 20 milestones of which most share a name, 120 clients, and sorting by each column.
+- Dark mode, high contrast and a phone on its side.
+
+### Bug 1: scrolling on a touch screen changes a client's hours
+
+- **Input:** the sample, on a touch screen of 390 by 800. Put a finger on the middle of Northlight Labs' slider, away from its thumb, and swipe straight up to scroll. I used Chromium's emulated touch, and no real phone.
+- **Right answer:** the page scrolls, and the plan stays as it was, with 23 h for Northlight and $10,835 for the month. She only scrolled, and each of the six sliders spans two thirds of the screen's width.
+- **What it did:** it scrolled, and also cut Northlight to 14 h, which is 5 h short of her promise. The month fell to $9,845, and was saved. There was no notice, and the slider had scrolled out of sight. Undo mends it, but only if she notices before a reload.
+- The same swipe took Juniper Coffee from 27 h to 23, with no badge and no change in pay to give it away.
+
+### Bug 2: the table of rates leaves out every client after the 25th
+
+- **Input:** 26 clients who pay by the hour, each with 4 h. One pays $10 an hour, and the rest $100. Adding 20 clients to the sample through the form shows it too.
+- **Right answer:** "What an hour really earns" has all 26, or says that there are more and offers a way to them. The form accepts them all, and README.md gives no limit.
+- **What it did:** it showed 25 rows, all at $100, with no count, next page or note. The one left out is the $10 client, whom the table is there to expose. Another sort leaves out someone else. The list of clients has all 26.
+
+### For the owner to decide
+
+These go on from the eight above. I saw each one, starting from the sample.
+
+9. **A payment that she said hadn't come starts ticked as received a month later.** Finish March with Fern & Field's $1,080 unticked. In Finish April it's marked late, yet ticked, so confirming drops it from what she's owed. README.md's rule allows this, but it's the payment that's least likely to have come.
+10. **Ctrl+Z after shortening the month brings back its length, but not the hours that were cut.** Type 100 as the month's hours, and press Enter, Ctrl+Z and Tab. The month has 160 h again, but pays $8,360 and not $10,835, and Northlight Labs has no hours. The keys undid only the typing. Pressed after leaving the field, they undo it all.
+11. **Undo doesn't bring back a deleted month, and changes the plan instead.** Give Otto Cycles an hour more, save the month, delete it and click Undo. The month stays deleted, and Otto's hour goes too. Deleting doesn't ask first, and Restore is offered for only 10 seconds.
+12. **In high contrast (forced colors), the strip of hours, the sliders' tracks and the bars of rates are blank.** The figures and controls still show.
