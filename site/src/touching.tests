@@ -1,4 +1,5 @@
 // The sliders under a finger, on a phone.
+import random
 import test_tabs { BrowserTab, css, open_blank_tab }
 import ./reading { client_hours, month_pay, read }
 
@@ -15,16 +16,26 @@ fn open_phone() -> BrowserTab {
   tab
 }
 
-// Puts a finger `share` of the way along a slider, and takes it through `path`, whose points are
+// Brings it to the middle of the screen, where a finger has room to move either way.
+fn center(tab: BrowserTab, control: Str) {
+  tab.hover(control)
+  tab.scroll_by(control, 0.0, tab.bounding_box(control).y - 450.0)
+}
+
+// Puts a finger `share` of the way along a control, and takes it through `path`, whose points are
 // pixels from there. Returns how far the page scrolled.
-fn swipe(tab: BrowserTab, slider: Str, share: F64, path: [(F64, F64)]) -> F64 {
-  x = tab.bounding_box(slider).width * share
-  tab.finger_down(slider, x, 14.0)
-  top = tab.bounding_box(slider).y
-  for (right, down) in path { tab.finger_move(slider, x + right, 14.0 + down) }
+fn swipe(tab: BrowserTab, control: Str, share: F64, path: [(F64, F64)]) -> F64 {
+  center(tab, control)
+  box = tab.bounding_box(control)
+  x = box.width * share
+  tab.finger_down(control, x, 14.0)
+  for (right, down) in path {
+    scrolled = box.y - tab.bounding_box(control).y
+    tab.finger_move(control, (x + right).clamp(-box.x, 389.0 - box.x), 14.0 + down + scrolled)
+  }
 
   tab.finger_up()
-  (tab.bounding_box(slider).y - top).abs()
+  (box.y - tab.bounding_box(control).y).abs()
 }
 
 test "scrolling from the middle of each slider changes nothing" {
@@ -57,4 +68,52 @@ test "a tap and a sideways drag are each one step, and scrolling leaves Redo on 
   expect tab.is_enabled("Redo")
   tab.click("Redo")
   expect client_hours(tab) == "48 27 0 20 14 24"
+}
+
+// All that scrolling has to leave as it was.
+fn plan_state(tab: BrowserTab) -> List<Text> {
+  thumbs = read(tab, ".client h3").map(name => tab.value("Hours for {name}"))
+  history = "Undo {tab.is_enabled("Undo")}, Redo {tab.is_enabled("Redo")}"
+  thumbs + [client_hours(tab), history, tab.stored(:local, "plan") else "nothing stored"]
+}
+
+test "no swipe that scrolls changes the plan, Undo or Redo, wherever it begins and wanders" {
+  set_time_limit(120s)
+  tab = open_phone()
+  for _ in 0..2 { tab.click("One hour less for Otto Cycles") }
+
+  tab.click("Undo")
+  (before, names) = (plan_state(tab), read(tab, ".client h3"))
+  var rng = random.new(1)
+  for _ in 0..24 {
+    name = names[rng.below(names.size)]
+    controls = ["Hours for {name}", "One hour less for {name}", "One hour more for {name}"]
+    down = if rng.below(2) == 0 { -1.0 } else { 1.0 }
+    wobble = (rng.float() * 12.0 - 6.0, 0.0)
+    slant = (wobble.0 + rng.float() * 40.0 - 20.0, down * 70.0)
+    curl = (rng.float() * 200.0 - 100.0, down * 90.0)
+    control = controls[max(rng.below(8) - 5, 0)]
+    expect swipe(tab, control, 0.15 + rng.float() * 0.7, [wobble, slant, curl]) > 0.0
+    expect plan_state(tab) == before
+  }
+
+  tab.click("Redo")
+  expect client_hours(tab) == "48 27 23 20 14 22"
+  for _ in 0..2 { tab.click("Undo") }
+
+  expect client_hours(tab) == sample_hours and tab.is_disabled("Undo")
+}
+
+test "nor does a second finger, whether it lands before the first has moved or after" {
+  set_time_limit(120s)
+  tab = open_phone()
+  before = plan_state(tab)
+  center(tab, northlight)
+  tab.finger_down(each(northlight, "Edit Northlight Labs"), 10.0, 10.0)
+  tab.finger_move(northlight, 10.0, each(10.0, -100.0))
+  tab.finger_down(northlight, 120.0, 14.0, finger: 2)
+  tab.finger_move(northlight, 120.0, -100.0, finger: 2)
+  tab.finger_up(finger: 2)
+  tab.finger_up()
+  expect plan_state(tab) == before
 }
