@@ -13,6 +13,7 @@ It's written in Stet, whose pages are experimental. It has only been tried in Ch
 Run `stet run`, and open the address that it prints. The page opens on a sample month.
 
 - **Slide** a client's hours. The line above the slider is their pay, and the lock marks what you've promised.
+- On a touch screen, a tap or a sideways drag sets the hours when the finger lifts, as one step to undo. A swipe that scrolls changes nothing, wherever it begins. Nor does a drag that's interrupted, as by a call.
 - **Edit** the clients, or **Clear all** and add your own. Set the month and its hours above the strip.
 - If a client buys half days or whole days, set **Billed in blocks of** in their form. See [Billing in blocks](#billing-in-blocks).
 - If the month's hours or the cost of late money can't take what you enter, the field goes back, and a notice says what's allowed.

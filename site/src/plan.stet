@@ -16,10 +16,14 @@ var history = undo.History<Month>.new()
 // The client whose slider is being dragged. A whole drag is one step to undo.
 var dragged: Size? = none
 
+// The month under a finger that's still dragging. It's shown but not kept, since the browser may
+// yet take the finger for a scroll.
+var previewed: Month? = none
+
 // Undo would erase what another tab has done, so a change there ends the history here.
 live stored = storage.slot("plan", sample_month(@opened_in), on.outside_change: forget_history())
 
-pub live month = @stored.value
+pub live month = @previewed else @stored.value
 pub live is_sample = @stored.found is none
 pub live is_unreadable = @stored.is_unreadable
 pub live has_failed = @stored.has_failed
@@ -48,7 +52,7 @@ pub fn change_to(next: Month) {
 }
 
 fn after_sliding(at: Size, hours: Int) -> Month {
-  var next = @month
+  var next = @stored.value
   next.slide(at, hours)
   next
 }
@@ -63,7 +67,9 @@ pub fn drag(at: Size, hours: Int) {
   keep(next)
 }
 
-pub fn end_drag() { @dragged = none }
+pub fn preview(at: Size, hours: Int) { @previewed = after_sliding(at, hours) }
+
+pub fn end_drag() { (@dragged, @previewed) = (none, none) }
 
 pub fn step_back() {
   end_drag()

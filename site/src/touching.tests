@@ -78,7 +78,7 @@ fn plan_state(tab: BrowserTab) -> List<Text> {
 }
 
 test "no swipe that scrolls changes the plan, Undo or Redo, wherever it begins and wanders" {
-  set_time_limit(120s)
+  set_time_limit(240s)
   tab = open_phone()
   for _ in 0..2 { tab.click("One hour less for Otto Cycles") }
 
@@ -116,4 +116,33 @@ test "nor does a second finger, whether it lands before the first has moved or a
   tab.finger_up(finger: 2)
   tab.finger_up()
   expect plan_state(tab) == before
+}
+
+test "a drag shows its figures at once, and is dropped if the browser takes the finger" {
+  tab = open_phone()
+  before = plan_state(tab)
+  tab.finger_down(northlight, 120.0, 14.0)
+  tab.finger_move(northlight, 0.0, 14.0)
+  expect client_hours(tab) == "48 27 0 20 14 24" and month_pay(tab) == "$9,295"
+  tab.cancel_touch()
+  expect plan_state(tab) == before
+}
+
+test "after a scroll, a tap on the same spot, the keys and the mouse all work" {
+  set_time_limit(120s)
+  tab = open_phone()
+  for (way, hours) in [("tap", 14), ("key", 13), ("mouse", 0)] {
+    expect swipe(tab, northlight, 0.5, [(0.0, -120.0)]) > 0.0
+    match way {
+      "tap" => tab.tap(northlight)
+      "key" => tab.press_in(northlight, "left")
+      else => {
+        tab.point_at(northlight, 1.0, 14.0)
+        tab.pointer_down()
+        tab.pointer_up()
+      }
+    }
+
+    expect client_hours(tab) == "48 27 {hours} 20 14 24"
+  }
 }

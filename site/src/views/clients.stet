@@ -109,6 +109,8 @@ view ClientRow(at: Size, client: Client, reach: Hours, on.edit) {
         client={client}
         reach={reach}
         on.slide={plan.drag(at, value)}
+        on.preview={plan.preview(at, value)}
+        on.choose={plan.set_hours(at, value)}
         on.release={plan.end_drag()}
       />
       <button
