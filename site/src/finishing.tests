@@ -1,21 +1,14 @@
-import test_tabs { BrowserTab, css }
+import test_tabs { css }
 import time { YearMonth }
 import ./reading {
   alerts, client_hours, finish, month_pay, not_kept_warning, open_april, open_month, open_sample,
-  read,
+  read, saved_months,
 }
 import ./rules/client { Client }
 import ./rules/fixtures { month_of, retained }
 import ./rules/sample { sample_month }
 
 with test_tabs
-
-fn saved_months(tab: BrowserTab) -> List<Text> {
-  tab.click("Stress test")
-  found = read(tab, ".saved b, .saved .pay")
-  tab.click("Plan")
-  found
-}
 
 test "finishing first shows what carries over, and Cancel changes and saves nothing" {
   tab = open_sample()

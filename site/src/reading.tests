@@ -43,6 +43,14 @@ pub fn measure(tab: BrowserTab, whole: Str, part: Str, total: F64) -> F64 {
   (share * total).round()
 }
 
+// Each saved month's name, and then its pay.
+pub fn saved_months(tab: BrowserTab) -> List<Text> {
+  tab.click("Stress test")
+  found = read(tab, ".saved b, .saved .pay")
+  tab.click("Plan")
+  found
+}
+
 // Finishes `month`, and leaves the ticks alone.
 pub fn finish(tab: BrowserTab, month: Str) {
   tab.click("Finish {month}")
