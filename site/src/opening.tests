@@ -1,6 +1,8 @@
 // Opening a saved month, and what becomes of the plan that she had.
+import json
 import test_tabs { BrowserTab }
-import ./reading { alerts, month_pay, open_april, read, saved_months }
+import ./reading { alerts, month_pay, open_april, open_sample, read, save_as, saved_months }
+import ./shelf { SavedMonth }
 
 with test_tabs
 
@@ -77,4 +79,63 @@ test "if the browser can't keep the copy, opening is refused every time" {
   tab.reload()
   expect read(tab, ".period h2") == ["April 2027"] and month_pay(tab) == "$8,025"
   expect saved_months(tab) == [march, "$10,835"]
+}
+
+// What may have become of a copy of the plan, before she opens another month.
+type Past =
+  | never_saved
+  | saved
+  | saved_while_full
+  | saved_then_changed
+  | saved_then_deleted
+  | deleted_while_full
+  | deleted_unheard
+  | failed_before_another_tab_saved
+
+fn Past.act_out(self, tab: BrowserTab) {
+  if self == :never_saved { return }
+  without_it = tab.stored(:local, "saved-months")
+  tab.set_storage_full(self is :saved_while_full | :failed_before_another_tab_saved)
+  save_as(tab, copy_name)
+  tab.set_storage_full(self == :deleted_while_full)
+  match self {
+    :never_saved | :saved | :saved_while_full => {}
+    :saved_then_changed => {
+      tab.click("Plan")
+      tab.type("Hours for Otto Cycles", "21")
+    }
+    :saved_then_deleted | :deleted_while_full => tab.click("Delete {copy_name}")
+    :deleted_unheard => tab.store(:local, "saved-months", without_it, is_heard: false)
+    :failed_before_another_tab_saved => save_as(open_sample(), "Theirs")
+  }
+
+  tab.click("Plan")
+}
+
+data Kept is json.Json { months: List<SavedMonth> }
+
+fn kept_months(tab: BrowserTab) -> List<SavedMonth> {
+  text = tab.stored(:local, "saved-months") else panic("nothing was stored")
+  json.decode<Kept>(text).months
+}
+
+test "whatever came before, Open either keeps the plan past a reload, or leaves it open" {
+  set_time_limit(240s)
+  (past, is_full) = (each(Past.all), each(false, true))
+  tab = open_changed_april()
+  past.act_out(tab)
+  (pay, earlier) = (month_pay(tab), kept_months(tab))
+  tab.set_storage_full(is_full)
+  open_saved(tab, march)
+  tab.click("Plan")
+  is_opened = month_pay(tab) == "$10,835"
+  expect is_opened or month_pay(tab) == pay
+  if past == :saved or not (is_full or past == :failed_before_another_tab_saved) {
+    expect is_opened
+  }
+
+  tab.reload()
+  expect if is_opened { saved_months(tab).has(pay) } else { month_pay(tab) == pay }
+  if past != :deleted_while_full { expect earlier.all(it => kept_months(tab).has(it)) }
+  if past == :saved { expect kept_months(tab) == earlier }
 }

@@ -43,6 +43,12 @@ pub fn measure(tab: BrowserTab, whole: Str, part: Str, total: F64) -> F64 {
   (share * total).round()
 }
 
+pub fn save_as(tab: BrowserTab, name: Str, button: Str = "Save") {
+  tab.click("Save month")
+  tab.type("Name", name)
+  tab.click(button)
+}
+
 // Each saved month's name, and then its pay.
 pub fn saved_months(tab: BrowserTab) -> List<Text> {
   tab.click("Stress test")

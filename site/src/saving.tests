@@ -1,16 +1,12 @@
 import json
 import test_tabs { BrowserTab, css, role }
-import ./reading { alerts, month_pay, not_kept_warning, not_saved_notice, open_sample, read }
+import ./reading {
+  alerts, month_pay, not_kept_warning, not_saved_notice, open_sample, read, save_as,
+}
 import ./rules/fixtures { april }
 import ./rules/sample { sample_month }
 
 with test_tabs
-
-fn save_as(tab: BrowserTab, name: Str, button: Str = "Save") {
-  tab.click("Save month")
-  tab.type("Name", name)
-  tab.click(button)
-}
 
 test "each saved month keeps its own figures and test, and can be opened again" {
   tab = open_sample()
