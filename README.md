@@ -19,6 +19,7 @@ Run `stet run`, and open the address that it prints. The page opens on a sample 
 - If the month's hours or the cost of late money can't take what you enter, the field goes back, and a notice says what's allowed.
 - Take a **suggested move**, or use **your best month** to rearrange all the unpromised hours at once.
 - **Save month** keeps a copy. **Stress test** lists the copies, takes the biggest client out of each and refills the time. You can try any other client too, and see what each costs as planned and at your best.
+- **Open** makes a saved month the plan. Unless a saved month is exactly the same as the plan that you had, it first saves that as "April 2027 (set aside)", or the first that's free of "April 2027 (set aside 2)" and so on. One Undo brings the plan back, and leaves the copy. If the browser can't keep the copy, nothing is opened, and a notice says why. A month that's listed, but that the browser couldn't keep, doesn't count as a copy.
 - **Finish March** saves the month and opens April, with the unfinished work and the money that's still to come. See [Finishing a month](#finishing-a-month).
 - Changes to the plan can be undone until the page is reloaded, or another tab changes it.
 - If another tab renames or removes a client whom you're editing, the form says so, and offers to add them as a new one.
@@ -126,7 +127,7 @@ These rest on examples:
 - A refill uses only the lost client's hours, on whatever work the other clients still have on offer. It covers promises first, as a suggestion does.
 - The stress test gives two costs for each client. The cost **as planned** is the month's pay less the refilled month's. The cost **at your best** is the pay of your best month with them, less that of your best month without them. Each of those may use all the month's hours, and is the month as it stands if nothing is better. A negative cost is shown as a gain.
 - Deleting a saved month, or saving over it with **Replace it**, gives a notice that offers **Restore**. If the name is taken, the month comes back beside the other, with "(restored)" added.
-- Escape or a reload drops a half-filled client form. The plan from before **Open** or **Clear all** is kept only by Undo. A browser that's killed can lose its last minute of saves.
+- Escape or a reload drops a half-filled client form. The plan from before **Clear all** is kept only by Undo. A browser that's killed can lose its last minute of saves.
 - An amount is never split or cut off. A label under a slider is left out if its price doesn't fit, and its tooltip still has it.
 - Choosing a currency changes the symbol, and converts nothing.
 

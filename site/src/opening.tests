@@ -1,6 +1,6 @@
 // Opening a saved month, and what becomes of the plan that she had.
 import json
-import test_tabs { BrowserTab }
+import test_tabs { BrowserTab, css }
 import ./reading { alerts, month_pay, open_april, open_sample, read, save_as, saved_months }
 import ./shelf { SavedMonth }
 
@@ -28,6 +28,7 @@ fn leave_room(tab: BrowserTab, room: Int) {
 }
 
 test "opening March sets April aside, and never in place of an earlier copy" {
+  set_time_limit(120s)
   tab = open_changed_april()
   open_saved(tab, march)
   expect read(tab, ".toast")[0].contains(
@@ -79,6 +80,36 @@ test "if the browser can't keep the copy, opening is refused every time" {
   tab.reload()
   expect read(tab, ".period h2") == ["April 2027"] and month_pay(tab) == "$8,025"
   expect saved_months(tab) == [march, "$10,835"]
+}
+
+test "the copy takes the first name that's free" {
+  set_time_limit(120s)
+  tab = open_april()
+  for name in [copy_name, "April 2027 (set aside 3)"] { save_as(tab, name) }
+
+  for hours in [20, 21] {
+    tab.click("Plan")
+    tab.type("Hours for Otto Cycles", "{hours}")
+    open_saved(tab, march)
+    tab.click("Undo")
+  }
+
+  expect saved_months(tab) == [
+    "April 2027 (set aside 4)", "$8,080", "April 2027 (set aside 2)", "$8,025",
+    "April 2027 (set aside 3)", "$7,310", copy_name, "$7,310", march, "$10,835",
+  ]
+}
+
+test "a plan that differs from a saved month only in its carried payments is set aside" {
+  set_time_limit(120s)
+  tab = open_april()
+  save_as(tab, "Draft")
+  for label in ["Plan", "Undo", "Finish March", css(".tick.tint-green input")] { tab.click(label) }
+
+  tab.click("Finish and open April")
+  open_saved(tab, "Draft")
+  open_saved(tab, copy_name)
+  expect read(tab, ".to-come b") == ["$9,535"]
 }
 
 // What may have become of a copy of the plan, before she opens another month.

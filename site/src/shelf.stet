@@ -28,7 +28,33 @@ fn read_shelf(text: Str) -> Shelf? {
   shelf
 }
 
-live stored = storage.slot("saved-months", Shelf {}, from_text: read_shelf)
+fn Shelf.has(self, month: Month) -> Bool { @months.any(it => it.month == month) }
+
+// Adds a month that isn't here, under a name that's free, and returns that.
+fn Shelf.set_aside(edit self, month: Month, title: Str) -> Text? {
+  claim any saved in @months { saved.month == month }
+  claim (result is none) == any saved in old @months { saved.month == month }
+  claim @damaged == old @damaged
+  claim match result {
+    some(name) => @months == [SavedMonth { name, month }] + old @months
+      and every saved in old @months { saved.name != name }
+    none => @months == old @months
+  }
+
+  if @has(month) { return none }
+  var name = "{title} (set aside)", number = 1
+  while @months.any(it => it.name == name) {
+    number += 1
+    name = "{title} (set aside {number})"
+  }
+
+  @months.insert(0, SavedMonth { name, month })
+  name
+}
+
+const place = "saved-months"
+
+live stored = storage.slot(place, Shelf {}, from_text: read_shelf)
 
 pub live months = @stored.value.months
 pub live damaged_count = @stored.value.damaged.size
@@ -47,6 +73,24 @@ pub fn save(saved: SavedMonth) -> SavedMonth? {
     shelf.months.insert(0, copy saved)
     replaced
   })
+}
+
+pub type NotKept {}
+
+// The list may have months that the browser didn't keep, so this asks the browser.
+fn outlasts_reload(month: Month) -> Bool {
+  text = Storage.get(:local, place) else return false
+  read_shelf(text)?.has(month) == true
+}
+
+// Makes sure that a saved month is the same as `month`, even after a reload. Returns the name of
+// the copy, if it had to make one.
+pub fn set_aside(month: Month, title: Str) -> Text? {
+  if @stored.value.has(month) and outlasts_reload(month) { return none }
+  added = @stored.change(shelf => shelf.set_aside(month, title))
+  if not @stored.has_failed { return added }
+  if added is some(name) { delete(name) }
+  fail NotKept {}
 }
 
 pub fn delete(name: Str) {

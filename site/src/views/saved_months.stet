@@ -19,10 +19,15 @@ pub view SavedMonths(edit chosen: Text, on.open) {
 
   fn open(saved: SavedMonth) {
     if saved.month != plan.month {
-      toasts.show("Opened {saved.name}. Undo brings back the plan that you had.")
+      copy_name = shelf.set_aside(plan.month, month_name(plan.month.period)) catch _ {
+        toasts.show(explain_refusal(saved), kind: :error, duration: 10s)
+        return
+      }
+
+      plan.change_to(saved.month)
+      toasts.show(explain_opening(saved, copy_name))
     }
 
-    plan.change_to(saved.month)
     on.open()
   }
 
@@ -78,6 +83,15 @@ pub view SavedMonths(edit chosen: Text, on.open) {
       title={@shown?.name else plan_title}
     />
   </div>
+}
+
+fn explain_opening(saved: SavedMonth, copy_name: Text?) -> Text {
+  name = copy_name else return "Opened {saved.name}. Undo brings back the plan that you had."
+  "Opened {saved.name}. The plan that you had is saved as “{name}”, and Undo brings it back."
+}
+
+fn explain_refusal(saved: SavedMonth) -> Text {
+  "{saved.name} wasn't opened, because this browser couldn't keep a copy of your plan. If its storage is full, delete a saved month to make room."
 }
 
 action delete(saved: SavedMonth) {
