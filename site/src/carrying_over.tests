@@ -152,3 +152,27 @@ test "hours done that she enters carry into the next milestone, and go if it's r
 
   expect read(tab, ".carried") == ["Interior: 4 of 15 h done"]
 }
+
+test "a payment that's marked late starts unticked, month after month" {
+  set_time_limit(120s)
+  late = css(".tick:has(.danger) input")
+  tab = open_sample()
+  tab.click("Finish March")
+  tab.click("Fern & Field monthly fee Expected Mar 8 $1,080")
+  tab.click("Finish and open April")
+  tab.click("Finish April")
+  expect read(tab, ".tick:has(:checked)") == [
+    "Fern & Field monthly fee Expected Apr 8 $1,080",
+    "Harbor Bank monthly fee Expected Apr 10 from March $4,800",
+    "Otto Cycles 23 h Expected Apr 17 from March $1,265",
+  ]
+  expect not tab.is_checked(late) and read(tab, ".totals dd") == ["$7,145", "$9,700"]
+  tab.click(late)
+  expect read(tab, ".totals dd") == ["$8,225", "$8,620"]
+  tab.click(late)
+  tab.click("Finish and open May")
+  expect read(tab, ".payment:has(.danger) :is(b, .what, .origin)")
+    == ["Mar 8", "Fern & Field monthly fee", "$1,080", "from March late"]
+  tab.click("Finish May")
+  expect not tab.is_checked(late)
+}
