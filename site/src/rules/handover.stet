@@ -72,6 +72,13 @@ pub fn Handover.of(month: Month) -> Handover {
     }
   }
 
+  // Money that she's shown as late is never taken as received, unless she says so.
+  claim if succeeds {
+    every tick in result.ticks {
+      not (tick.is_received and tick.arrival.payment.is_late_in(month.period))
+    }
+  }
+
   next = datable_month_after(month.period) else fail Refusal.undatable
   overloaded = month.clients.filter(it => time_next_month(it) > hours_in_longest_month)
   if not overloaded.is_empty() { fail Refusal.too_much_work(overloaded) }
