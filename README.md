@@ -76,7 +76,7 @@ Payments (cash):
 - Each payment that's carried in from an earlier month is listed among them once, unchanged and in date order. The whole list comes to the month's pay plus those payments.
 
 Finishing a month (handover and carry):
-- **Every cent earned or carried in is either ticked as received or carried out, once.** What's carried out is exactly the unticked payments, unchanged. Those that start ticked are the ones expected by the month's last day.
+- **Every cent earned or carried in is either ticked as received or carried out, once.** What's carried out is exactly the unticked payments, unchanged. Those that start ticked are just the ones expected within the month, so none that's late does.
 - **However its hours are split among months, a milestone is paid exactly once.** Each month pays exactly the fees of those whose last hour it covers.
 - **Hours that a monthly fee bought are never billed again or taken by a suggestion,** however many months later.
 - Just the clients whose milestones are all finished leave. The rest keep their order and terms, apart from their hours done, their carried hours and a project's promise.
@@ -146,7 +146,7 @@ These rest on examples:
 - Finished milestones go, and so does a client with none left. A part-done milestone keeps its hours done. A project's promise falls by the work done, to no less than zero.
 - A monthly fee's included hours that weren't worked carry over, without meetings, until they're worked.
 - Everything else about a client repeats, and so does any promise but a project's. Each starts at exactly their promised time. If that doesn't fit, it's cut as a shortened month is, with that notice.
-- Every payment is listed, earlier months' too. Those expected by the month's last day start ticked as received. The unticked carry over with their client, charge, amount and dates, whatever later happens to that client. Payments are ticked at no other time.
+- Every payment is listed, earlier months' too. Those expected within the month start ticked as received, whether carried or its own. One that's marked late starts unticked, and she can change any tick. The unticked carry over with their client, charge, amount and dates, whatever later happens to that client. Payments are ticked at no other time.
 - Carried payments are listed by date among the month's own, ahead of any on the same day, and count in the totals. One that's expected before the plan's month is marked late, and counts in the plan's month. They're no part of the pay, rates, suggestions or stress test.
 - **Clear all** drops the carried payments, and is offered for them even if no client is left. **Load the sample** keeps them. The arrows move only the month's own dates.
 - Finishing is refused if payments can't be dated in either month, or if a client's work and meetings would pass 744 hours. As in the form, that work includes their extra hours.

@@ -103,7 +103,7 @@ test "her ticks decide what's carried, and it outlasts its client" {
     "Northlight Labs 14 h Expected Jun 4 from March $1,540",
   ]
   tab.click("Finish and open May")
-  expect totals(tab) == "May $7,060 Jun $6,670"
+  expect totals(tab) == "May $8,360 Jun $6,670"
   expect read(tab, ".tint-violet .origin") == ["from March"]
   expect tab.name_of(css(".tint-violet .timeline")) == "Invoiced Mar 31, due Apr 30, expected Jun 4"
 }

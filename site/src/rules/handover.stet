@@ -68,7 +68,8 @@ pub fn Handover.of(month: Month) -> Handover {
   claim if succeeds { result.ticks.map(it => it.arrival) == all_arrivals(month) }
   claim if succeeds {
     every tick in result.ticks {
-      tick.is_received == (tick.arrival.payment.expected <= month.period.last_day())
+      tick.is_received
+        == (month.period.first_day() <= tick.arrival.payment.expected <= month.period.last_day())
     }
   }
 
@@ -86,7 +87,7 @@ pub fn Handover.of(month: Month) -> Handover {
   staying = carry_all_over(month.clients)
   ticks = all_arrivals(month).map(arrival => Tick {
     arrival,
-    is_received: arrival.payment.expected <= month.period.last_day(),
+    is_received: arrival.payment.expected.year_month() == month.period,
   })
 
   Handover {

@@ -3,15 +3,20 @@ import random
 import ./fixtures { hourly, month_of, owed, project, real_month, retained }
 import ./units { SomeHours }
 
-test "a payment starts ticked if it's expected by the month's last day" {
+test "a payment starts ticked if it's expected from the month's first day to its last" {
   month = month_of(
     20,
     [hourly(10, 9, hours: 1), Client { ..hourly(20, 9, hours: 1), days_late: 1 }],
-    awaited: [owed(300, "2027-03-01", "2027-05-01"), owed(4000, "2027-02-01", "2027-03-09")],
+    awaited: [
+      owed(300, "2027-03-01", "2027-05-01"),
+      owed(4000, "2027-02-01", "2027-03-31"),
+      owed(50, "2027-03-01", "2027-04-01"),
+      owed(600, "2026-04-01", "2026-04-15"),
+    ],
   )
   handover = Handover.of(month)
-  expect handover.received().map(it => it.amount / 100) == [4000, 10]
-  expect handover.next_month().awaited.map(it => it.amount / 100) == [300, 20]
+  expect handover.received().map(it => it.amount / 100) == [50, 10]
+  expect handover.next_month().awaited.map(it => it.amount / 100) == [600, 4000, 300, 20]
 }
 
 test "of two payments that are just alike, one can be received" {

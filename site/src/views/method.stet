@@ -30,7 +30,8 @@ pub view Method() {
       </Point>
       <Point title="Finishing a month">
         "Unfinished milestones, a monthly fee's unworked hours and the payments that you haven't received go on to the next month. "
-        "Those payments are no part of its pay or rates. The arrows only move a month's own dates."
+        "Only the payments expected within the month start ticked as received, so a late one stays until you tick it. "
+        "Carried payments are no part of its pay or rates. The arrows only move a month's own dates."
       </Point>
       <Point title="Losing a client">
         "The biggest is the one who pays most, or of several, the one who costs most to lose. "
