@@ -180,6 +180,11 @@ pub fn Month.revise(edit self, at: Size, client: Client) {
   claim @clients[at].work() == old @clients[at].work()
     or (@clients[at].work() < old @clients[at].work() and @clients[at].hours == @reach(at))
 
+  // No edit bills the hours that a monthly fee still carries, unless it gives a smaller number.
+  spec carried = if old @clients[at].deal is :retainer(it) { it.carried } else { 0 }
+  spec kept = if client.deal is :retainer(it) { min(it.carried, carried) } else { carried }
+  claim @clients[at].owes(@clients[at].meetings + kept) == @clients[at].owes(0)
+
   work = @clients[at].work()
   wanted = if work > 0 { client.meetings + work } else { min(@clients[at].hours, client.meetings) }
   @clients[at] = Client { ..client, hours: 0 }
