@@ -16,6 +16,7 @@ Run `stet run`, and open the address that it prints. The page opens on a sample 
 - On a touch screen, a tap or a sideways drag sets the hours when the finger lifts, as one step to undo. A swipe that scrolls changes nothing, wherever it begins. Nor does a drag that's interrupted, as by a call.
 - **Edit** the clients, or **Clear all** and add your own. Set the month and its hours above the strip.
 - If a client buys half days or whole days, set **Billed in blocks of** in their form. See [Billing in blocks](#billing-in-blocks).
+- While a client has hours carried over, their form refuses any other way of paying, says how many there are and keeps what you typed. First work them and finish the month, or save them as 0. Their other terms can be edited, and they can be removed.
 - If the month's hours or the cost of late money can't take what you enter, the field goes back, and a notice says what's allowed.
 - Take a **suggested move**, or use **your best month** to rearrange all the unpromised hours at once.
 - **Save month** keeps a copy. **Stress test** lists the copies, takes the biggest client out of each and refills the time. You can try any other client too, and see what each costs as planned and at your best.
@@ -52,6 +53,7 @@ Pay (deal, client, month and rates):
 Hours (month):
 - No slide, edit or refill leaves a month with more hours than it has.
 - Sliding, adding or editing a client takes no hours from another.
+- **Changing how a client pays never bills hours that their monthly fee still carries.** That change is refused while there are any, and leaves the month as it was. No other edit bills them either, unless it gives a smaller number of them.
 - Sliding, adding, editing or removing a client, or shortening the month, leaves the carried payments as they were.
 - A shortened month gives up a client's promised work only if no free or unpromised hours are left, or too few to get past that client's meetings. No other cuts would be better.
 
@@ -89,7 +91,7 @@ The form (entry):
 
 - They cover the figures that the rules work out, for any number of clients. They don't cover what the page draws or says about those figures, or which rule a button calls.
 - They say nothing of a calculation that crashes, as it would if a sum overflowed. Tests divide the longest month at the highest prices, and invoice it in blocks of every length.
-- The two rules about milestones and bought hours in later months hold only if she gets there by **Finish**, and doesn't edit that client's terms in between. The arrows carry nothing over, so they show the same milestones paid again. Changing a monthly fee to another way of paying drops its carried hours.
+- The two rules about milestones and bought hours in later months hold only if she gets there by **Finish**, and doesn't edit that client's terms in between. The arrows carry nothing over, so they show the same milestones paid again.
 - They take the code's word for how much work a client has on offer, and Stet's for the calendar. The first is tested against a plain version.
 
 ### Checked at run time

@@ -4,7 +4,7 @@ import ./reading { alerts, finish, month_pay, open_sample, read }
 
 with test_tabs
 
-const refusal = "Harbor Bank has 10\u{a0}h carried over, which their monthly fee has already bought. To change how they pay, first work those hours and finish the month, or save them as 0."
+const refusal = "Harbor Bank has 10 h carried over, which their monthly fee has already bought. To change how they pay, first work those hours and finish the month, or save them as 0."
 
 fn carry_ten_hours(tab: BrowserTab) {
   tab.type("Hours for Harbor Bank", "38")
@@ -19,6 +19,7 @@ fn open_harbors_form() -> BrowserTab {
 }
 
 fn save_as_hourly(tab: BrowserTab) {
+  tab.click("They pay")
   tab.type("They pay", "By the hour")
   tab.type("Hourly rate", "120")
   tab.type("Hours of work available", "50")
@@ -53,4 +54,51 @@ test "no other way of paying is saved until the carried hours are saved as 0" {
   tab.click("Edit Harbor Bank")
   save_as_hourly(tab)
   expect harbor(tab) == ["$5,760", "56 h"] and month_pay(tab) == "$8,270"
+}
+
+test "nor is it if the 0 was only typed, or the client is renamed too" {
+  tab = open_harbors_form()
+  (label, text) = each(("Hours carried over", "0"), ("Name", "Harbor"))
+  tab.type(label, text)
+  before = tab.stored(:local, "plan")
+  save_as_hourly(tab)
+  expect alerts(tab) == [refusal] and tab.stored(:local, "plan") == before
+}
+
+test "their other terms can still be edited, and they can still be removed" {
+  tab = open_harbors_form()
+  save_as_hourly(tab)
+  tab.type("They pay", "A monthly fee")
+  expect alerts(tab).is_empty()
+  tab.type("Monthly fee", "5000")
+  tab.click("Save client")
+  expect harbor(tab) == ["10 h carried over", "$5,000", "58 h"]
+  tab.click("Edit Harbor Bank")
+  tab.type("They pay", "By the hour")
+  tab.click("Remove client")
+  expect harbor(tab).is_empty()
+}
+
+test "working the hours and finishing the month frees them to pay another way" {
+  tab = open_sample()
+  carry_ten_hours(tab)
+  finish(tab, "April")
+  tab.click("Edit Harbor Bank")
+  save_as_hourly(tab)
+  expect harbor(tab) == ["$4,800", "48 h"]
+    and read(tab, ".tint-blue .who p")[0].starts_with("By the hour")
+}
+
+test "hours that another tab carries over while the form is open count too" {
+  (first, second) = (open_sample(), open_sample())
+  first.click("Edit Harbor Bank")
+  first.type("They pay", "By the hour")
+  carry_ten_hours(second)
+
+  // The first press is stopped, to point out the other tab's change.
+  save_as_hourly(first)
+  first.click("Keep mine")
+  first.click("Save client")
+  expect alerts(first) == [refusal]
+  expect harbor(second) == ["10 h carried over", "$4,800", "58 h"]
 }

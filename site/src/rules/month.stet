@@ -169,13 +169,16 @@ pub fn Month.add(edit self, client: Client) {
   @slide(@clients.size - 1, client.promised_hours())
 }
 
+// Only a monthly fee can carry hours, so a client who has some can't yet pay in another way.
+pub type StillCarried {}
+
 // Changes a client's terms. They keep the same amount of work if there's room, so that an extra
 // meeting doesn't undo a finished milestone.
 pub fn Month.revise(edit self, at: Size, client: Client) {
   require at < @clients.size
   claim @clients.size == old @clients.size and @capacity == old @capacity
   claim @awaited == old @awaited
-  claim @clients[at] == Client { ..client, hours: @clients[at].hours }
+  claim if succeeds { @clients[at] == Client { ..client, hours: @clients[at].hours } }
   claim every other in 0..@clients.size { other == at or @clients[other] == old @clients[other] }
   claim @clients[at].work() == old @clients[at].work()
     or (@clients[at].work() < old @clients[at].work() and @clients[at].hours == @reach(at))
@@ -185,6 +188,11 @@ pub fn Month.revise(edit self, at: Size, client: Client) {
   spec kept = if client.deal is :retainer(it) { min(it.carried, carried) } else { carried }
   claim @clients[at].owes(@clients[at].meetings + kept) == @clients[at].owes(0)
 
+  // Nothing else is refused, and a refusal changes nothing.
+  claim fails == (carried > 0 and client.deal is not :retainer(_))
+  claim if fails { identical(self, old self) }
+
+  if @clients[at].deal.carried() > 0 and client.deal is not :retainer(_) { fail StillCarried {} }
   work = @clients[at].work()
   wanted = if work > 0 { client.meetings + work } else { min(@clients[at].hours, client.meetings) }
   @clients[at] = Client { ..client, hours: 0 }

@@ -8,7 +8,9 @@ import widgets/toasts
 import ../plan
 import ../rules/client { Client, Color }
 import ../rules/entry { DealEntry, Entry, MilestoneEntry, RetainerEntry }
+import ../rules/month { StillCarried }
 import ../rules/units { Block }
+import ./words { hours }
 
 // `original` is none for a new client. A stray click outside doesn't throw away what's been typed.
 pub view ClientForm(original: Client?, on.close) {
@@ -22,12 +24,17 @@ pub view ClientForm(original: Client?, on.close) {
   live is_gone = original is some(client) and plan.month.position_of(client.name) is none
   live title = if original is some(client) { "Edit {client.name}" } else { "New client" }
 
+  // This is why a save would fail with `StillCarried`. It shows as soon as she picks another way
+  // of paying, so that she doesn't fill that in for nothing.
+  live refusal: Text? =
+    if @is_gone or @draft.deal.retainer.is_on() { none } else { explain_carried(original) }
+
   fn save_edit(change: calls.Edit<Entry>) { save(form_state.typed(change)) }
 
   fn save(entry: Entry) {
     @problem = entry.problem(plan.month.clients.filter(it => it.name != original?.name))
     if @problem is not none { return }
-    plan.put_client(entry.client(), original?.name)
+    plan.put_client(entry.client(), original?.name) catch StillCarried(_) { return }
     on.close()
   }
 
@@ -73,7 +80,9 @@ pub view ClientForm(original: Client?, on.close) {
           <input inputmode="numeric" placeholder="0" value={edit @draft.days_late}/>
         </label>
       </div>
-      if @problem is some(problem) { <p class="alert danger" role="alert">{problem}</p> }
+      if (@refusal else @problem) is some(problem) {
+        <p class="alert danger" role="alert">{problem}</p>
+      }
       if original is some(client) and @is_gone {
         <p class="alert warning" role="alert">
           "{client.name} has been renamed or removed in another tab."
@@ -97,6 +106,12 @@ pub view ClientForm(original: Client?, on.close) {
 // The form follows this, so saving it doesn't undo what another tab has changed meanwhile.
 fn latest(client: Client) -> Client {
   plan.month.clients.first_where(it => it.name == client.name) else client
+}
+
+fn explain_carried(original: Client?) -> Text? {
+  client = latest(try original)
+  if client.deal.carried() == 0 { return none }
+  "{client.name} has {hours(client.deal.carried())} carried over, which their monthly fee has already bought. To change how they pay, first work those hours and finish the month, or save them as 0."
 }
 
 fn unused_color() -> Color {
