@@ -1,5 +1,7 @@
 import test_tabs { css }
-import ./reading { month_pay, open_sample, read }
+import ./reading { month_pay, open_month, open_sample, read }
+import ./rules/client { Client }
+import ./rules/fixtures { hourly, month_of }
 
 with test_tabs
 
@@ -46,4 +48,19 @@ test "work on a milestone with no fee is shown as unpaid" {
   tab.click("Save client")
   expect read(tab, ".hours-legend li")
     == ["103 h paid", "28 h meetings", "25 h unpaid work", "4 h free"]
+}
+
+// The first pays $10 an hour, and the rest $100.
+fn many_clients(count: Int, hours: Int) -> List<Client> {
+  List.filled_by(count, at => Client {
+    ..hourly(if at == 0 { 10 } else { 100 }, hours, hours: hours),
+    name: "Client {at}",
+  })
+}
+
+test "the worst payer of 26 is listed last" {
+  set_time_limit(120s)
+  tab = open_month(month_of(160, many_clients(26, 4)))
+  expect read(tab, ".rates tbody b") == List<Text>.filled(25, "$100") + ["$10"]
+  expect read(tab, ".rates .name").last() == "Client 0"
 }
