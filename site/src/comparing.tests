@@ -64,3 +64,27 @@ test "the worst payer of 26 is listed last" {
   expect read(tab, ".rates tbody b") == List<Text>.filled(25, "$100") + ["$10"]
   expect read(tab, ".rates .name").last() == "Client 0"
 }
+
+test "every client has one row at once, however many there are and however they're sorted" {
+  set_time_limit(240s)
+  clients = each(many_clients(26, 4), many_clients(120, 1))
+  names = clients.map(it => it.name).sorted()
+  tab = open_month(month_of(160, clients))
+  expect read(tab, ".rates .name").sorted() == names
+  for column in 1..=6 {
+    for order in ["ascending", "descending"] {
+      header = ".rates th:nth-child({column})"
+      tab.click(css("{header} button"))
+      expect tab.attribute(css(header), "aria-sort") == order
+      expect read(tab, ".rates .name").sorted() == names
+    }
+  }
+}
+
+test "a client who's added to a long table gets a row too" {
+  set_time_limit(120s)
+  tab = open_month(month_of(160, many_clients(25, 4)))
+  tab.click(css(".rates th:first-child button"))
+  _ = open_month(month_of(160, many_clients(30, 4)))
+  expect tab.count(css(".rates .name")) == 30
+}
