@@ -1,6 +1,6 @@
 // Compares each client's rate on paper with what's left of it.
 import fields
-import extra/data_table { column }
+import extra/data_table { Query, column }
 import ../plan
 import ../preferences
 import ../rules/client { Client, Color }
@@ -35,6 +35,7 @@ fn row_of(client: Client, interest: Percent) -> RateRow {
 }
 
 pub view RateTable() {
+  var sort = ""
   live columns = [
     column("name", "Client"),
     column("paper_rate", "Rate on paper"),
@@ -45,7 +46,17 @@ pub view RateTable() {
     column("bar", "True against paper", cell_class: "wide-only", has_data: false),
   ]
   live rows = plan.month.clients.map(it => row_of(it, preferences.interest))
-  live table = data_table.table(@rows, row => row.name, @columns, default_sort: "-true_rate")
+
+  // One page has them all. A table with no pages would draw only the rows that are in view.
+  live query = Query { sort: @sort, page_size: max(@rows.size, 1) }
+  live table = data_table.table(
+    @rows,
+    row => row.name,
+    @columns,
+    @query,
+    default_sort: "-true_rate",
+    on.query: @sort = value.sort,
+  )
   live top_rate = @rows.map(it => max(it.paper_rate else 0, it.true_rate else 0)).max() else 0
 
   <section class="card full rates">
