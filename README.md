@@ -4,10 +4,6 @@ A page on which a freelancer divides a month's hours among clients who pay by th
 
 It's written in Stet, whose pages are experimental. It has only been tried in Chromium.
 
-## A question for the owner
-
-**What should a monthly fee bill if its hours end in the middle of a block?** Harbor Bank's fee includes 40 h, so with blocks of 3, rounding 40 h of work would bill 2 h extra although she did only what the fee covers. Included hours are never billed again, so that work isn't rounded, and they pay just the fee. Once she passes those hours, the month's work is rounded as the ticket says: 41 h make 42, and 2 h extra are billed. Rounding only the extra hours would bill 3. Say if that's what you meant.
-
 ## Using it
 
 Run `stet run`, and open the address that it prints. The page opens on a sample month.
@@ -18,6 +14,7 @@ Run `stet run`, and open the address that it prints. The page opens on a sample 
 - If a client buys half days or whole days, set **Billed in blocks of** in their form. See [Billing in blocks](#billing-in-blocks).
 - While a client has hours carried over, their form refuses any other way of paying, says how many there are and keeps what you typed. First work them and finish the month, or save them as 0. Their other terms can be edited, and they can be removed.
 - If the month's hours or the cost of late money can't take what you enter, the field goes back, and a notice says what's allowed.
+- **What an hour really earns** lists every client at once, however it's sorted.
 - Take a **suggested move**, or use **your best month** to rearrange all the unpromised hours at once.
 - **Save month** keeps a copy. **Stress test** lists the copies, takes the biggest client out of each and refills the time. You can try any other client too, and see what each costs as planned and at your best.
 - **Open** makes a saved month the plan. Unless a saved month is exactly the same as the plan that you had, it first saves that as "April 2027 (set aside)", or the first that's free of "April 2027 (set aside 2)" and so on. One Undo brings the plan back, and leaves the copy. If the browser can't keep the copy, nothing is opened, and a notice says why. A month that's listed, but that the browser couldn't keep, doesn't count as a copy.
@@ -30,7 +27,7 @@ Run `stet run`, and open the address that it prints. The page opens on a sample 
 
 ### Proved
 
-The rules that must always hold are in bold. Each group names the files in site/src/rules that have its claims.
+The rules that must always hold are in bold, and two more are under [Only tested](#only-tested). Each group names the files in site/src/rules that have its claims.
 
 Here a month is *better* if more hours of the promised work get done, or as many for more pay. Meetings aren't work, so no pay is given up for meetings alone. *Pay* is what this month earns, so hours toward a milestone that would be finished in a later month count for nothing.
 
@@ -87,6 +84,9 @@ Finishing a month (handover and carry):
 The form (entry):
 - Reading a stored client into the form never crashes, even if their name is blank.
 
+Saved months (shelf, in site/src):
+- Setting a plan aside leaves a month in the list that's exactly the same. It adds one only if there was none, under a name that no other has, and changes no other month.
+
 ### Where the proofs stop
 
 - They cover the figures that the rules work out, for any number of clients. They don't cover what the page draws or says about those figures, or which rule a button calls.
@@ -107,6 +107,10 @@ These are compared with slow, plain versions, on generated months of six clients
 - That of equally good divisions, the search picks one that moves the fewest hours.
 - That each charge is invoiced exactly once, and the totals for each calendar month.
 - That a new month's promises are cut just as a shortened month's would be. This one compares the two, at 60 hours.
+
+These must always hold too, but depend on what the browser does:
+- **Scrolling never changes the plan.** Tests swipe from the sliders and their buttons along drawn paths, and with a second finger. They use Chromium's emulated touch, and no real phone or pen. A touch that only stops a gliding page sets no hours either, which was tried by hand.
+- **Opening a saved month never loses the plan that you had, even after a reload.** Tests try it with storage that has room, is full or is nearly full, and after a copy was changed, deleted or never stored. The copy's name is only tested too.
 
 These rest on examples:
 - The limit of 744 hours on finishing, which payments are late and the totals that include carried ones.
@@ -137,7 +141,7 @@ These rest on examples:
 
 - A client who pays by the hour or by a monthly fee can be **Billed in blocks of** 1 to 40 whole hours. Blank means 1, and so does a plan or a month that was stored without one. A longer block shows on the client, and repeats when a month is finished.
 - The month's work is rounded up to whole blocks, without the meetings. The hours billed may pass those available, and the payment names them.
-- A monthly fee bills nothing more until the work passes its carried and included hours. From then on, its extra hours are the rounded work less those.
+- A monthly fee bills nothing more until the work passes its carried and included hours. From then on, its extra hours are the rounded work less those. So with 40 h included and blocks of 3, 40 h of work pay just the fee, and 41 h make 42, of which 2 are billed.
 - Rounding takes none of her time. Sliders, the strip, promises, true rates and the hours that carry over go by the hours that she gives. Work in a billed block is paid work, and the rate on paper counts the hours billed.
 - The hour that begins a block earns all of it, and the rest of the block earns $0. The client's row says which the next hour is, and the line above their slider goes up in steps.
 - **With blocks of 1 h, every figure is as it would be without blocks.** That's proved of the pay and the hours, as above, and tested of what the page shows.
@@ -154,6 +158,19 @@ These rest on examples:
 - Finishing is refused if payments can't be dated in either month, or if a client's work and meetings would pass 744 hours. As in the form, that work includes their extra hours.
 - If the plan changes while the list is open, as it may in another tab, that list can't be confirmed.
 - If storage is full, finishing goes ahead under the usual warnings.
+
+## Limits
+
+- The stress test says that "No paid work fits" hours that would add no pay, even if they're in a block that a client is billed for.
+- With storage nearly full, finishing can keep the new month and not the finished copy. The warning comes only afterward, and a reload loses that copy.
+- The arrow to the next month bills the same milestones again and carries no payment, and nothing beside it suggests **Finish**.
+- A monthly fee's blocks count from the month's first hour, so an invoice can be for part of a block, as it can when carried hours end in the middle of one.
+- Suggestions give no value to work that would pay in a later month, so one may take unpromised hours from a long milestone without mentioning it.
+- In a full month, an edit such as a longer meeting can leave a milestone unfinished, with no notice.
+- If another tab finishes the month, an open form's edits to a milestone can end up beside a different one, and **Keep mine** doesn't say so.
+- Ctrl+Z in the field for the month's hours undoes only the typing, and not the hours that were cut. Undo, or those keys outside the field, brings back both.
+- Deleting a saved month doesn't ask first, and **Restore** is offered for only 10 seconds. Undo doesn't bring the month back, and takes back the plan's last change instead.
+- In high contrast (forced colors), the strip of hours, the sliders' tracks and the bars of rates are blank. The figures and controls still show.
 
 ## The code
 

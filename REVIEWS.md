@@ -1,5 +1,7 @@
 # Reviews
 
+The owner has settled all of these. The second review's two bugs are fixed, and so are questions 1, 3 and 9. The rest stay as they're built, and are among README.md's limits.
+
 ## 2027-01-08, at 5bb64ba
 
 One bug, in the stress test's wording. I found no wrong amount and no panic.
