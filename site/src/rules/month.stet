@@ -178,7 +178,10 @@ pub fn Month.revise(edit self, at: Size, client: Client) {
   require at < @clients.size
   claim @clients.size == old @clients.size and @capacity == old @capacity
   claim @awaited == old @awaited
-  claim if succeeds { @clients[at] == Client { ..client, hours: @clients[at].hours } }
+  claim if succeeds {
+    @clients[at] == Client { ..client, hours: @clients[at].hours }
+  }
+
   claim every other in 0..@clients.size { other == at or @clients[other] == old @clients[other] }
   claim @clients[at].work() == old @clients[at].work()
     or (@clients[at].work() < old @clients[at].work() and @clients[at].hours == @reach(at))

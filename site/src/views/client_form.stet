@@ -26,8 +26,11 @@ pub view ClientForm(original: Client?, on.close) {
 
   // This is why a save would fail with `StillCarried`. It shows as soon as she picks another way
   // of paying, so that she doesn't fill that in for nothing.
-  live refusal: Text? =
-    if @is_gone or @draft.deal.retainer.is_on() { none } else { explain_carried(original) }
+  live refusal: Text? = if @is_gone or @draft.deal.retainer.is_on() {
+    none
+  } else {
+    explain_carried(original)
+  }
 
   fn save_edit(change: calls.Edit<Entry>) { save(form_state.typed(change)) }
 
