@@ -1,5 +1,6 @@
 import test_tabs { css }
-import ./reading { open_sample, read }
+import ./reading { read }
+import ./steps { open_sample }
 
 with test_tabs
 

@@ -1,9 +1,9 @@
 import test_tabs { css }
-import ./reading { open_sample, read }
+import ./reading { read, stored_text }
+import ./steps { edit_client, open_sample }
 
 with test_tabs
 
-// The tests' clock is in March 2027.
 test "payments are listed as they arrive, with a total for each month" {
   tab = open_sample()
   expect read(tab, ".payment .when") == ["Mar 8", "Mar 26", "Apr 10", "Apr 17", "May 15", "Jun 4"]
@@ -38,20 +38,18 @@ test "a timeline puts the invoice, the due date and the payment on their days" {
 
 test "a payment that's a year away shows its year" {
   tab = open_sample()
-  tab.click("Edit Northlight Labs")
-  tab.type("Days late, as a rule", "365")
-  tab.click("Save client")
+  edit_client(tab, "Northlight Labs", [("Days late, as a rule", "365")])
   expect read(tab, ".tint-violet .when") == ["Apr 29, 2028"]
   expect read(tab, ".intakes dt")[11..] == ["Feb", "Mar 2028", "Apr 2028"]
 }
 
 test "payments are dated up to the calendar's end, and a later month says why they aren't" {
   tab = open_sample()
-  tab.click("Edit Northlight Labs")
-  tab.type("Days until an invoice is due", "365")
-  tab.type("Days late, as a rule", "365")
-  tab.click("Save client")
-  text = tab.stored(:local, "plan") else panic("nothing was stored")
+  edit_client(tab, "Northlight Labs", [
+    ("Days until an invoice is due", "365"),
+    ("Days late, as a rule", "365"),
+  ])
+  text = stored_text(tab, "plan")
   tab.store(:local, "plan", text.replace("2027-03", "9997-12"))
   expect read(tab, ".period h2, .tint-violet .when") == ["December 9997", "Dec 31, 9999"]
   for _ in 0..25 {

@@ -1,7 +1,8 @@
 // Payments that a month awaits from earlier ones. The month here is April 2027.
 import test_tabs { BrowserTab, css }
-import ./reading { measure, open_month, read }
 import ./rules/fixtures { hourly, month_of, owed }
+import ./reading { measure, read }
+import ./steps { open_month }
 
 with test_tabs
 

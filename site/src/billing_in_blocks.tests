@@ -1,19 +1,16 @@
 import test_tabs { BrowserTab, css }
-import ./reading { client_hours, earnings, finish, month_pay, open_month, open_sample, read }
 import ./rules/client { Client }
 import ./rules/fixtures { hourly, in_blocks, month_of }
+import ./reading { client_hours, earnings, month_pay, read, stored_text }
+import ./steps {
+  edit_client, enter, finish, open_month, open_sample, open_saved, save_client, save_month,
+}
 
 with test_tabs
 
-fn give_blocks(tab: BrowserTab, name: Str, block: Str) {
-  tab.click("Edit {name}")
-  tab.type("Billed in blocks of", block)
-  tab.click("Save client")
-}
-
 fn open_with_blocks(name: Str, block: Str) -> BrowserTab {
   tab = open_sample()
-  give_blocks(tab, name, block)
+  edit_client(tab, name, [("Billed in blocks of", block)])
   tab
 }
 
@@ -42,11 +39,11 @@ test "every figure follows a block, after a reload and in a saved month too" {
   expect_ottos_half_days(tab)
   tab.reload()
   expect_ottos_half_days(tab)
-  for label in ["Save month", "Save", "Plan", "Clear all"] { tab.click(label) }
+  save_month(tab)
+  for label in ["Plan", "Clear all"] { tab.click(label) }
 
   tab.reload()
-  for label in ["Stress test", "Open March 2027"] { tab.click(label) }
-
+  open_saved(tab, "March 2027")
   expect_ottos_half_days(tab)
 }
 
@@ -102,8 +99,7 @@ test "a shortened month first gives up the hours that a block bills anyway" {
   tab = open_with_blocks("Otto Cycles", "4")
 
   // Besides the 15 hours of unpaid work, 2 can go from Otto's last block.
-  tab.type("Hours in the month", "139")
-  tab.press("enter")
+  enter(tab, "Hours in the month", "139")
   expect client_hours(tab) == "48 17 23 15 14 22" and month_pay(tab) == "$10,890"
 }
 
@@ -112,7 +108,7 @@ test "a block goes on into April, and emptying it leaves March's payment alone" 
   finish(tab, "March")
   expect tab.value("Hours for Otto Cycles") == "7"
   expect earnings(tab, "gold")[0] == "$440" and month_pay(tab) == "$7,420"
-  give_blocks(tab, "Otto Cycles", "")
+  edit_client(tab, "Otto Cycles", [("Billed in blocks of", "")])
   expect earnings(tab, "gold")[0] == "$330" and read(tab, ".blocks").is_empty()
   expect payments(tab, "gold")
     == ["Apr 17", "Otto Cycles 24 h", "$1,320", "May 17", "Otto Cycles 6 h", "$330"]
@@ -124,14 +120,12 @@ test "a block is from 1 to 40 whole hours, and the form says so" {
   tab = open_sample()
   tab.click("Edit {name}")
   for text in ["0", "41", "2.5", "-4", "day", "9".repeat(30)] {
-    tab.type("Billed in blocks of", text)
-    tab.click("Save client")
+    save_client(tab, typing: [("Billed in blocks of", text)])
     expect read(tab, ".field-error") == ["Use whole hours, from 1 to 40."]
     expect tab.stored_keys(:local).is_empty()
   }
 
-  tab.type("Billed in blocks of", "40")
-  tab.click("Save client")
+  save_client(tab, typing: [("Billed in blocks of", "40")])
   tab.click("Edit {name}")
   expect tab.value("Billed in blocks of") == "40"
 }
@@ -139,18 +133,14 @@ test "a block is from 1 to 40 whole hours, and the form says so" {
 test "a new client can be given a block, in any digits" {
   tab = open_sample()
   tab.click("Add a client")
-  for (label, text) in [
+  save_client(tab, typing: [
     ("Name", "Kiln"),
     ("They pay", "By the hour"),
     ("Hourly rate", "60"),
     ("Hours of work available", "3"),
     ("Hours of work promised", "1"),
     ("Billed in blocks of", " ８ "),
-  ] {
-    tab.type(label, text)
-  }
-
-  tab.click("Save client")
+  ])
   expect read(tab, ".tint-teal .earnings p")[..2] == ["$480", "for 1 h"]
 }
 
@@ -158,16 +148,17 @@ test "a project has no block, and a mistake in one goes with the field" {
   tab = open_sample()
   tab.click("Edit Juniper Coffee")
   expect not tab.has_text(css("dialog"), "block")
-  tab.type("They pay", "By the hour")
-  tab.type("Billed in blocks of", "0")
-  tab.type("They pay", "By the finished milestone")
-  tab.click("Save client")
+  save_client(tab, typing: [
+    ("They pay", "By the hour"),
+    ("Billed in blocks of", "0"),
+    ("They pay", "By the finished milestone"),
+  ])
   expect tab.count(css("dialog, .blocks")) == 0
 }
 
 test "a stored block that's out of range is refused" {
   tab = open_with_blocks("Otto Cycles", "4")
-  text = tab.stored(:local, "plan") else panic("nothing was stored")
+  text = stored_text(tab, "plan")
   tab.store(:local, "plan", text.replace(`"block":4`, each(`"block":0`, `"block":41`)))
   expect tab.has_text(css(".alert"), "couldn't be read")
 }

@@ -1,10 +1,12 @@
 // The months that follow a finished one.
 import test_tabs { BrowserTab, css }
-import ./reading {
-  client_hours, earnings, finish, month_pay, open_april, open_month, open_sample, read,
-}
 import ./rules/client { Client }
 import ./rules/fixtures { month_of, project }
+import ./reading { client_hours, earnings, month_pay, read }
+import ./steps {
+  edit_client, enter, finish, open_april, open_month, open_sample, open_saved, remove_client,
+  save_client, save_month,
+}
 
 with test_tabs
 
@@ -26,12 +28,12 @@ test "March's payments are listed among April's, after a reload and in a saved m
   expect_aprils_payments(tab)
   tab.reload()
   expect_aprils_payments(tab)
-  for label in ["Save month", "Save", "Plan", "Clear all"] { tab.click(label) }
+  save_month(tab)
+  for label in ["Plan", "Clear all"] { tab.click(label) }
 
   expect read(tab, ".arrivals p") == ["There's nothing to invoice yet."]
   tab.reload()
-  for label in ["Stress test", "Open April 2027"] { tab.click(label) }
-
+  open_saved(tab, "April 2027")
   expect_aprils_payments(tab)
 }
 
@@ -39,8 +41,7 @@ test "suggestions and cuts keep all that's carried" {
   tab = open_april()
   for label in ["Move hours to Otto Cycles", "Use the best month"] { tab.click(label) }
 
-  tab.type("Hours in the month", "50")
-  tab.press("enter")
+  enter(tab, "Hours in the month", "50")
   expect read(tab, ".carried, .to-come b") == ["Packaging: 10 of 16 h done", "$8,455"]
 }
 
@@ -91,8 +92,7 @@ test "her ticks decide what's carried, and it outlasts its client" {
   expect read(tab, ".payment:first-child :is(.when, .what, .origin)")
     == ["Mar 26", "Juniper Coffee Logo", "from March late"]
   expect totals(tab).starts_with("Apr $3,645 May")
-  tab.click("Edit Northlight Labs")
-  tab.click("Remove client")
+  remove_client(tab, "Northlight Labs")
   expect read(tab, ".payment.tint-violet :is(b, .what)")
     == ["Jun 4", "Northlight Labs 14 h", "$1,540"]
   tab.click("Finish April")
@@ -143,13 +143,12 @@ test "a long milestone is paid once, and its money outlasts the project" {
 
 test "hours done that she enters carry into the next milestone, and go if it's removed" {
   tab = open_sample()
-  tab.click("Edit Paper Moon")
-  tab.type("Hours already done", "4")
-  tab.click("Save client")
+  edit_client(tab, "Paper Moon", [("Hours already done", "4")])
   finish(tab, "March")
   expect read(tab, ".carried") == ["Packaging: 10 of 16 h done", "Interior: 4 of 15 h done"]
-  for label in ["Edit Juniper Coffee", "Remove milestone 1", "Save client"] { tab.click(label) }
-
+  tab.click("Edit Juniper Coffee")
+  tab.click("Remove milestone 1")
+  save_client(tab)
   expect read(tab, ".carried") == ["Interior: 4 of 15 h done"]
 }
 

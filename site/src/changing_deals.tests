@@ -1,10 +1,17 @@
 // Changing how a client pays, while their monthly fee still carries hours.
 import test_tabs { BrowserTab }
-import ./reading { alerts, finish, month_pay, open_sample, read }
+import ./reading { alerts, month_pay, read }
+import ./steps { edit_client, finish, open_sample, save_client }
 
 with test_tabs
 
 const refusal = "Harbor Bank has 10 h carried over, which their monthly fee has already bought. To change how they pay, first work those hours and finish the month, or save them as 0."
+
+const hourly_terms = [
+  ("They pay", "By the hour"),
+  ("Hourly rate", "120"),
+  ("Hours of work available", "50"),
+]
 
 fn carry_ten_hours(tab: BrowserTab) {
   tab.type("Hours for Harbor Bank", "38")
@@ -18,14 +25,6 @@ fn open_harbors_form() -> BrowserTab {
   tab
 }
 
-fn save_as_hourly(tab: BrowserTab) {
-  tab.click("They pay")
-  tab.type("They pay", "By the hour")
-  tab.type("Hourly rate", "120")
-  tab.type("Hours of work available", "50")
-  tab.click("Save client")
-}
-
 fn harbor(tab: BrowserTab) -> List<Text> {
   read(tab, ".client.tint-blue :is(.carried, .pay, .earnings b)")
 }
@@ -33,26 +32,22 @@ fn harbor(tab: BrowserTab) -> List<Text> {
 test "no other way of paying is saved until the carried hours are saved as 0" {
   set_time_limit(120s)
   tab = open_harbors_form()
-  save_as_hourly(tab)
+  save_client(tab, typing: hourly_terms)
   expect alerts(tab) == [refusal]
   expect tab.value("Hourly rate") == "120" and tab.value("Hours of work available") == "50"
-  tab.type("They pay", "By the finished milestone")
-  tab.click("Save client")
+  save_client(tab, typing: [("They pay", "By the finished milestone")])
   expect alerts(tab) == [refusal]
   tab.click("Add a milestone")
   for label in ["Milestone 1", "Hours of milestone 1", "Fee for milestone 1"] {
     tab.type(label, "9")
   }
 
-  tab.click("Save client")
+  save_client(tab)
   expect alerts(tab) == [refusal]
   tab.click("Cancel")
   expect harbor(tab) == ["10 h carried over", "$4,800", "58 h"] and month_pay(tab) == "$7,310"
-  tab.click("Edit Harbor Bank")
-  tab.type("Hours carried over", "0")
-  tab.click("Save client")
-  tab.click("Edit Harbor Bank")
-  save_as_hourly(tab)
+  edit_client(tab, "Harbor Bank", [("Hours carried over", "0")])
+  edit_client(tab, "Harbor Bank", hourly_terms)
   expect harbor(tab) == ["$5,760", "56 h"] and month_pay(tab) == "$8,270"
 }
 
@@ -61,17 +56,17 @@ test "nor is it if the 0 was only typed, or the client is renamed too" {
   (label, text) = each(("Hours carried over", "0"), ("Name", "Harbor"))
   tab.type(label, text)
   before = tab.stored(:local, "plan")
-  save_as_hourly(tab)
+  tab.click("They pay")
+  save_client(tab, typing: hourly_terms)
   expect alerts(tab) == [refusal] and tab.stored(:local, "plan") == before
 }
 
 test "their other terms can still be edited, and they can still be removed" {
   tab = open_harbors_form()
-  save_as_hourly(tab)
+  save_client(tab, typing: hourly_terms)
   tab.type("They pay", "A monthly fee")
   expect alerts(tab).is_empty()
-  tab.type("Monthly fee", "5000")
-  tab.click("Save client")
+  save_client(tab, typing: [("Monthly fee", "5000")])
   expect harbor(tab) == ["10 h carried over", "$5,000", "58 h"]
   tab.click("Edit Harbor Bank")
   tab.type("They pay", "By the hour")
@@ -83,8 +78,7 @@ test "working the hours and finishing the month frees them to pay another way" {
   tab = open_sample()
   carry_ten_hours(tab)
   finish(tab, "April")
-  tab.click("Edit Harbor Bank")
-  save_as_hourly(tab)
+  edit_client(tab, "Harbor Bank", hourly_terms)
   expect harbor(tab) == ["$4,800", "48 h"]
     and read(tab, ".tint-blue .who p")[0].starts_with("By the hour")
 }
@@ -96,9 +90,9 @@ test "hours that another tab carries over while the form is open count too" {
   carry_ten_hours(second)
 
   // The first press is stopped, to point out the other tab's change.
-  save_as_hourly(first)
+  save_client(first, typing: hourly_terms)
   first.click("Keep mine")
-  first.click("Save client")
+  save_client(first)
   expect alerts(first) == [refusal]
   expect harbor(second) == ["10 h carried over", "$4,800", "58 h"]
 }

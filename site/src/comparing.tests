@@ -1,7 +1,8 @@
 import test_tabs { css }
-import ./reading { month_pay, open_month, open_sample, read }
 import ./rules/client { Client }
 import ./rules/fixtures { hourly, month_of }
+import ./reading { month_pay, read }
+import ./steps { edit_client, enter, open_month, open_sample }
 
 with test_tabs
 
@@ -24,8 +25,7 @@ test "the bars share a scale, whose end is Harbor's $120" {
 
 test "the cost of late money and the currency are hers to choose, and are kept" {
   tab = open_sample()
-  tab.type("Yearly cost of late money", "0")
-  tab.press("enter")
+  enter(tab, "Yearly cost of late money", "0")
   tab.click("More")
   tab.click("Currency")
   tab.click("Euros")
@@ -35,17 +35,14 @@ test "the cost of late money and the currency are hers to choose, and are kept" 
 
 test "a cost of late money that's refused is met with what's allowed" {
   tab = open_sample()
-  tab.type("Yearly cost of late money", "7.5")
-  tab.press("enter")
+  enter(tab, "Yearly cost of late money", "7.5")
   expect tab.is_visible("Use a whole number from 0 to 100.")
   expect read(tab, ".figure .value")[1] == "$69.21"
 }
 
 test "work on a milestone with no fee is shown as unpaid" {
   tab = open_sample()
-  tab.click("Edit Paper Moon")
-  tab.type("Fee for milestone 1", "0")
-  tab.click("Save client")
+  edit_client(tab, "Paper Moon", [("Fee for milestone 1", "0")])
   expect read(tab, ".hours-legend li")
     == ["103 h paid", "28 h meetings", "25 h unpaid work", "4 h free"]
 }

@@ -1,12 +1,10 @@
 import test_tabs { css }
 import time { YearMonth }
-import ./reading {
-  alerts, client_hours, finish, month_pay, not_kept_warning, open_april, open_month, open_sample,
-  read, saved_months,
-}
 import ./rules/client { Client }
 import ./rules/fixtures { month_of, retained }
 import ./rules/sample { sample_month }
+import ./reading { alerts, client_hours, month_pay, not_kept_warning, read }
+import ./steps { finish, open_april, open_month, open_sample, visit_saved_months }
 
 with test_tabs
 
@@ -56,10 +54,10 @@ test "one Undo brings March back, and finishing again replaces the saved copy" {
   april = tab.stored(:local, "plan")
   tab.click("Undo")
   expect read(tab, "main") == march and tab.is_disabled("Undo")
-  expect saved_months(tab) == ["March 2027 (finished)", "$10,835"]
+  expect visit_saved_months(tab) == ["March 2027 (finished)", "$10,835"]
   finish(tab, "March")
   expect tab.stored(:local, "plan") == april
-  expect saved_months(tab) == ["March 2027 (finished)", "$10,835"]
+  expect visit_saved_months(tab) == ["March 2027 (finished)", "$10,835"]
 }
 
 test "she's warned of a copy that will be replaced, and can restore it" {
@@ -70,7 +68,7 @@ test "she's warned of a copy that will be replaced, and can restore it" {
   expect read(tab, "dialog .warning") == ["That replaces the saved month of the same name."]
   tab.click("Finish and open April")
   tab.click("Restore")
-  expect saved_months(tab)
+  expect visit_saved_months(tab)
     == ["March 2027 (finished) (restored)", "$10,835", "March 2027 (finished)", "$10,615"]
 }
 

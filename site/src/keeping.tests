@@ -1,5 +1,6 @@
 import test_tabs { BrowserTab, role }
-import ./reading { alerts, client_hours, not_kept_warning, not_saved_notice, open_sample }
+import ./reading { alerts, client_hours, not_kept_warning, not_saved_notice, stored_text }
+import ./steps { enter, open_sample, save_as, save_month }
 
 with test_tabs
 
@@ -48,9 +49,8 @@ test "a stored month that breaks a rule is refused, as the plan or as a saved mo
   )
   tab = open_sample()
   tab.type("Hours for Otto Cycles", "25")
-  tab.click("Save month")
-  tab.click("Save")
-  text = tab.stored(:local, place) else panic("nothing was stored")
+  save_month(tab)
+  text = stored_text(tab, place)
 
   // These are the month's hours, Otto's hours, his rate and the hours of a milestone.
   for (field, now, limit, past_it) in [
@@ -92,8 +92,7 @@ test "once there's room again, the next change saves the earlier ones too" {
 test "she's told if a setting can't be saved" {
   tab = open_sample()
   tab.set_storage_full(true)
-  tab.type("Yearly cost of late money", "0")
-  tab.press("enter")
+  enter(tab, "Yearly cost of late money", "0")
   expect alerts(tab) == [not_kept_warning("settings"), not_saved_notice]
 }
 
@@ -115,15 +114,8 @@ table Kept     | title: Str     | place: Str {
 fn Kept.change(self, tab: BrowserTab, number: Int) {
   match self {
     :plan => tab.type("Hours for Otto Cycles", "{number}")
-    :saved_months => {
-      tab.click("Save month")
-      tab.type("Name", "{number}")
-      tab.click("Save")
-    }
-    :settings => {
-      tab.type("Yearly cost of late money", "{number}")
-      tab.press("enter")
-    }
+    :saved_months => save_as(tab, "{number}")
+    :settings => enter(tab, "Yearly cost of late money", "{number}")
   }
 }
 

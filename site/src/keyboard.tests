@@ -1,5 +1,5 @@
 import test_tabs { css, role, wait }
-import ./reading { open_sample }
+import ./steps { open_sample }
 
 with test_tabs
 

@@ -1,5 +1,6 @@
 import test_tabs { css }
-import ./reading { client_hours, month_pay, open_sample, read }
+import ./reading { client_hours, month_pay, read }
+import ./steps { enter, open_sample }
 
 with test_tabs
 
@@ -66,8 +67,7 @@ test "mending a promise comes before earning more" {
 test "no move gives up pay for meetings that leave no time for the work" {
   tab = open_sample()
   tab.type("Hours for Northlight Labs", "0")
-  tab.type("Hours in the month", "108")
-  tab.press("enter")
+  enter(tab, "Hours in the month", "108")
 
   // Only 7 of Otto's hours are unpromised, and Northlight's meetings alone take 9.
   expect client_hours(tab) == "48 17 0 15 14 14"

@@ -1,18 +1,14 @@
 // Opening a saved month, and what becomes of the plan that she had.
 import json
 import test_tabs { BrowserTab, css }
-import ./reading { alerts, month_pay, open_april, open_sample, read, save_as, saved_months }
 import ./shelf { SavedMonth }
+import ./reading { alerts, month_pay, read, stored_text }
+import ./steps { open_april, open_sample, open_saved, save_as, visit_saved_months }
 
 with test_tabs
 
 const march = "March 2027 (finished)"
 const copy_name = "April 2027 (set aside)"
-
-fn open_saved(tab: BrowserTab, name: Str) {
-  tab.click("Stress test")
-  tab.click("Open {name}")
-}
 
 // April pays $8,025.
 fn open_changed_april() -> BrowserTab {
@@ -36,15 +32,15 @@ test "opening March sets April aside, and never in place of an earlier copy" {
   )
   tab.reload()
   expect read(tab, ".period h2") == ["March 2027"] and month_pay(tab) == "$10,835"
-  expect saved_months(tab) == [copy_name, "$8,025", march, "$10,835"]
+  expect visit_saved_months(tab) == [copy_name, "$8,025", march, "$10,835"]
   open_saved(tab, copy_name)
   expect read(tab, ".toast")[0]
     .contains("Opened {copy_name}. Undo brings back the plan that you had.")
   expect read(tab, ".payment .origin").size == 4 and read(tab, ".to-come b") == ["$8,455"]
-  expect saved_months(tab) == [copy_name, "$8,025", march, "$10,835"]
+  expect visit_saved_months(tab) == [copy_name, "$8,025", march, "$10,835"]
   tab.type("Hours for Otto Cycles", "21")
   open_saved(tab, march)
-  expect saved_months(tab)
+  expect visit_saved_months(tab)
     == ["April 2027 (set aside 2)", "$8,080", copy_name, "$8,025", march, "$10,835"]
 }
 
@@ -53,7 +49,7 @@ test "one Undo brings the plan back, and leaves the copy" {
   open_saved(tab, march)
   tab.click("Undo")
   expect month_pay(tab) == "$8,025"
-  expect saved_months(tab) == [copy_name, "$8,025", march, "$10,835"]
+  expect visit_saved_months(tab) == [copy_name, "$8,025", march, "$10,835"]
 }
 
 test "if the browser can't keep the copy, opening is refused every time" {
@@ -79,7 +75,7 @@ test "if the browser can't keep the copy, opening is refused every time" {
 
   tab.reload()
   expect read(tab, ".period h2") == ["April 2027"] and month_pay(tab) == "$8,025"
-  expect saved_months(tab) == [march, "$10,835"]
+  expect visit_saved_months(tab) == [march, "$10,835"]
 }
 
 test "the copy takes the first name that's free" {
@@ -94,7 +90,7 @@ test "the copy takes the first name that's free" {
     tab.click("Undo")
   }
 
-  expect saved_months(tab) == [
+  expect visit_saved_months(tab) == [
     "April 2027 (set aside 4)", "$8,080", "April 2027 (set aside 2)", "$8,025",
     "April 2027 (set aside 3)", "$7,310", copy_name, "$7,310", march, "$10,835",
   ]
@@ -146,7 +142,7 @@ fn Past.act_out(self, tab: BrowserTab) {
 data Kept is json.Json { months: List<SavedMonth> }
 
 fn kept_months(tab: BrowserTab) -> List<SavedMonth> {
-  text = tab.stored(:local, "saved-months") else panic("nothing was stored")
+  text = stored_text(tab, "saved-months")
   json.decode<Kept>(text).months
 }
 
@@ -166,7 +162,7 @@ test "whatever came before, Open either keeps the plan past a reload, or leaves 
   }
 
   tab.reload()
-  expect if is_opened { saved_months(tab).has(pay) } else { month_pay(tab) == pay }
+  expect if is_opened { visit_saved_months(tab).has(pay) } else { month_pay(tab) == pay }
   if past != :deleted_while_full { expect earlier.all(it => kept_months(tab).has(it)) }
   if past == :saved { expect kept_months(tab) == earlier }
 }

@@ -1,20 +1,10 @@
-// Helpers for the page tests.
-import json
-import test_tabs { BrowserTab, css, open_tab, role }
-import ./rules/month { Month }
+// What page tests read back. None of these opens or changes the page, as those in steps.tests do.
+import test_tabs { BrowserTab, css, role }
 
 pub const not_saved_notice = "Your changes couldn't be saved on this device. Dismiss"
 
 pub fn not_kept_warning(what: Str) -> Text {
   "This browser couldn't keep your latest changes to the {what}. They'll be lost when you close or reload the page."
-}
-
-pub fn open_sample() -> BrowserTab { open_tab("/") }
-
-pub fn open_month(month: Month) -> BrowserTab {
-  tab = open_sample()
-  tab.store(:local, "plan", json.encode(month))
-  tab
 }
 
 // The texts of whatever matches, with every space as a plain one.
@@ -43,28 +33,6 @@ pub fn measure(tab: BrowserTab, whole: Str, part: Str, total: F64) -> F64 {
   (share * total).round()
 }
 
-pub fn save_as(tab: BrowserTab, name: Str, button: Str = "Save") {
-  tab.click("Save month")
-  tab.type("Name", name)
-  tab.click(button)
-}
-
-// Each saved month's name, and then its pay.
-pub fn saved_months(tab: BrowserTab) -> List<Text> {
-  tab.click("Stress test")
-  found = read(tab, ".saved b, .saved .pay")
-  tab.click("Plan")
-  found
-}
-
-// Finishes `month`, and leaves the ticks alone.
-pub fn finish(tab: BrowserTab, month: Str) {
-  tab.click("Finish {month}")
-  tab.click(css("dialog .primary"))
-}
-
-pub fn open_april() -> BrowserTab {
-  tab = open_sample()
-  finish(tab, "March")
-  tab
+pub fn stored_text(tab: BrowserTab, key: Str) -> Text {
+  tab.stored(:local, key) else panic("nothing was stored")
 }

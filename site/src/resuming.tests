@@ -1,15 +1,14 @@
 // Clients who bring hours with them from an earlier month.
 import test_tabs { css }
-import ./reading { alerts, client_hours, month_pay, open_month, open_sample, read }
 import ./rules/fixtures { month_of, project, retained }
+import ./reading { alerts, client_hours, month_pay, read, stored_text }
+import ./steps { edit_client, open_month, open_sample, save_client }
 
 with test_tabs
 
 test "hours done bring a milestone's payment forward, and are kept" {
   tab = open_sample()
-  tab.click("Edit Paper Moon")
-  tab.type("Hours already done", "4")
-  tab.click("Save client")
+  edit_client(tab, "Paper Moon", [("Hours already done", "4")])
   tab.reload()
   expect read(tab, ".carried") == ["Cover: 4 of 10 h done"]
   expect read(tab, ".tint-rose .earnings p") == ["$850", "for 14 h", "$46.99/h true"]
@@ -27,15 +26,13 @@ test "hours done must be fewer than the milestone's, and the form says what's al
   tab = open_sample()
   tab.click("Edit Paper Moon")
   for text in ["10", "-1", "800"] {
-    tab.type("Hours already done", text)
-    tab.click("Save client")
+    save_client(tab, typing: [("Hours already done", text)])
     expect alerts(tab)
       == ["The hours done on Cover must be fewer than its 10. Use whole hours, from 0 to 9."]
     expect tab.stored_keys(:local).is_empty()
   }
 
-  tab.type("Hours already done", "9")
-  tab.click("Save client")
+  save_client(tab, typing: [("Hours already done", "9")])
   expect read(tab, ".carried") == ["Cover: 9 of 10 h done"]
 }
 
@@ -44,15 +41,13 @@ test "hours done go with their milestone" {
   tab.click("Edit Project")
   tab.click("Remove milestone 1")
   expect tab.value("Hours already done") == "0"
-  tab.click("Save client")
+  save_client(tab)
   expect read(tab, ".carried, .next-hour") == ["Next hour $0. 12 h more finishes Stage, for $600."]
 }
 
 test "hours carried over are promised, drawn first and left out of the rates" {
   tab = open_sample()
-  tab.click("Edit Harbor Bank")
-  tab.type("Hours carried over", "10")
-  tab.click("Save client")
+  edit_client(tab, "Harbor Bank", [("Hours carried over", "10")])
   tab.reload()
   expect read(tab, ".carried, .client .badge")
     == ["10 h carried over", "10 h short of your promise"]
@@ -83,7 +78,7 @@ test "the month's rate accounts for every kind of difference at once" {
 test "a stored milestone with all its hours done is refused" {
   tab = open_month(month_of(20, [project([(16, 1200)], done: 15)]))
   expect alerts(tab).is_empty()
-  text = tab.stored(:local, "plan") else panic("nothing was stored")
+  text = stored_text(tab, "plan")
   tab.store(:local, "plan", text.replace(`"done":15`, `"done":16`))
   expect alerts(tab)[0].contains("couldn't be read")
 }

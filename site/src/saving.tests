@@ -1,10 +1,9 @@
 import json
 import test_tabs { BrowserTab, css, role }
-import ./reading {
-  alerts, month_pay, not_kept_warning, not_saved_notice, open_sample, read, save_as,
-}
 import ./rules/fixtures { april }
 import ./rules/sample { sample_month }
+import ./reading { alerts, month_pay, not_kept_warning, not_saved_notice, read, stored_text }
+import ./steps { open_sample, save_as }
 
 with test_tabs
 
@@ -109,7 +108,7 @@ test "one damaged month doesn't take the others with it" {
   tab = open_sample()
   for name in ["First", "Second"] { save_as(tab, name) }
 
-  text = tab.stored(:local, "saved-months") else panic("nothing was stored")
+  text = stored_text(tab, "saved-months")
   tab.store(:local, "saved-months", text.replace(`"name":"First"`, `"name":1`))
   tab.reload()
   save_as(tab, "Third")

@@ -1,12 +1,12 @@
 import json
 import test_tabs { BrowserTab, css }
-import ./reading { open_month }
 import ./rules/client { Client }
 import ./rules/deal { Deal, Hourly, Milestone, Retainer }
 import ./rules/fixtures { april, hourly, month_of }
 import ./rules/month { Month }
 import ./rules/sample { sample_month }
 import ./rules/units { Price, max_price }
+import ./steps { open_month, save_month }
 
 with test_tabs
 
@@ -51,8 +51,7 @@ test "no amount is split or cut off, whatever its size and the window's" {
   )
   tab = open_month(month)
   tab.store(:local, "preferences", json.fill(`{"currency":?}`, currency))
-  tab.click("Save month")
-  tab.click("Save")
+  save_month(tab)
   for screen in ["Plan", "Stress test"] {
     tab.click(screen)
 

@@ -1,5 +1,6 @@
 import test_tabs { css }
-import ./reading { client_hours, measure, month_pay, open_sample, read }
+import ./reading { client_hours, measure, month_pay, read }
+import ./steps { open_sample, save_month }
 
 with test_tabs
 
@@ -48,8 +49,7 @@ test "shorting a monthly fee raises no true rate, and the month says what's stil
     expect read(tab, ".hours-legend li")[3] == "{free} h free"
   }
 
-  tab.click("Save month")
-  tab.click("Save")
+  save_month(tab)
   expect read(tab, ".summary .muted")
     == ["March 2027 · $69.21/h true", "March 2027 · $69.21/h true"]
 }

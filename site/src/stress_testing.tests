@@ -1,7 +1,8 @@
 import test_tabs { css }
-import ./reading { client_hours, measure, open_month, open_sample, read }
 import ./rules/client { Client }
 import ./rules/fixtures { hourly, month_of, project }
+import ./reading { client_hours, measure, read }
+import ./steps { open_month, open_sample, save_month }
 
 with test_tabs
 
@@ -26,7 +27,8 @@ test "each client has two labeled costs, in the plan and in a saved month, on a 
   if each("plan", "saved month") == "plan" {
     tab.click("Stress test")
   } else {
-    for label in ["Save month", "Save", "Plan", "Clear all", "Stress test"] { tab.click(label) }
+    save_month(tab)
+    for label in ["Plan", "Clear all", "Stress test"] { tab.click(label) }
   }
 
   expect read(tab, ".risk > :first-child") == [

@@ -1,5 +1,6 @@
 import test_tabs { BrowserTab, becomes_true, css }
-import ./reading { open_sample, read }
+import ./reading { read }
+import ./steps { enter, open_sample }
 
 with test_tabs
 
@@ -7,11 +8,6 @@ with test_tabs
 table Field | label: Str                  | least: Int | most: Int {
   capacity  | "Hours in the month"        | 1          | 744
   interest  | "Yearly cost of late money" | 0          | 100
-}
-
-fn Field.enter(self, tab: BrowserTab, text: Str, key: Str = "enter") {
-  tab.type(@label, text)
-  tab.press(key)
 }
 
 fn Field.is_explained(self, tab: BrowserTab) -> Bool {
@@ -28,7 +24,7 @@ test "whatever a field refuses, it gives its range and changes nothing" {
   tab = open_sample()
   (value, figures) = (tab.value(field.label), read(tab, ".figure .value"))
   for text in ["{field.least - 1}", "{field.most + 1}", "7.5", "lots", "", "9".repeat(30)] {
-    field.enter(tab, text, key)
+    enter(tab, field.label, text, key: key)
     expect field.is_explained(tab) and not tab.has_text(css("body"), "isn't valid")
     expect tab.value(field.label) == value and read(tab, ".figure .value") == figures
     expect tab.stored_keys(:local).is_empty()
@@ -44,7 +40,7 @@ test "a field takes both ends of the range that it gives, in any digits" {
     (" {field.most} ", field.most),
     ("１５", 15),
   ] {
-    field.enter(tab, text)
+    enter(tab, field.label, text)
     expect not field.is_explained(tab)
     tab.reload()
     expect tab.value(field.label) == "{number}"
@@ -54,7 +50,7 @@ test "a field takes both ends of the range that it gives, in any digits" {
 test "a field follows a change that's made elsewhere" {
   field = each(Field.all)
   (first, second) = (open_sample(), open_sample())
-  field.enter(first, "90")
-  field.enter(second, "80")
+  enter(first, field.label, "90")
+  enter(second, field.label, "80")
   expect first.value(field.label) == "80"
 }
