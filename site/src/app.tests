@@ -1,6 +1,7 @@
+// The page as a whole. Each of its parts has a file in page_tests/.
 import test_tabs { css }
-import ./reading { read }
-import ./steps { open_sample }
+import ./page_tests/reading { read }
+import ./page_tests/steps { open_sample }
 
 with test_tabs
 

@@ -1,6 +1,7 @@
+// What losing a client costs.
 import test_tabs { css }
-import ./rules/client { Client }
-import ./rules/fixtures { hourly, month_of, project }
+import ../rules/client { Client }
+import ../rules/fixtures { hourly, month_of, project }
 import ./reading { client_hours, measure, read }
 import ./steps { open_month, open_sample, save_month }
 

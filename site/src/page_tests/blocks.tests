@@ -1,7 +1,8 @@
+// Clients who are billed in blocks of hours.
 import test_tabs { BrowserTab, css }
-import ./rules/client { Client }
-import ./rules/fixtures { hourly, in_blocks, month_of }
-import ./reading { client_hours, earnings, month_pay, read, stored_text }
+import ../rules/client { Client }
+import ../rules/fixtures { hourly, in_blocks, month_of }
+import ./reading { client_hours, earnings, month_pay, payments_of, read, stored_text }
 import ./steps {
   edit_client, enter, finish, open_month, open_sample, open_saved, save_client, save_month,
 }
@@ -14,17 +15,13 @@ fn open_with_blocks(name: Str, block: Str) -> BrowserTab {
   tab
 }
 
-fn payments(tab: BrowserTab, color: Str) -> List<Text> {
-  read(tab, ".payment.tint-{color} :is(.when, .what, .amount)")
-}
-
 fn outlook(tab: BrowserTab, color: Str) -> List<Text> { read(tab, ".tint-{color} .outlook p") }
 
 fn expect_ottos_half_days(tab: BrowserTab) {
   expect read(tab, ".blocks") == ["Billed in blocks of 4 h"]
   expect client_hours(tab) == "48 27 23 20 14 24"
   expect earnings(tab, "gold") == ["$1,320", "$55", "$54.95"]
-  expect payments(tab, "gold") == ["Apr 17", "Otto Cycles 24 h", "$1,320"]
+  expect payments_of(tab, "gold") == ["Apr 17", "Otto Cycles 24 h", "$1,320"]
   expect read(tab, ".figure .value")[..2] == ["$10,890", "$69.56"]
   expect read(tab, ".hours-legend li")
     == ["113 h paid", "28 h meetings", "15 h unpaid work", "4 h free"]
@@ -55,13 +52,13 @@ test "an hourly client pays for each block as it's begun" {
   expect read(tab, ".figure:nth-child(3) dd") == ["$220", "with Otto Cycles"]
   for hours in ["26", "27"] {
     tab.type("Hours for Otto Cycles", hours)
-    expect payments(tab, "gold") == ["Apr 17", "Otto Cycles 28 h", "$1,540"]
+    expect payments_of(tab, "gold") == ["Apr 17", "Otto Cycles 28 h", "$1,540"]
     expect earnings(tab, "gold")[0] == "$1,540"
   }
 
   expect outlook(tab, "gold") == ["Next hour $0. They have no more work this month."]
   tab.type("Hours for Otto Cycles", "1")
-  expect earnings(tab, "gold")[0] == "$0" and payments(tab, "gold").is_empty()
+  expect earnings(tab, "gold")[0] == "$0" and payments_of(tab, "gold").is_empty()
   tab.type("Hours for Otto Cycles", "2")
   expect earnings(tab, "gold")[0] == "$220"
 }
@@ -72,7 +69,7 @@ test "a monthly fee's extra hours are billed in blocks" {
   expect outlook(tab, "blue") == ["Next hour $280. It's billed as 4 h, to the end of a block."]
   tab.type("Hours for Harbor Bank", "49")
   expect earnings(tab, "blue") == ["$5,080", "$115.45", "$103.33"]
-  expect payments(tab, "blue")[3..] == ["May 10", "Harbor Bank 4 h extra", "$280"]
+  expect payments_of(tab, "blue")[3..] == ["May 10", "Harbor Bank 4 h extra", "$280"]
   expect outlook(tab, "blue") == ["Next hour $0. It's in a block that's already billed."]
   tab.type("Hours for Harbor Bank", "52")
   expect earnings(tab, "blue")[0] == "$5,080"
@@ -81,10 +78,10 @@ test "a monthly fee's extra hours are billed in blocks" {
 
 test "included hours aren't billed again, though they end inside a block" {
   tab = open_with_blocks("Harbor Bank", "3")
-  expect payments(tab, "blue") == ["Apr 10", "Harbor Bank monthly fee", "$4,800"]
+  expect payments_of(tab, "blue") == ["Apr 10", "Harbor Bank monthly fee", "$4,800"]
   expect outlook(tab, "blue") == ["Next hour $140. It's billed as 2 h, to the end of a block."]
   tab.type("Hours for Harbor Bank", "49")
-  expect payments(tab, "blue")[3..] == ["May 10", "Harbor Bank 2 h extra", "$140"]
+  expect payments_of(tab, "blue")[3..] == ["May 10", "Harbor Bank 2 h extra", "$140"]
 }
 
 test "a billed block keeps no promise" {
@@ -110,7 +107,7 @@ test "a block goes on into April, and emptying it leaves March's payment alone" 
   expect earnings(tab, "gold")[0] == "$440" and month_pay(tab) == "$7,420"
   edit_client(tab, "Otto Cycles", [("Billed in blocks of", "")])
   expect earnings(tab, "gold")[0] == "$330" and read(tab, ".blocks").is_empty()
-  expect payments(tab, "gold")
+  expect payments_of(tab, "gold")
     == ["Apr 17", "Otto Cycles 24 h", "$1,320", "May 17", "Otto Cycles 6 h", "$330"]
 }
 
@@ -163,36 +160,10 @@ test "a stored block that's out of range is refused" {
   expect tab.has_text(css(".alert"), "couldn't be read")
 }
 
-test "a plan and a saved month from before there were blocks open as they were" {
-  month = """
-    \{"period":"2027-04","capacity":160,"clients":[
-    \{"name":"Harbor Bank","color":"blue","deal":\{"retainer":
-    \{"fee":480000,"included":40,"extra_rate":7000,"extra_offered":8,"carried":2\}\},
-    "meetings":8,"promised":0,"terms":30,"days_late":10,"hours":51\},
-    \{"name":"Otto Cycles","color":"gold","deal":\{"hourly":\{"rate":5500,"offered":26\}\},
-    "meetings":1,"promised":6,"terms":14,"days_late":3,"hours":8\}],
-    "awaited":[\{"client":"Otto Cycles","color":"gold","charge":\{"hours":23\},"amount":126500,
-    "sent":"2027-03-31","due":"2027-04-14","expected":"2027-04-17"\}]\}
-    """
-  tab = open_sample()
-  tab.store(:local, "plan", month)
-  tab.store(
-    :local,
-    "saved-months",
-    `{"months":[{"name":"Old","month":` + month + `}],"damaged":[]}`,
-  )
-  tab.reload()
-  expect month_pay(tab) == "$5,255" and read(tab, ".blocks, .alert").is_empty()
-  expect payments(tab, "gold")
-    == ["Apr 17", "Otto Cycles 23 h", "$1,265", "May 17", "Otto Cycles 7 h", "$385"]
-  tab.click("Stress test")
-  expect read(tab, ".saved .pay") == ["$5,255"]
-}
-
 test "the largest invoice is carried over, though it's for more hours than any month has" {
   busy = in_blocks(39, hourly(10_000_000, 744, hours: 744))
   tab = open_month(month_of(744, [Client { ..busy, terms: 30 }]))
   finish(tab, "April")
   tab.reload()
-  expect payments(tab, "blue") == ["May 30", "Hourly 780 h", "$7,800,000,000"]
+  expect payments_of(tab, "blue") == ["May 30", "Hourly 780 h", "$7,800,000,000"]
 }

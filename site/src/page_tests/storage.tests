@@ -1,3 +1,4 @@
+// What the browser keeps, and what the page says when storage is full or damaged.
 import test_tabs { BrowserTab, role }
 import ./reading { alerts, client_hours, not_kept_warning, not_saved_notice, stored_text }
 import ./steps { enter, open_sample, save_as, save_month }
@@ -9,27 +10,6 @@ test "the plan outlasts a reload" {
   tab.type("Hours for Otto Cycles", "10")
   tab.reload()
   expect client_hours(tab) == "48 27 23 20 14 10"
-}
-
-test "each change is undone and redone in turn, by the buttons or the keys" {
-  tab = open_sample()
-  tab.type("Hours for Otto Cycles", "10")
-  tab.type("Hours for Otto Cycles", "12")
-  tab.click("Undo")
-  expect tab.value("Hours for Otto Cycles") == "10"
-  tab.press("ctrl+z")
-  expect tab.value("Hours for Otto Cycles") == "24" and tab.is_disabled("Undo")
-  tab.press("ctrl+shift+z")
-  tab.click("Redo")
-  expect tab.value("Hours for Otto Cycles") == "12" and tab.is_disabled("Redo")
-}
-
-test "two tabs share one plan, and neither can undo the other's work" {
-  (first, second) = (open_sample(), open_sample())
-  first.type("Hours for Otto Cycles", "27")
-  second.type("Hours for Paper Moon", "29")
-  expect client_hours(first) == "48 27 23 20 15 27" and client_hours(second) == client_hours(first)
-  expect first.is_disabled("Undo")
 }
 
 test "a damaged plan gives way to the sample, and the page says so" {

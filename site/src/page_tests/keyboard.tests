@@ -1,3 +1,4 @@
+// Reaching the tooltips without a mouse.
 import test_tabs { css, role, wait }
 import ./steps { open_sample }
 

@@ -1,3 +1,4 @@
+// The numbers that are typed in outside a form.
 import test_tabs { BrowserTab, becomes_true, css }
 import ./reading { read }
 import ./steps { enter, open_sample }

@@ -1,11 +1,12 @@
+// No amount is split or cut off.
 import json
 import test_tabs { BrowserTab, css }
-import ./rules/client { Client }
-import ./rules/deal { Deal, Hourly, Milestone, Retainer }
-import ./rules/fixtures { april, hourly, month_of }
-import ./rules/month { Month }
-import ./rules/sample { sample_month }
-import ./rules/units { Price, max_price }
+import ../rules/client { Client }
+import ../rules/deal { Deal, Hourly, Milestone, Retainer }
+import ../rules/fixtures { april, hourly, month_of }
+import ../rules/month { Month }
+import ../rules/sample { sample_month }
+import ../rules/units { Price, max_price }
 import ./steps { open_month, save_month }
 
 with test_tabs

@@ -1,3 +1,4 @@
+// Changing the month's hours or its name, and the cuts that a shorter month makes.
 import test_tabs { BrowserTab }
 import ./reading { client_hours, month_pay, read }
 import ./steps { enter, open_sample }

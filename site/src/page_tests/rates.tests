@@ -1,6 +1,7 @@
+// The table of what an hour really earns, and the settings behind its figures.
 import test_tabs { css }
-import ./rules/client { Client }
-import ./rules/fixtures { hourly, month_of }
+import ../rules/client { Client }
+import ../rules/fixtures { hourly, month_of, project, retained }
 import ./reading { month_pay, read }
 import ./steps { edit_client, enter, open_month, open_sample }
 
@@ -84,4 +85,15 @@ test "a client who's added to a long table gets a row too" {
   tab.click(css(".rates th:first-child button"))
   _ = open_month(month_of(160, many_clients(30, 4)))
   expect tab.count(css(".rates .name")) == 30
+}
+
+test "the month's rate accounts for every kind of difference at once" {
+  tab = open_month(month_of(20, [
+    project([(5, 500)], hours: 4, done: 1),
+    retained(1000, 10, 0, hours: 14, carried: 6),
+  ]))
+  expect read(tab, ".figure:nth-child(2) dd") == [
+    "$100",
+    "over 15 h, of which 1 was worked earlier and 2 are still owed, leaving out 6 h carried over",
+  ]
 }

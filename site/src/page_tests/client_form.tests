@@ -1,3 +1,4 @@
+// Adding, editing and removing a client.
 import test_tabs { BrowserTab, css, role }
 import ./reading { client_hours, month_pay, read, stored_text }
 import ./steps { edit_client, fill, open_sample, remove_client, save_client }

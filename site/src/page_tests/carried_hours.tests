@@ -1,9 +1,48 @@
-// Changing how a client pays, while their monthly fee still carries hours.
+// The hours that a monthly fee carries over, and changing how a client pays while there are some.
 import test_tabs { BrowserTab }
-import ./reading { alerts, month_pay, read }
+import ./reading { alerts, earnings, month_pay, read }
 import ./steps { edit_client, finish, open_sample, save_client }
 
 with test_tabs
+
+test "hours carried over are promised, drawn first and left out of the rates" {
+  tab = open_sample()
+  edit_client(tab, "Harbor Bank", [("Hours carried over", "10")])
+  tab.reload()
+  expect read(tab, ".carried, .client .badge")
+    == ["10 h carried over", "10 h short of your promise"]
+  expect read(tab, ".tint-blue .stretches span")
+    == ["Meetings", "Carried over", "Included in the $4,800 fee", "$70/h"]
+  expect read(tab, ".figure:nth-child(2) dd")
+    == ["$69.21", "over 156 h, of which 10 are still owed, leaving out 10 h carried over"]
+
+  // After the meetings, this is time for only 3 of them.
+  tab.type("Hours for Harbor Bank", "11")
+  expect read(tab, ".figure:nth-child(2) dd")
+    == ["$69.21", "over 156 h, of which 40 are still owed, leaving out 3 h carried over"]
+  tab.click("Edit Harbor Bank")
+  expect tab.value("Hours carried over") == "10"
+}
+
+test "a monthly fee's unworked hours carry over until they're worked" {
+  tab = open_sample()
+  tab.type("Hours for Harbor Bank", "38")
+  finish(tab, "March")
+  expect tab.value("Hours for Harbor Bank") == "58"
+  expect read(tab, ".tint-blue .carried") == ["10 h carried over"]
+  expect earnings(tab, "blue") == ["$4,800", "$120", "$99.67"]
+  expect read(tab, ".figure .muted")[1] == "over 89 h, leaving out 10 h carried over"
+  expect read(tab, ".best p")[0].starts_with("Pays $11,785 in")
+  tab.type("Hours for Harbor Bank", "57")
+  expect read(tab, ".tint-blue .outlook p")
+    == ["Next hour $0. The monthly fee already covers it.", "1 h short of your promise"]
+  tab.type("Hours for Harbor Bank", "60")
+  expect earnings(tab, "blue") == ["$4,940", "$117.62", "$98.48"]
+  tab.type("Hours for Harbor Bank", "52")
+  finish(tab, "April")
+  expect tab.value("Hours for Harbor Bank") == "54"
+  expect read(tab, ".tint-blue .carried") == ["6 h carried over"]
+}
 
 const refusal = "Harbor Bank has 10 h carried over, which their monthly fee has already bought. To change how they pay, first work those hours and finish the month, or save them as 0."
 

@@ -3,7 +3,7 @@
 import json
 import test_tabs { BrowserTab, css, open_tab }
 import ./reading { read }
-import ./rules/month { Month }
+import ../rules/month { Month }
 
 // The tests' clock is in March 2027, so the sample is too.
 pub fn open_sample() -> BrowserTab { open_tab("/") }

@@ -1,3 +1,4 @@
+// Each client's row, and its slider under the mouse and the keys.
 import test_tabs { css }
 import ./reading { client_hours, measure, month_pay, read }
 import ./steps { open_sample, save_month }

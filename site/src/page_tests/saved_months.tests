@@ -1,7 +1,8 @@
+// Saving, replacing, deleting and restoring a month.
 import json
 import test_tabs { BrowserTab, css, role }
-import ./rules/fixtures { april }
-import ./rules/sample { sample_month }
+import ../rules/fixtures { april }
+import ../rules/sample { sample_month }
 import ./reading { alerts, month_pay, not_kept_warning, not_saved_notice, read, stored_text }
 import ./steps { open_sample, save_as }
 

@@ -36,3 +36,8 @@ pub fn measure(tab: BrowserTab, whole: Str, part: Str, total: F64) -> F64 {
 pub fn stored_text(tab: BrowserTab, key: Str) -> Text {
   tab.stored(:local, key) else panic("nothing was stored")
 }
+
+// The date, the charge and the amount of each of a client's payments.
+pub fn payments_of(tab: BrowserTab, color: Str) -> List<Text> {
+  read(tab, ".payment.tint-{color} :is(.when, .what, .amount)")
+}

@@ -1,3 +1,4 @@
+// When the month's own payments arrive.
 import test_tabs { css }
 import ./reading { read, stored_text }
 import ./steps { edit_client, open_sample }

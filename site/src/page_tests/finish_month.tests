@@ -1,10 +1,11 @@
+// Finishing a month: its dialog, its saved copy and the month that it opens.
 import test_tabs { css }
 import time { YearMonth }
-import ./rules/client { Client }
-import ./rules/fixtures { month_of, retained }
-import ./rules/sample { sample_month }
+import ../rules/client { Client }
+import ../rules/fixtures { month_of, retained }
+import ../rules/sample { sample_month }
 import ./reading { alerts, client_hours, month_pay, not_kept_warning, read }
-import ./steps { finish, open_april, open_month, open_sample, visit_saved_months }
+import ./steps { enter, finish, open_april, open_month, open_sample, visit_saved_months }
 
 with test_tabs
 
@@ -119,4 +120,12 @@ test "if storage is full, she's told that neither month is kept, and a reload gi
   expect alerts(tab)[..2] == [not_kept_warning("plan"), not_kept_warning("saved months")]
   tab.reload()
   expect month_pay(tab) == "$10,835"
+}
+
+test "suggestions and cuts keep all that's carried" {
+  tab = open_april()
+  for label in ["Move hours to Otto Cycles", "Use the best month"] { tab.click(label) }
+
+  enter(tab, "Hours in the month", "50")
+  expect read(tab, ".carried, .to-come b") == ["Packaging: 10 of 16 h done", "$8,455"]
 }

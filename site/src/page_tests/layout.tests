@@ -1,6 +1,7 @@
+// Fitting the screens and the forms on a phone.
 import test_tabs { css }
 import time { YearMonth }
-import ./rules/sample { sample_month }
+import ../rules/sample { sample_month }
 import ./steps { edit_client, open_month, open_sample, save_client }
 
 with test_tabs

@@ -1,3 +1,4 @@
+// The suggested moves, and the best month.
 import test_tabs { css }
 import ./reading { client_hours, month_pay, read }
 import ./steps { enter, open_sample }

@@ -1,7 +1,7 @@
 // Opening a saved month, and what becomes of the plan that she had.
 import json
 import test_tabs { BrowserTab, css }
-import ./shelf { SavedMonth }
+import ../shelf { SavedMonth }
 import ./reading { alerts, month_pay, read, stored_text }
 import ./steps { open_april, open_sample, open_saved, save_as, visit_saved_months }
 
