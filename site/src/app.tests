@@ -1,6 +1,6 @@
 // The page as a whole. Each of its parts has a file in page_tests/.
 import test_tabs { css }
-import ./page_tests/reading { read }
+import ./page_tests/reading { month_pay, read }
 import ./page_tests/steps { open_sample }
 
 with test_tabs
@@ -48,4 +48,17 @@ test "a month with no clients says what to do, and the sample can come back" {
 test "random use never breaks the page" {
   set_time_limit(120s)
   open_sample().run_random_steps(200)
+}
+
+test "the figures say when the month is full, and when there's no hour to add or client to lose" {
+  tab = open_sample()
+  tab.type("Hours for Paper Moon", "18")
+  expect read(tab, ".figure:nth-child(3) dd") == ["$110", "with Northlight Labs, if you free one"]
+  tab.type("Hours for Northlight Labs", "5")
+  expect read(tab, ".tint-violet .outlook p")
+    == ["Next hour $0. It goes to unpaid meetings.", "10 h short of your promise"]
+  expect month_pay(tab) == "$9,295"
+  tab.click("Clear all")
+  expect read(tab, ".figure .muted")[2..]
+    == ["no single hour would add to your pay", "nobody to lose yet"]
 }

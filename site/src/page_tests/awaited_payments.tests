@@ -1,7 +1,7 @@
 // Payments that a month awaits from earlier ones.
 import test_tabs { BrowserTab, css }
 import ../rules/fixtures { hourly, month_of, owed }
-import ./reading { measure, read }
+import ./reading { measure, month_pay, read }
 import ./steps { open_april, open_month, open_sample, open_saved, remove_client, save_month }
 
 with test_tabs
@@ -73,6 +73,17 @@ test "carried payments outlast their month's clients and the sample, until Clear
   expect not tab.is_visible("Clear all")
   tab.click("Undo")
   expect read(tab, ".to-come b") == ["$1,034"]
+}
+
+test "Clear all names both the clients and the payments, and one Undo brings back both" {
+  tab = open_april()
+  tab.click("Clear all")
+  expect tab.is_visible(
+    "Removed every client and the payments from earlier months. Undo brings them back."
+  )
+  tab.click("Undo")
+  expect read(tab, ".period h2") == ["April 2027"] and month_pay(tab) == "$7,310"
+  expect read(tab, ".to-come") == ["$8,455 is still to come from March."]
 }
 
 fn totals(tab: BrowserTab) -> Text { read(tab, ".intakes div > *").join(" ") }

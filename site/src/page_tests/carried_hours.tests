@@ -135,3 +135,11 @@ test "hours that another tab carries over while the form is open count too" {
   expect alerts(first) == [refusal]
   expect harbor(second) == ["10 h carried over", "$4,800", "58 h"]
 }
+
+test "the refusal goes as soon as another tab drops the hours, even after a refused save" {
+  first = open_harbors_form()
+  save_client(first, typing: hourly_terms)
+  expect alerts(first) == [refusal]
+  edit_client(open_sample(), "Harbor Bank", [("Hours carried over", "0")])
+  expect not alerts(first).has(refusal)
+}

@@ -44,6 +44,15 @@ test "opening March sets April aside, and never in place of an earlier copy" {
     == ["April 2027 (set aside 2)", "$8,080", copy_name, "$8,025", march, "$10,835"]
 }
 
+test "opening a month that's the same as the plan only shows the plan" {
+  tab = open_sample()
+  save_as(tab, "March 2027")
+  tab.click("Open March 2027")
+  expect read(tab, ".period h2") == ["March 2027"] and month_pay(tab) == "$10,835"
+  expect read(tab, ".toast").is_empty() and tab.is_disabled("Undo")
+  expect visit_saved_months(tab) == ["March 2027", "$10,835"]
+}
+
 test "one Undo brings the plan back, and leaves the copy" {
   tab = open_changed_april()
   open_saved(tab, march)

@@ -1,5 +1,5 @@
 // The table of what an hour really earns, and the settings behind its figures.
-import test_tabs { css }
+import test_tabs { BrowserTab, css }
 import ../rules/client { Client }
 import ../rules/fixtures { hourly, month_of, project, retained }
 import ./reading { month_pay, read }
@@ -24,14 +24,29 @@ test "the bars share a scale, whose end is Harbor's $120" {
   expect tab.attribute(css(".rate-bar.tint-green .solid"), "style") == "width: 45%;"
 }
 
+fn choose_currency(tab: BrowserTab, name: Str) {
+  for label in ["More", "Currency", name] { tab.click(label) }
+}
+
 test "the cost of late money and the currency are hers to choose, and are kept" {
   tab = open_sample()
   enter(tab, "Yearly cost of late money", "0")
-  tab.click("More")
-  tab.click("Currency")
-  tab.click("Euros")
+  choose_currency(tab, "Euros")
   tab.reload()
   expect month_pay(tab) == "€10,835" and read(tab, ".figure .value")[1] == "€69.46"
+}
+
+test "a currency changes the symbol on both screens, and converts nothing" {
+  tab = open_sample()
+  for (name, pay) in [
+    ("British pounds", "£10,835"), ("Australian dollars", "A$10,835"), ("Indian rupees", "₹10,835"),
+  ] {
+    choose_currency(tab, name)
+    expect month_pay(tab) == pay
+  }
+
+  tab.click("Stress test")
+  expect read(tab, ".outcome h2") == ["Losing Harbor Bank would cost ₹1,495"]
 }
 
 test "a cost of late money that's refused is met with what's allowed" {

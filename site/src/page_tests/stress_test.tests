@@ -89,3 +89,15 @@ test "a client's bar splits their pay into what's gone and what's won back" {
   expect measure(tab, ".tint-blue .risk-bar", ".solid", 48.0) == 15.0
   expect measure(tab, ".tint-blue .risk-bar", ".pale", 48.0) == 33.0
 }
+
+test "a client whom other work can replace costs nothing, and the plan shows no gain" {
+  (bells_rate, verdict, as_planned) = each(
+    (50, "Losing Ash would cost nothing", "As planned costs $0"),
+    (60, "Other work would beat Ash by $100", "As planned gains $100"),
+  )
+  ash = Client { ..hourly(50, 10, hours: 10), name: "Ash" }
+  tab = open_month(month_of(10, [ash, Client { ..hourly(bells_rate, 10), name: "Bell" }]))
+  expect read(tab, ".figure:last-child :is(dt, .value)") == ["Cost of losing your biggest", "$0"]
+  tab.click("Stress test")
+  expect read(tab, ".outcome :is(h2, .cost)") == [verdict, as_planned, "At your best costs $0"]
+}

@@ -2,6 +2,7 @@
 import random
 import test_tabs { BrowserTab, css, open_blank_tab }
 import ./reading { client_hours, month_pay, read }
+import ./steps { open_sample }
 
 with test_tabs
 
@@ -20,6 +21,15 @@ fn open_phone() -> BrowserTab {
 fn center(tab: BrowserTab, control: Str) {
   tab.hover(control)
   tab.scroll_by(control, 0.0, tab.bounding_box(control).y - 450.0)
+}
+
+// Drags a thumb, which is 20 pixels wide, and keeps the finger down. 0 is the slider's left end,
+// and 1 is its right.
+fn drag_and_hold(tab: BrowserTab, slider: Str, from: F64, to: F64) {
+  center(tab, slider)
+  width = tab.bounding_box(slider).width
+  tab.finger_down(slider, 10.0 + (width - 20.0) * from, 14.0)
+  tab.finger_move(slider, width * to, 14.0)
 }
 
 // Puts a finger `share` of the way along a control, and takes it through `path`, whose points are
@@ -145,4 +155,34 @@ test "after a scroll, a tap on the same spot, the keys and the mouse all work" {
 
     expect client_hours(tab) == "48 27 {hours} 20 14 24"
   }
+}
+
+test "a drag stops where the month is full, and a later tap ends Redo" {
+  set_time_limit(120s)
+  paper_moon = "Hours for Paper Moon"
+  tab = open_phone()
+  drag_and_hold(tab, paper_moon, 14.0 / 29.0, 1.0)
+  expect client_hours(tab) == "48 27 23 20 18 24"
+  tab.finger_up()
+  expect client_hours(tab) == "48 27 23 20 18 24" and tab.value(paper_moon) == "18"
+  tab.click("Undo")
+  expect client_hours(tab) == sample_hours and tab.is_disabled("Undo") and tab.is_enabled("Redo")
+  tab.tap(northlight)
+  expect client_hours(tab) == "48 27 14 20 14 24" and tab.is_disabled("Redo")
+}
+
+test "another tab sees a drag only once it ends, and keeps what it changed meanwhile" {
+  set_time_limit(120s)
+  (first, second) = (open_phone(), open_sample())
+  drag_and_hold(first, northlight, 23.0 / 27.0, 0.0)
+  expect client_hours(first) == "48 27 0 20 14 24" and client_hours(second) == sample_hours
+  second.type("Hours for Otto Cycles", "20")
+  first.finger_up()
+  for tab in [first, second] {
+    expect client_hours(tab) == "48 27 0 20 14 20" and month_pay(tab) == "$9,075"
+  }
+
+  first.click("Undo")
+  expect client_hours(first) == "48 27 23 20 14 20" and month_pay(first) == "$10,615"
+  expect first.is_disabled("Undo")
 }
