@@ -3,7 +3,7 @@ import time { Date, YearMonth }
 import ./client { Client }
 import ./deal { Milestone, Retainer, billed_past, count_finished, in_whole_blocks, total_left }
 import ./month { Month }
-import ./receivable { Charge, Receivable }
+import ./payment as receivable { Charge, Payment }
 import ./units { Cents, Hours, Period }
 
 // Days are numbered from the first of the month, which is 1, and go on past its end.
@@ -100,115 +100,88 @@ fn retainer_invoices(retainer: Retainer, work: Hours, last_day: Day) -> List<Inv
   ]
 }
 
-pub data Payment { client: Client, invoice: Invoice }
-
-pub fn Payment.amount(self) -> Cents { @invoice.amount }
-
-pub fn Payment.due(self) -> Day { @invoice.sent + @client.terms }
-
-pub fn Payment.arrives(self) -> Day { @due() + @client.days_late }
-
-pub spec fn Payment.is_owed(self, last_day: Day) -> Bool {
-  @amount() == @invoice.amount and @amount() > 0 and @invoice.is_owed_by(@client, last_day)
+// It's for just what the client owes, is invoiced within the month, and arrives after their terms
+// and their usual lateness. It calls none of the code that it checks.
+spec fn is_owed_by(payment: Payment, client: Client, period: YearMonth) -> Bool {
+  (sent, last_day) =
+    (payment.sent.day_number() - period.first_day().day_number() + 1, period.last_day().day)
+  payment.client == client.name
+    and payment.color == client.color
+    and 1 <= sent <= last_day
+    and Invoice { charge: payment.charge, amount: payment.amount, sent }.is_owed_by(
+      client, last_day,
+    )
+    and payment.due.day_number() == payment.sent.day_number() + client.terms
+    and payment.expected.day_number() == payment.due.day_number() + client.days_late
 }
 
-fn payments_from(client: Client, last_day: Day) -> List<Payment> {
-  claim result.sum(it => it.amount()) == client.pay()
-  claim every payment in result { payment.client == client and payment.is_owed(last_day) }
+fn payments_from(client: Client, period: Period) -> List<Payment> {
+  claim result.sum(it => it.amount) == client.pay()
+  claim every payment in result { is_owed_by(payment, client, period) }
 
   var found = List<Payment>()
-  for invoice in invoices(client, last_day) {
-    if invoice.amount != 0 { found.push(Payment { client, invoice }) }
+  for invoice in invoices(client, period.last_day().day) {
+    if invoice.amount == 0 { continue }
+    due = invoice.sent + client.terms
+    found.push(Payment {
+      client: client.name,
+      color: client.color,
+      charge: invoice.charge,
+      amount: invoice.amount,
+      sent: date_of(period, invoice.sent),
+      due: date_of(period, due),
+      expected: date_of(period, due + client.days_late),
+    })
   }
 
   found
 }
 
-pub fn payments(month: Month) -> List<Payment> {
+fn own_payments(month: Month) -> List<Payment> {
+  require Period.of(month.period) is not none
+
   // Every cent that the month pays arrives, and none of it twice.
-  claim result.sum(it => it.amount()) == month.pay()
-  claim every at in 1..result.size { result[at - 1].arrives() <= result[at].arrives() }
-
-  // Each is for something that one of the month's clients owes.
-  spec last_day = month.period.last_day().day
+  claim result.sum(it => it.amount) == month.pay()
   claim every payment in result {
-    month.clients.has(payment.client) and payment.is_owed(last_day)
-  }
-
-  // It's invoiced within the month, and arrives after the client's terms and their usual lateness.
-  claim every payment in result {
-    1 <= payment.invoice.sent <= last_day
-      and payment.due() == payment.invoice.sent + payment.client.terms
-      and payment.arrives() == payment.due() + payment.client.days_late
+    any client in month.clients { is_owed_by(payment, client, month.period) }
   }
 
   var found = List<Payment>()
-  for client in month.clients { found.extend(payments_from(client, days_in(month.period))) }
+  for client in month.clients { found.extend(payments_from(client, month.period)) }
 
-  found.sorted_by(it => it.arrives())
+  found
 }
 
-// The receivable has this payment's client, charge, amount and dates.
-spec fn Payment.is_dated_as(self, dated: Receivable, period: YearMonth) -> Bool {
-  eve = period.first_day().day_number() - 1
-  dated.client == @client.name
-    and dated.charge == @invoice.charge
-    and dated.amount == @amount()
-    and dated.sent.day_number() == eve + @invoice.sent
-    and dated.due.day_number() == eve + @due()
-    and dated.expected.day_number() == eve + @arrives()
-}
-
-fn Payment.dated(self, period: Period) -> Receivable {
-  claim @is_dated_as(result, period)
-
-  Receivable {
-    client: @client.name,
-    color: @client.color,
-    charge: @invoice.charge,
-    amount: @amount(),
-    sent: date_of(period, @invoice.sent),
-    due: date_of(period, @due()),
-    expected: date_of(period, @arrives()),
-  }
-}
-
-pub spec fn earned_or_carried_in(month: Month) -> Int {
+pub spec fn earned_or_awaited(month: Month) -> Int {
   month.clients.sum(it => it.owes(it.hours)) + month.awaited.sum(it => it.amount)
 }
 
-pub data Arrival { payment: Receivable, is_carried: Bool }
+// A payment in a month's list, which is either the month's own or awaited from an earlier one.
+pub data Arrival { payment: Payment, is_awaited: Bool }
 
-// The month's own payments and those that it awaits from earlier months, by date.
+// All of a month's payments, by date. On the same day, those that are awaited come first.
 pub fn all_arrivals(month: Month) -> List<Arrival> {
   require Period.of(month.period) is not none
-  claim result.sum(it => it.payment.amount) == earned_or_carried_in(month)
+  claim result.sum(it => it.payment.amount) == earned_or_awaited(month)
   claim every at in 1..result.size {
     result[at - 1].payment.expected <= result[at].payment.expected
   }
 
-  // What's carried in is listed once, just as it was.
-  claim every payment: Receivable {
-    result.count(it => it.is_carried and it.payment == payment)
+  // Each that's awaited is listed once, just as it was.
+  claim every payment: Payment {
+    result.count(it => it.is_awaited and it.payment == payment)
       == month.awaited.count(it => it == payment)
   }
 
-  // The rest are the month's own.
+  // The rest are for something that one of the month's clients owes.
   claim every arrival in result {
-    arrival.is_carried
-      or any own in payments(month) { own.is_dated_as(arrival.payment, month.period) }
+    arrival.is_awaited
+      or any client in month.clients { is_owed_by(arrival.payment, client, month.period) }
   }
 
   var found = List<Arrival>()
-  for payment in month.awaited { found.push(Arrival { payment, is_carried: true }) }
-
-  owed = payments(month)
-  for at, own in owed {
-    invariant found.sum(it => it.payment.amount)
-      == month.awaited.sum(it => it.amount) + owed[..at].sum(it => it.amount())
-
-    found.push(Arrival { payment: own.dated(month.period), is_carried: false })
-  }
+  for payment in month.awaited { found.push(Arrival { payment, is_awaited: true }) }
+  for payment in own_payments(month) { found.push(Arrival { payment, is_awaited: false }) }
 
   found.sorted_by(it => it.payment.expected)
 }

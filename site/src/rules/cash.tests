@@ -4,7 +4,7 @@ import ./fixtures {
 import ./model { billed_by_hour }
 
 fn arrivals(clients: [Client]) -> List<Text> {
-  payments(month_of(100, clients)).map(it => "{date_of(april, it.arrives())} {it.amount() / 100}")
+  all_arrivals(month_of(100, clients)).map(it => "{it.payment.expected} {it.payment.amount / 100}")
 }
 
 test "hours are invoiced on the last day, and arrive after the terms and the lateness" {
@@ -85,8 +85,12 @@ fn real_month_in(seed: u64, later: MonthsLater) -> Month {
 
 test "each charge is invoiced once, on its day" (seed: u64, later: MonthsLater) {
   month = real_month_in(seed, later)
+  payments = all_arrivals(month).map(it => it.payment)
+  expect payments.all(it => it.sent.year_month() == month.period)
   for client in month.clients {
-    expect payments(month).filter(it => it.client == client).map(it => it.invoice)
+    expect payments
+        .filter(it => it.client == client.name)
+        .map(it => Invoice { charge: it.charge, amount: it.amount, sent: it.sent.day })
       == invoices_day_by_day(client, month.period.last_day().day)
   }
 }
@@ -96,15 +100,14 @@ test "a calendar month's total is the payments that are dated in it" (
   later: MonthsLater,
 ) {
   month = real_month_in(seed, later)
-  (planned, expected) = (month.period, payments(month))
+  (planned, expected) = (month.period, own_payments(month))
   found = intakes(planned, all_arrivals(month))
   expect found.sum(it => it.amount) == month.pay()
   for at, intake in found {
     expect planned.months_until(intake.period) == at
     expect date_of(planned, intake.first_day) == intake.period.first_day()
     expect date_of(planned, intake.last_day) == intake.period.last_day()
-    dated_in_it =
-      expected.filter(it => date_of(planned, it.arrives()).year_month() == intake.period)
-    expect intake.amount == dated_in_it.sum(it => it.amount())
+    dated_in_it = expected.filter(it => it.expected.year_month() == intake.period)
+    expect intake.amount == dated_in_it.sum(it => it.amount)
   }
 }

@@ -4,7 +4,7 @@ import time { Date, YearMonth }
 import ./client { Client }
 import ./deal { Hourly, Milestone, Retainer }
 import ./month { Month }
-import ./receivable { Receivable }
+import ./payment { Payment }
 import ./units { Block }
 
 pub const april = YearMonth { year: 2027, month: 4 }
@@ -50,8 +50,8 @@ pub fn in_blocks(block: Block, client: Client) -> Client {
 
 fn date(text: Str) -> Date { Date.parse(text) else panic("the test's date doesn't exist") }
 
-pub fn owed(amount: Int, sent: Str, expected: Str) -> Receivable {
-  Receivable {
+pub fn owed(amount: Int, sent: Str, expected: Str) -> Payment {
+  Payment {
     client: "Elm",
     color: :teal,
     charge: :monthly_fee,
@@ -62,7 +62,7 @@ pub fn owed(amount: Int, sent: Str, expected: Str) -> Receivable {
   }
 }
 
-pub fn month_of(capacity: Int, clients: [Client], awaited: List<Receivable> = []) -> Month {
+pub fn month_of(capacity: Int, clients: [Client], awaited: List<Payment> = []) -> Month {
   var month =
     Month.of(april, capacity, clients) else panic("the test's clients don't fit in its month")
   month.awaited = awaited

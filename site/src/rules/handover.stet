@@ -1,11 +1,11 @@
 // Finishes a month, and opens the next with the work and the money that carry over.
 import time { YearMonth }
 import ./carry { carry_over, follows, has_finished, time_next_month }
-import ./cash { Arrival, all_arrivals, earned_or_carried_in }
+import ./cash { Arrival, all_arrivals, earned_or_awaited }
 import ./client { Client }
 import ./division { Freedom }
 import ./month { Month }
-import ./receivable { Receivable }
+import ./payment as receivable { Payment }
 import ./suggestions { Change, changes_between }
 import ./units { Period, hours_in_longest_month }
 
@@ -23,8 +23,8 @@ pub type Handover {
   pub readonly opening: Month,
   pub readonly ticks: List<Tick>,
 }
-  // The payments come to every cent that was earned or carried in.
-  claim @ticks.sum(it => it.arrival.payment.amount) == earned_or_carried_in(@finished)
+  // The payments come to every cent that was earned or awaited.
+  claim @ticks.sum(it => it.arrival.payment.amount) == earned_or_awaited(@finished)
 
 spec fn can_be_finished(month: Month) -> Bool {
   (month.period.year, month.period.month) < (9997, 12)
@@ -117,7 +117,7 @@ pub fn Handover.tick(edit self, at: Size, is_received: Bool) {
   @ticks[at].is_received = is_received
 }
 
-pub fn Handover.received(self) -> List<Receivable> {
+pub fn Handover.received(self) -> List<Payment> {
   @ticks.filter(it => it.is_received).map(it => it.arrival.payment)
 }
 
@@ -126,12 +126,12 @@ pub fn Handover.next_month(self) -> Month {
     and result.capacity == @opening.capacity
     and result.clients == @opening.clients
 
-  // Every cent that was earned or carried in is either received or carried out, once.
+  // Every cent that was earned or awaited is either received or still awaited, once.
   claim @received().sum(it => it.amount) + result.awaited.sum(it => it.amount)
-    == earned_or_carried_in(@finished)
+    == earned_or_awaited(@finished)
 
-  // What's carried out is exactly the unticked payments.
-  claim every payment: Receivable {
+  // What's still awaited is exactly the unticked payments.
+  claim every payment: Payment {
     result.awaited.count(it => it == payment)
       == @ticks.count(it => not it.is_received and it.arrival.payment == payment)
   }

@@ -83,7 +83,7 @@ test "both months' payments must have dates" {
 // The proofs say nothing of a call that panics, and storage may hold any of these.
 test "a month of odd clients and payments is finished or refused" (
   clients: [Client; 2],
-  awaited: List<Receivable>,
+  awaited: List<Payment>,
   capacity: SomeHours,
 ) {
   var month = month_of(capacity, [], awaited: awaited)

@@ -3,7 +3,7 @@ import json { Json }
 import time { YearMonth }
 import ./client { Client, work_missed }
 import ./division { Freedom, divide, do_as_well }
-import ./receivable { Receivable }
+import ./payment { Payment }
 import ./units { Cents, Hours, SomeHours }
 
 part proofs/month
@@ -13,7 +13,7 @@ pub type Month {
   pub readonly capacity: SomeHours,
   pub readonly clients: List<Client> = [],
   // What earlier months earned, and she hasn't yet received.
-  pub awaited: List<Receivable> = [],
+  pub awaited: List<Payment> = [],
 }
   // She's never booked for more hours than the month has.
   claim @clients.sum(it => it.hours) <= @capacity

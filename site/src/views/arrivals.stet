@@ -2,7 +2,7 @@
 import time { Date, YearMonth }
 import ../plan
 import ../rules/cash { Arrival, Day, Intake, all_arrivals, day_of, intakes }
-import ../rules/receivable { Receivable, total_amount }
+import ../rules/payment as receivable { Payment, total_amount }
 import ../rules/units { Period }
 import ./amount { Amount }
 import ./words { charge_name, day_name, long_month_name, percent_of, short_month_name }
@@ -19,7 +19,7 @@ pub view Arrivals() {
   </section>
 }
 
-view StillToCome(period: YearMonth, awaited: List<Receivable>) {
+view StillToCome(period: YearMonth, awaited: List<Payment>) {
   earned_in = awaited.first()?.earned_in() else return
 
   <p class="to-come">
@@ -77,7 +77,7 @@ view Timeline(period: Period, arrival: Arrival, months: List<Intake>) {
       </span>
       <b class="amount"><Amount cents={Int(payment.amount)}/></b>
     </p>
-    if arrival.is_carried {
+    if arrival.is_awaited {
       <p class="marks"><Origin period={period} payment={payment}/></p>
     }
     <div class="timeline" role="img" aria-label={history(period, payment)}>
@@ -91,15 +91,15 @@ view Timeline(period: Period, arrival: Arrival, months: List<Intake>) {
   </li>
 }
 
-// Marks a payment that's carried into `period`.
-pub view Origin(period: YearMonth, payment: Receivable) {
+// Marks a payment that `period` awaits from an earlier month.
+pub view Origin(period: YearMonth, payment: Payment) {
   <span class="origin">
     <span class="badge">"from {long_month_name(period, payment.earned_in())}"</span>
     if payment.is_late_in(period) { " " <span class="badge danger">"late"</span> }
   </span>
 }
 
-fn history(period: Period, payment: Receivable) -> Text {
+fn history(period: Period, payment: Payment) -> Text {
   (sent, due) = (day_name(period, payment.sent), day_name(period, payment.due))
   "Invoiced {sent}, due {due}, expected {day_name(period, payment.expected)}"
 }

@@ -7,7 +7,7 @@ import ../rules/carry { time_next_month }
 import ../rules/client { Client }
 import ../rules/deal { Milestone }
 import ../rules/handover { Handover, Refusal, Tick }
-import ../rules/receivable { total_amount }
+import ../rules/payment as receivable { total_amount }
 import ../rules/units { hours_in_longest_month }
 import ../shelf
 import ./amount { Amount }
@@ -144,7 +144,7 @@ view TickRow(period: YearMonth, tick: Tick, on.tick: Bool) {
       </span>
       <small>
         "Expected {day_name(period, payment.expected)} "
-        if tick.arrival.is_carried { <Origin period={period} payment={payment}/> " " }
+        if tick.arrival.is_awaited { <Origin period={period} payment={payment}/> " " }
       </small>
     </span>
     <b><Amount cents={Int(payment.amount)}/></b>

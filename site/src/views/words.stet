@@ -3,7 +3,7 @@ import locale
 import time { Date, YearMonth }
 import ../preferences
 import ../rules/deal { Milestone }
-import ../rules/receivable { Charge }
+import ../rules/payment { Charge }
 import ../rules/units { Cents }
 
 // Cents are shown only if there are some.

@@ -1,4 +1,5 @@
-// A payment that stands by itself, so that nothing that happens to its client or month changes it.
+// Money that a client owes, with its dates. It stands by itself, so that nothing that happens to
+// its client or month changes it.
 import json { Json }
 import time { Date, YearMonth }
 import ./client { Color }
@@ -11,7 +12,7 @@ pub Charge is Json
 // rate.
 pub type Invoiced = Int where 0 < it <= (hours_in_longest_month + longest_block - 1) * max_price
 
-pub data Receivable is Json {
+pub data Payment is Json {
   client: Text,
   color: Color,
   charge: Charge,
@@ -22,8 +23,8 @@ pub data Receivable is Json {
 }
 
 // A month sends all its invoices before it ends.
-pub fn Receivable.earned_in(self) -> YearMonth { @sent.year_month() }
+pub fn Payment.earned_in(self) -> YearMonth { @sent.year_month() }
 
-pub fn Receivable.is_late_in(self, period: YearMonth) -> Bool { @expected < period.first_day() }
+pub fn Payment.is_late_in(self, period: YearMonth) -> Bool { @expected < period.first_day() }
 
-pub fn total_amount(payments: [Receivable]) -> Int { payments.sum(it => it.amount) }
+pub fn total_amount(payments: [Payment]) -> Int { payments.sum(it => it.amount) }
