@@ -168,6 +168,15 @@ pub fn real_month(seed: u64) -> Month {
   month
 }
 
+// These two years have months of every length.
+pub type MonthsLater = Int where 0 <= it < 24
+
+pub fn real_month_in(seed: u64, later: MonthsLater) -> Month {
+  var month = real_month(seed)
+  month.period = april.plus_months(later) else panic("that's within the calendar")
+  month
+}
+
 test "real months come full and with time free, and with promises kept and broken" {
   months = List.filled_by(100, seed => real_month(u64(seed)))
   expect 20 <= months.count(it => it.free_hours() == 0) <= 80

@@ -1,7 +1,7 @@
 // Finishes a month, and opens the next with the work and the money that carry over.
 import time { YearMonth }
+import ./arrivals { Arrival, all_arrivals, earned_or_awaited }
 import ./carry { carry_over, follows, has_finished, time_next_month }
-import ./cash { Arrival, all_arrivals, earned_or_awaited }
 import ./client { Client }
 import ./division { Freedom }
 import ./month { Month }

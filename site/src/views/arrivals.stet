@@ -1,7 +1,8 @@
 // When the money arrives, as a total for each calendar month and a timeline for each payment.
 import time { Date, YearMonth }
 import ../plan
-import ../rules/cash { Arrival, Day, Intake, all_arrivals, day_of, intakes }
+import ../rules/arrivals { Arrival, all_arrivals }
+import ../rules/intakes { Intake, intakes }
 import ../rules/payment as receivable { Payment, total_amount }
 import ../rules/units { Period }
 import ./amount { Amount }
@@ -35,6 +36,7 @@ view StillToCome(period: YearMonth, awaited: List<Payment>) {
 
 view Schedule(period: Period, expected: List<Arrival>) {
   live months = intakes(period, expected)
+  live scale = Scale.of(period, @months)
 
   if expected.is_empty() {
     <p class="muted">"There's nothing to invoice yet."</p>
@@ -49,7 +51,7 @@ view Schedule(period: Period, expected: List<Arrival>) {
     </dl>
     <ol class="payments">
       for at, arrival in expected key at {
-        <Timeline period={period} arrival={arrival} months={@months}/>
+        <Timeline period={period} arrival={arrival} scale={@scale}/>
       }
     </ol>
     <ul class="legend">
@@ -60,11 +62,26 @@ view Schedule(period: Period, expected: List<Arrival>) {
   }
 }
 
-view Timeline(period: Period, arrival: Arrival, months: List<Intake>) {
-  fn percent(days: Day) -> F64 { percent_of(days, months.last()?.last_day else 0) }
+// How many days along a timeline the end of `date` is. The drawing begins with the planned month,
+// so an earlier date is at its edge.
+fn days_along(planned: YearMonth, date: Date) -> Int {
+  max(date.day_number() - planned.first_day().day_number() + 1, 0)
+}
 
-  // The drawing begins with the planned month, so an earlier date is at its edge.
-  fn day(date: Date) -> Day { max(day_of(period, date), 0) }
+// The length that all the timelines share, and where each calendar month begins, in days.
+data Scale { length: Int, month_starts: List<Int> }
+
+fn Scale.of(planned: YearMonth, months: [Intake]) -> Scale {
+  Scale {
+    length: days_along(planned, (months.last()?.period else planned).last_day()),
+    month_starts: months.map(it => days_along(planned, it.period.first_day()) - 1),
+  }
+}
+
+view Timeline(period: Period, arrival: Arrival, scale: Scale) {
+  fn percent(days: Int) -> F64 { percent_of(days, scale.length) }
+
+  fn day(date: Date) -> Int { days_along(period, date) }
 
   payment = arrival.payment
   (sent, due, expected) = (day(payment.sent), day(payment.due), day(payment.expected))
@@ -81,8 +98,8 @@ view Timeline(period: Period, arrival: Arrival, months: List<Intake>) {
       <p class="marks"><Origin period={period} payment={payment}/></p>
     }
     <div class="timeline" role="img" aria-label={history(period, payment)}>
-      for month in months {
-        <i class="first-day" style.left="{percent(month.first_day - 1)}%"></i>
+      for start in scale.month_starts {
+        <i class="first-day" style.left="{percent(start)}%"></i>
       }
       <i class="waiting" style.left="{percent(sent)}%" style.width="{percent(due - sent)}%"></i>
       <i class="overdue" style.left="{percent(due)}%" style.width="{percent(expected - due)}%"></i>

@@ -1,6 +1,4 @@
-import ./fixtures {
-  Sketch, april, hourly, in_blocks, month_of, project, real_month, retained, sketched_month,
-}
+import ./fixtures { MonthsLater, hourly, in_blocks, month_of, project, real_month_in, retained }
 import ./model { billed_by_hour }
 
 fn arrivals(clients: [Client]) -> List<Text> {
@@ -28,17 +26,6 @@ test "the longest month is invoiced at the highest rate, in blocks of any length
   client = each(hourly(10_000_000, 744), retained(0, 1, 10_000_000, extra_offered: 743))
   month = month_of(744, [in_blocks(block, Client { ..client, hours: 744 })])
   expect all_arrivals(month).map(it => Int(it.payment.amount)) == [month.pay()]
-}
-
-test "a month in which nothing arrives is still listed" {
-  clients = [hourly(10, 9, hours: 1), Client { ..hourly(50, 9, hours: 1), terms: 32 }]
-  found = intakes(april, all_arrivals(month_of(9, clients)))
-  expect found.map(it => "{it.period} {it.amount}") == ["2027-04 1000", "2027-05 0", "2027-06 5000"]
-}
-
-test "the calendar months add up to the pay" (sketches: List<Sketch>, size: u8) {
-  month = sketched_month(sketches, size)
-  expect intakes(april, all_arrivals(month)).sum(it => it.amount) == month.pay()
 }
 
 // Works through the month a day at a time, and notes each invoice as it goes out.
@@ -74,15 +61,6 @@ fn invoices_day_by_day(client: Client, days: Int) -> List<Invoice> {
   found.filter(it => it.amount > 0)
 }
 
-// These two years have months of every length.
-type MonthsLater = Int where 0 <= it < 24
-
-fn real_month_in(seed: u64, later: MonthsLater) -> Month {
-  var month = real_month(seed)
-  month.period = april.plus_months(later) else panic("that's within the calendar")
-  month
-}
-
 test "each charge is invoiced once, on its day" (seed: u64, later: MonthsLater) {
   month = real_month_in(seed, later)
   payments = all_arrivals(month).map(it => it.payment)
@@ -92,22 +70,5 @@ test "each charge is invoiced once, on its day" (seed: u64, later: MonthsLater) 
         .filter(it => it.client == client.name)
         .map(it => Invoice { charge: it.charge, amount: it.amount, sent: it.sent.day })
       == invoices_day_by_day(client, month.period.last_day().day)
-  }
-}
-
-test "a calendar month's total is the payments that are dated in it" (
-  seed: u64,
-  later: MonthsLater,
-) {
-  month = real_month_in(seed, later)
-  (planned, expected) = (month.period, own_payments(month))
-  found = intakes(planned, all_arrivals(month))
-  expect found.sum(it => it.amount) == month.pay()
-  for at, intake in found {
-    expect planned.months_until(intake.period) == at
-    expect date_of(planned, intake.first_day) == intake.period.first_day()
-    expect date_of(planned, intake.last_day) == intake.period.last_day()
-    dated_in_it = expected.filter(it => it.expected.year_month() == intake.period)
-    expect intake.amount == dated_in_it.sum(it => it.amount)
   }
 }
