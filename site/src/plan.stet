@@ -13,17 +13,21 @@ import ./rules/units { SomeHours }
 var opened_in = this_month()
 var history = undo.History<Month>.new()
 
-// The client whose slider is being dragged. A whole drag is one step to undo.
-var dragged: Size? = none
+// What the drag that's under way has done to the plan. views/drag.stet tells how a drag goes. It
+// has both parts only if a mouse and a finger are dragging at once.
+data Drag {
+  // The client whose slides are kept as they come, and all join one step to undo.
+  sliding: Size? = none,
+  // The month under a finger, which is shown but not kept.
+  preview: Month? = none,
+}
 
-// The month under a finger that's still dragging. It's shown but not kept, since the browser may
-// yet take the finger for a scroll.
-var previewed: Month? = none
+var drag = Drag {}
 
 // Undo would erase what another tab has done, so a change there ends the history here.
 live stored = storage.slot("plan", sample_month(@opened_in), on.outside_change: forget_history())
 
-pub live month = @previewed else @stored.value
+pub live month = @drag.preview else @stored.value
 pub live is_sample = @stored.found is none
 pub live is_unreadable = @stored.is_unreadable
 pub live has_failed = @stored.has_failed
@@ -51,25 +55,30 @@ pub fn change_to(next: Month) {
   keep(next)
 }
 
+// Other changes start from the month that's shown. This leaves out any preview, or a slide would
+// keep the hours of a finger on another slider, which the browser may yet take for a scroll.
 fn after_sliding(at: Size, hours: Int) -> Month {
   var next = @stored.value
   next.slide(at, hours)
   next
 }
 
+// Keeps the hours, as a step of their own.
 pub fn set_hours(at: Size, hours: Int) { change_to(after_sliding(at, hours)) }
 
-pub fn drag(at: Size, hours: Int) {
+// Keeps the hours, in one step with the rest of the drag.
+pub fn slide_hours(at: Size, hours: Int) {
   next = after_sliding(at, hours)
   if next == @month { return }
-  if @dragged != at { @history.record(@month) }
-  @dragged = at
+  if @drag.sliding != at { @history.record(@month) }
+  @drag.sliding = at
   keep(next)
 }
 
-pub fn preview(at: Size, hours: Int) { @previewed = after_sliding(at, hours) }
+// Only shows the hours, until the drag ends.
+pub fn preview_hours(at: Size, hours: Int) { @drag.preview = after_sliding(at, hours) }
 
-pub fn end_drag() { (@dragged, @previewed) = (none, none) }
+pub fn end_drag() { @drag = Drag {} }
 
 pub fn step_back() {
   end_drag()

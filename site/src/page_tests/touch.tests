@@ -186,3 +186,21 @@ test "another tab sees a drag only once it ends, and keeps what it changed meanw
   expect client_hours(first) == "48 27 23 20 14 20" and month_pay(first) == "$10,615"
   expect first.is_disabled("Undo")
 }
+
+test "a finger's hours aren't kept by a mouse that's dragging another slider, or by its Undo" {
+  set_time_limit(120s)
+  paper_moon = "Hours for Paper Moon"
+  tab = open_phone()
+  tab.resize(1280, 1200)
+  tab.point_at(paper_moon, 40.0, 14.0)
+  tab.pointer_down()
+  tab.finger_down(northlight, 120.0, 14.0)
+  tab.finger_move(northlight, 0.0, 14.0)
+  expect client_hours(tab).starts_with("48 27 0 20 ")
+  tab.point_at(paper_moon, 1.0, 14.0)
+  tab.pointer_up()
+  tab.cancel_touch()
+  expect client_hours(tab) == "48 27 23 20 0 24"
+  tab.click("Undo")
+  expect client_hours(tab) == sample_hours and tab.is_disabled("Undo")
+}

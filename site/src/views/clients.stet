@@ -105,14 +105,7 @@ view ClientRow(at: Size, client: Client, reach: Hours, on.edit) {
       >
         <Icon name={icons.minus}/>
       </button>
-      <PaySlider
-        client={client}
-        reach={reach}
-        on.slide={plan.drag(at, value)}
-        on.preview={plan.preview(at, value)}
-        on.choose={plan.set_hours(at, value)}
-        on.release={plan.end_drag()}
-      />
+      <PaySlider at={at} client={client} reach={reach}/>
       <button
         class="icon small"
         aria-label="One hour more for {client.name}"

@@ -1,75 +1,17 @@
 // A client's slider. Above the track is the shape of their pay, which is flat through meetings,
 // steps up at each milestone or block, and slopes wherever single hours are billed.
-import browser
 import icons { Icon }
 import ../rules/client { Client }
 import ../rules/units { Cents, Hours }
 import ./amount { Amount }
-import ./finger { Finger }
+import ./drag { DragInput }
 import ./words { hours, money, percent_of }
 
-// `reach` is as far as the month's free hours would go. The mouse and the keys `slide`. A finger
-// only gives a `preview`, until it lifts to `choose`.
-pub view PaySlider(
-  client: Client,
-  reach: Hours,
-  on.slide: Int,
-  on.preview: Int,
-  on.choose: Int,
-  on.release,
-) {
-  var finger: Finger? = none
+// `at` is the client's position in the plan, and `reach` is as far as the free hours would go.
+pub view PaySlider(at: Size, client: Client, reach: Hours) {
   live most = client.most_hours()
 
   fn percent(count: Int) -> F64 { percent_of(min(count, @most), @most) }
-
-  fn press(event: PointerEvent) {
-    @finger = if event.touch or event.pen {
-      Finger.landing_at(event.client_x, event.client_y)
-    } else {
-      none
-    }
-  }
-
-  // A finger that joins a scroll has no pointer events, and one that catches a gliding page can't
-  // be canceled.
-  fn touch(handle: EventHandle) {
-    if edit @finger is some(landed) {
-      if browser.event_of(handle)?.cancelable == false { landed.rule_out_tap() }
-    } else {
-      @finger = Finger.scrolling()
-    }
-  }
-
-  fn follow(event: PointerEvent) {
-    if edit @finger is some(moved) { moved.move_to(event.client_x, event.client_y) }
-    show_drag()
-  }
-
-  fn enter(count: Int) {
-    if edit @finger is some(held) { held.hours = count } else { on.slide(count) }
-    show_drag()
-  }
-
-  fn show_drag() {
-    if @finger?.dragged_hours() is some(count) { on.preview(count) }
-  }
-
-  fn lift() {
-    if @finger?.chosen_hours() is some(count) { on.choose(count) }
-    let_go()
-  }
-
-  // The thumb may go on following the finger while the page scrolls.
-  fn cancel() {
-    if @finger is not none { @finger = Finger.scrolling() }
-    on.release()
-  }
-
-  fn let_go() {
-    @finger = none
-    on.release()
-  }
 
   <div class="slider">
     <svg viewBox="0 0 {max(@most, 1)} 100" preserveAspectRatio="none" aria-hidden="true">
@@ -89,25 +31,9 @@ pub view PaySlider(
         <Icon name={icons.lock}/>
       </span>
     }
-    <input
-      type="range"
-      aria-label="Hours for {client.name}"
-      aria-valuetext="{client.hours} hours, paying {money(client.pay())}"
-      min="0"
-      max={@most}
-      value={Int(client.hours)}
-      on.input={enter(value)}
-      on.change={on.release()}
-      on.pointerdown={press(event)}
-      on.pointermove={follow(event)}
-      on.pointerup={lift()}
-      on.pointercancel={cancel()}
-      on.touchstart={touch(event.handle)}
-      on.touchend={let_go()}
-      on.touchcancel={let_go()}
-    />
+    <DragInput at={at} client={client}/>
     <ol class="stretches">
-      for at, stretch in stretches(client) key at {
+      for index, stretch in stretches(client) key index {
         <StretchLabel stretch={stretch} width={percent(stretch.hours)}/>
       }
     </ol>
