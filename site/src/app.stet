@@ -81,12 +81,12 @@ view StorageWarnings() {
   }
 
   // Stet's own notice doesn't come back once it's dismissed, and the changes go on showing.
-  if plan.has_failed { <NotKept what="plan"/> }
-  if shelf.has_failed { <NotKept what="saved months"/> }
-  if preferences.has_failed { <NotKept what="settings"/> }
+  if plan.has_failed { <UnsavedWarning what="plan"/> }
+  if shelf.has_failed { <UnsavedWarning what="saved months"/> }
+  if preferences.has_failed { <UnsavedWarning what="settings"/> }
 }
 
-view NotKept(what: Str) {
+view UnsavedWarning(what: Str) {
   <p class="alert warning" role="alert">
     "This browser couldn't keep your latest changes to the {what}. "
     "They'll be lost when you close or reload the page."

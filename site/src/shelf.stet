@@ -30,8 +30,21 @@ fn read_shelf(text: Str) -> Shelf? {
 
 fn Shelf.has(self, month: Month) -> Bool { @months.any(it => it.month == month) }
 
+// Returns the first of `name_for(1)`, `name_for(2)` and so on that no saved month has.
+fn Shelf.free_name(self, name_for: pure fn(Int) -> Text) -> Text {
+  claim every saved in @months { saved.name != result }
+
+  var number = 1, name = name_for(1)
+  while @months.any(it => it.name == name) {
+    number += 1
+    name = name_for(number)
+  }
+
+  name
+}
+
 // Adds a month that isn't here, under a name that's free, and returns that.
-fn Shelf.set_aside(edit self, month: Month, title: Str) -> Text? {
+fn Shelf.add_if_missing(edit self, month: Month, title: Str) -> Text? {
   claim any saved in @months { saved.month == month }
   claim (result is none) == any saved in old @months { saved.month == month }
   claim @damaged == old @damaged
@@ -42,12 +55,7 @@ fn Shelf.set_aside(edit self, month: Month, title: Str) -> Text? {
   }
 
   if @has(month) { return none }
-  var name = "{title} (set aside)", number = 1
-  while @months.any(it => it.name == name) {
-    number += 1
-    name = "{title} (set aside {number})"
-  }
-
+  name = @free_name(number => if number == 1 { "{title} (set aside)" } else { "{title} (set aside {number})" })
   @months.insert(0, SavedMonth { name, month })
   name
 }
@@ -75,22 +83,22 @@ pub fn save(saved: SavedMonth) -> SavedMonth? {
   })
 }
 
-pub type NotKept {}
-
 // The list may have months that the browser didn't keep, so this asks the browser.
 fn outlasts_reload(month: Month) -> Bool {
   text = Storage.get(:local, place) else return false
   read_shelf(text)?.has(month) == true
 }
 
+pub type CopyNotStored {}
+
 // Makes sure that a saved month is the same as `month`, even after a reload. Returns the name of
 // the copy, if it had to make one.
 pub fn set_aside(month: Month, title: Str) -> Text? {
   if @stored.value.has(month) and outlasts_reload(month) { return none }
-  added = @stored.change(shelf => shelf.set_aside(month, title))
+  added = @stored.change(shelf => shelf.add_if_missing(month, title))
   if not @stored.has_failed { return added }
   if added is some(name) { delete(name) }
-  fail NotKept {}
+  fail CopyNotStored {}
 }
 
 pub fn delete(name: Str) {
@@ -99,8 +107,6 @@ pub fn delete(name: Str) {
 
 // Brings back a month that was deleted or replaced. If its name is taken, both months are kept.
 pub fn restore(lost: SavedMonth) {
-  var name = copy lost.name
-  while find(name) is not none { name += " (restored)" }
-
+  name = @stored.value.free_name(number => lost.name + " (restored)".repeat(number - 1))
   _ = save(SavedMonth { ..lost, name })
 }

@@ -6,7 +6,7 @@ import ../rules/intakes { Intake, intakes }
 import ../rules/payment as receivable { Payment, total_amount }
 import ../rules/units { Period }
 import ./amount { Amount }
-import ./words { charge_name, day_name, long_month_name, percent_of, short_month_name }
+import ../words { charge_name, day_name, long_month_name, percent_of, short_month_name }
 
 pub view Arrivals() {
   <section class="card arrivals">

@@ -10,7 +10,7 @@ import ../rules/client { Client, Color }
 import ../rules/entry { DealEntry, Entry, MilestoneEntry, RetainerEntry }
 import ../rules/month { StillCarried }
 import ../rules/units { Block }
-import ./words { hours }
+import ../words { hours }
 
 // `original` is none for a new client. A stray click outside doesn't throw away what's been typed.
 pub view ClientForm(original: Client?, on.close) {

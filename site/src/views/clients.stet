@@ -10,7 +10,7 @@ import ../rules/units { Hours }
 import ./amount { Amount }
 import ./client_form { ClientForm }
 import ./pay_slider { PaySlider }
-import ./words { hours, money, progress }
+import ../words { hours, money, progress }
 
 type Form = closed | adding | editing(Client)
 

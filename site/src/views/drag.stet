@@ -13,7 +13,7 @@
 import browser
 import ../plan
 import ../rules/client { Client }
-import ./words { money }
+import ../words { money }
 
 // A finger that stays within this many pixels is tapping, as it is for Chromium.
 const slack = 15.0

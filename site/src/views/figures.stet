@@ -6,7 +6,7 @@ import ../rules/loss { lose_biggest }
 import ../rules/rates { hours_counted, hours_left_out, hours_owed, hours_worked_earlier, true_rate }
 import ../rules/units { Cents }
 import ./amount { Amount }
-import ./words { hours }
+import ../words { hours }
 
 pub view Figures() {
   <dl class="figures">

@@ -2,41 +2,26 @@
 import locale
 import time { YearMonth }
 import widgets/dialog
+import ../month_actions { finished_name }
 import ../plan
-import ../rules/carry { time_next_month }
 import ../rules/client { Client }
 import ../rules/deal { Milestone }
-import ../rules/handover { Handover, Refusal, Tick }
+import ../rules/handover { Handover, Tick }
 import ../rules/payment as receivable { total_amount }
-import ../rules/units { hours_in_longest_month }
 import ../shelf
 import ./amount { Amount }
 import ./arrivals { Origin }
-import ./words { charge_name, day_name, hours, month_name, progress }
-
-pub fn finished_name(period: YearMonth) -> Text { "{month_name(period)} (finished)" }
-
-pub fn explain_refusal(period: YearMonth, refusal: Refusal) -> Text {
-  why = match refusal {
-    :undatable => "Payments can't be dated for a month after 9997."
-    :too_much_work(clients) => {
-      totals = clients.map(it => "{hours(time_next_month(it))} for {it.name}")
-      "Next month's work and meetings would come to {locale.list(totals)}, and no month has more than {hours(hours_in_longest_month)}."
-    }
-  }
-
-  "{locale.month_name(period.month)} can't be finished. {why}"
-}
+import ../words { charge_name, day_name, hours, month_name, progress }
 
 // A stray click outside doesn't throw away her ticks.
-pub view FinishForm(offered: Handover, on.confirm: Handover, on.close) {
+pub view FinishForm(offered: Handover, on.close) {
   var handover = copy offered
   live period = @handover.finished.period
   live title = "Finish {month_name(@period)}"
   live next_name = locale.month_name(@handover.opening.period.month)
 
   fn confirm() {
-    on.confirm(@handover)
+    month_actions.finish(@handover)
     on.close()
   }
 

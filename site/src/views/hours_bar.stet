@@ -1,7 +1,7 @@
 // A month as a strip of hours. Paid work is solid, meetings are hatched and unpaid work is pale.
 import ../rules/client { Client }
 import ../rules/month { Month }
-import ./words { hours }
+import ../words { hours }
 
 pub view HoursBar(month: Month, label: Str) {
   <ul class="hours-bar" aria-label={label}>

@@ -3,7 +3,7 @@ import locale
 import ../plan
 import ../rules/suggestions { Change, Suggestion, best_month, changes_between, single_moves }
 import ./amount { Amount }
-import ./words { hours, signed_hours }
+import ../words { hours, signed_hours }
 
 const moves_shown = 3
 
@@ -50,7 +50,7 @@ view BestMonth(best: Suggestion) {
       <p>
         "Pays "
         <Amount cents={best.after.pay()}/>
-        " in {hours(best.after.used_hours())}.{promise_note(best)}"
+        " in {hours(best.after.used_hours())}.{covered_promises_note(best)}"
       </p>
     </div>
     <Gain suggestion={best}/>
@@ -92,10 +92,10 @@ fn explain(move: Suggestion) -> Text {
     }
   }
 
-  "Takes {locale.list(sources)}.{promise_note(move)}"
+  "Takes {locale.list(sources)}.{covered_promises_note(move)}"
 }
 
-fn promise_note(suggestion: Suggestion) -> Text {
+fn covered_promises_note(suggestion: Suggestion) -> Text {
   covered = suggestion.promised_work_covered()
   if covered > 0 { " Covers {hours(covered)} of work that you promised." } else { "" }
 }

@@ -5,7 +5,7 @@ import ../rules/client { Client }
 import ../rules/units { Cents, Hours }
 import ./amount { Amount }
 import ./drag { DragInput }
-import ./words { hours, money, percent_of }
+import ../words { hours, money, percent_of }
 
 // `at` is the client's position in the plan, and `reach` is as far as the free hours would go.
 pub view PaySlider(at: Size, client: Client, reach: Hours) {

@@ -8,7 +8,7 @@ import ../rules/rates { cost_of_waiting, paper_rate, true_rate }
 import ../rules/units { Cents, Percent }
 import ./amount { Amount }
 import ./number_field { NumberField }
-import ./words { hours, percent_of }
+import ../words { hours, percent_of }
 
 data RateRow {
   name: Text,

@@ -1,10 +1,10 @@
 // The dialog that names a month and saves it.
 import unicode
 import widgets/dialog
-import widgets/toasts
+import ../month_actions
 import ../plan
 import ../shelf { SavedMonth }
-import ./words { month_name }
+import ../words { month_name }
 
 pub view SaveForm(on.save: Text, on.close) {
   var typed = month_name(plan.month.period)
@@ -12,7 +12,7 @@ pub view SaveForm(on.save: Text, on.close) {
   live is_taken = shelf.find(@name) is not none
 
   fn save() {
-    shelve(SavedMonth { name: @name, month: plan.month })
+    month_actions.save(SavedMonth { name: @name, month: plan.month })
     on.save(@name)
     on.close()
   }
@@ -35,12 +35,4 @@ pub view SaveForm(on.save: Text, on.close) {
       </footer>
     </form>
   </dialog.Dialog>
-}
-
-// It's outside the form, so that its notice outlasts the dialog.
-pub action shelve(saved: SavedMonth) {
-  overlap if running
-
-  replaced = shelf.save(saved) else return
-  if await toasts.show_with_button("Replaced {saved.name}.", "Restore") { shelf.restore(replaced) }
 }

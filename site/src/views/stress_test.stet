@@ -7,7 +7,7 @@ import ../rules/units { Cents, divide_rounded }
 import ./amount { Amount }
 import ./figures { Figure }
 import ./hours_bar { HoursBar }
-import ./words { hours, percent_of, signed_hours }
+import ../words { hours, percent_of, signed_hours }
 
 pub view StressTest(month: Month, title: Str) {
   var chosen_name = ""

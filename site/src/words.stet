@@ -1,10 +1,10 @@
 // How figures are written.
 import locale
 import time { Date, YearMonth }
-import ../preferences
-import ../rules/deal { Milestone }
-import ../rules/payment { Charge }
-import ../rules/units { Cents }
+import ./preferences
+import ./rules/deal { Milestone }
+import ./rules/payment { Charge }
+import ./rules/units { Cents }
 
 // Cents are shown only if there are some.
 pub fn money(amount: Cents) -> Text {
