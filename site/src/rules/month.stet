@@ -169,8 +169,13 @@ pub fn Month.add(edit self, client: Client) {
   @slide(@clients.size - 1, client.promised_hours())
 }
 
+pub data StillCarried { client: Text, hours: Hours }
+
 // Only a monthly fee can carry hours, so a client who has some can't yet pay in another way.
-pub type StillCarried {}
+pub fn refusal_of_new_deal(client: Client, is_monthly_fee: Bool) -> StillCarried? {
+  if is_monthly_fee or client.deal.carried() == 0 { return none }
+  StillCarried { client: client.name, hours: client.deal.carried() }
+}
 
 // Changes a client's terms. They keep the same amount of work if there's room, so that an extra
 // meeting doesn't undo a finished milestone.
@@ -195,7 +200,10 @@ pub fn Month.revise(edit self, at: Size, client: Client) {
   claim fails == (carried > 0 and client.deal is not :retainer(_))
   claim if fails { identical(self, old self) }
 
-  if @clients[at].deal.carried() > 0 and client.deal is not :retainer(_) { fail StillCarried {} }
+  if refusal_of_new_deal(@clients[at], client.deal is :retainer(_)) is some(refusal) {
+    fail refusal
+  }
+
   work = @clients[at].work()
   wanted = if work > 0 { client.meetings + work } else { min(@clients[at].hours, client.meetings) }
   @clients[at] = Client { ..client, hours: 0 }

@@ -8,7 +8,7 @@ import widgets/toasts
 import ../plan
 import ../rules/client { Client, Color }
 import ../rules/entry { DealEntry, Entry, MilestoneEntry, RetainerEntry }
-import ../rules/month { StillCarried }
+import ../rules/month { StillCarried, refusal_of_new_deal }
 import ../rules/units { Block }
 import ../words { hours }
 
@@ -24,12 +24,12 @@ pub view ClientForm(original: Client?, on.close) {
   live is_gone = original is some(client) and plan.month.position_of(client.name) is none
   live title = if original is some(client) { "Edit {client.name}" } else { "New client" }
 
-  // This is why a save would fail with `StillCarried`. It shows as soon as she picks another way
-  // of paying, so that she doesn't fill that in for nothing.
-  live refusal: Text? = if @is_gone or @draft.deal.retainer.is_on() {
-    none
+  // This asks the rule that a save would meet, as soon as she picks another way of paying, so that
+  // she doesn't fill that in for nothing.
+  live refusal: Text? = if original is some(client) and not @is_gone {
+    refusal_of_new_deal(latest(client), @draft.deal.retainer.is_on()).map(explain_carried)
   } else {
-    explain_carried(original)
+    none
   }
 
   fn save_edit(change: calls.Edit<Entry>) { save(form_state.typed(change)) }
@@ -37,7 +37,12 @@ pub view ClientForm(original: Client?, on.close) {
   fn save(entry: Entry) {
     @problem = entry.problem(plan.month.clients.filter(it => it.name != original?.name))
     if @problem is not none { return }
-    plan.put_client(entry.client(), original?.name) catch StillCarried(_) { return }
+    plan.put_client(entry.client(), original?.name) catch StillCarried(refused) {
+      // A refusal that's already showing goes when its cause does, which a problem wouldn't.
+      if @refusal is none { @problem = explain_carried(refused) }
+      return
+    }
+
     on.close()
   }
 
@@ -111,10 +116,8 @@ fn latest(client: Client) -> Client {
   plan.month.clients.first_where(it => it.name == client.name) else client
 }
 
-fn explain_carried(original: Client?) -> Text? {
-  client = latest(try original)
-  if client.deal.carried() == 0 { return none }
-  "{client.name} has {hours(client.deal.carried())} carried over, which their monthly fee has already bought. To change how they pay, first work those hours and finish the month, or save them as 0."
+fn explain_carried(refusal: StillCarried) -> Text {
+  "{refusal.client} has {hours(refusal.hours)} carried over, which their monthly fee has already bought. To change how they pay, first work those hours and finish the month, or save them as 0."
 }
 
 fn unused_color() -> Color {
