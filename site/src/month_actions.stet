@@ -6,10 +6,11 @@ import widgets/toasts
 import ./plan
 import ./rules/carry { time_next_month }
 import ./rules/handover { Handover, Refusal }
-import ./rules/suggestions { Change }
+import ./rules/suggestions
 import ./rules/units { SomeHours, hours_in_longest_month }
 import ./shelf { CopyNotStored, SavedMonth }
 import ./words { hours, month_name }
+import ./rules/change
 
 pub fn save(saved: SavedMonth) {
   if shelf.save(saved) is some(replaced) { offer_restore("Replaced {saved.name}.", replaced) }
@@ -81,13 +82,13 @@ fn why_not_finished(period: YearMonth, refusal: Refusal) -> Text {
 
 pub fn resize(capacity: SomeHours) { report_cuts(plan.resize(capacity)) }
 
-fn report_cuts(cuts: [Change]) {
+fn report_cuts(cuts: [change.Change]) {
   if cuts.is_empty() { return }
   taken = cuts.map(it => "{hours(-it.hours())} from {it.after.name}")
   toasts.show("To fit, this took {locale.list(taken)}.{broken_promises_note(cuts)}", duration: 10s)
 }
 
-fn broken_promises_note(cuts: [Change]) -> Text {
+fn broken_promises_note(cuts: [change.Change]) -> Text {
   broken = cuts.filter(it => it.promised_work_taken() > 0)
   var taken = List<Text>()
   for at, cut in broken.sorted_by(it => -it.promised_work_taken()) {

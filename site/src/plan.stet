@@ -7,8 +7,9 @@ import ./rules/client { Client }
 import ./rules/handover { Handover }
 import ./rules/month { Month }
 import ./rules/sample { sample_month }
-import ./rules/suggestions { Change, Suggestion, changes_between }
+import ./rules/suggestions { Suggestion }
 import ./rules/units { SomeHours }
+import ./rules/change
 
 var opened_in = this_month()
 var history = undo.History<Month>.new()
@@ -101,10 +102,10 @@ pub fn accept(suggestion: Suggestion) {
 pub fn can_finish(handover: Handover) -> Bool { handover.finished == @month }
 
 // Returns the hours that had to go.
-pub fn resize(capacity: SomeHours) -> List<Change> {
+pub fn resize(capacity: SomeHours) -> List<change.Change> {
   var next = copy @month
   next.resize(capacity)
-  cuts = changes_between(@month.clients, next.clients)
+  cuts = change.changes_between(@month.clients, next.clients)
   change_to(next)
   cuts
 }

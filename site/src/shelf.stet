@@ -55,7 +55,12 @@ fn Shelf.add_if_missing(edit self, month: Month, title: Str) -> Text? {
   }
 
   if @has(month) { return none }
-  name = @free_name(number => if number == 1 { "{title} (set aside)" } else { "{title} (set aside {number})" })
+  name = @free_name(number => if number == 1 {
+    "{title} (set aside)"
+  } else {
+    "{title} (set aside {number})"
+  })
+
   @months.insert(0, SavedMonth { name, month })
   name
 }

@@ -6,8 +6,9 @@ import ./client { Client }
 import ./division { Freedom }
 import ./month { Month }
 import ./payment as receivable { Payment }
-import ./suggestions { Change, changes_between }
+import ./suggestions
 import ./units { Period, hours_in_longest_month }
+import ./change
 
 pub type Refusal = undatable | too_much_work(List<Client>)
 
@@ -105,7 +106,9 @@ pub fn Handover.leaving(self) -> List<Client> {
 }
 
 // The promised time that doesn't fit in the next month.
-pub fn Handover.cuts(self) -> List<Change> { changes_between(@staying, @opening.clients) }
+pub fn Handover.cuts(self) -> List<change.Change> {
+  change.changes_between(@staying, @opening.clients)
+}
 
 pub fn Handover.tick(edit self, at: Size, is_received: Bool) {
   require at < @ticks.size

@@ -32,14 +32,15 @@ pub fn hours_worked_earlier(client: Client) -> Int {
 }
 
 pub fn hours_counted(client: Client) -> Int {
-  claim result == hours_that_count(client)
+  claim result == hours_counted_spec(client)
 
   client.hours + hours_owed(client) + hours_worked_earlier(client) - hours_left_out(client)
 }
 
-// A monthly fee counts in full, and so do the hours that it bought, but not those carried over.
-// Once a project pays, the earlier hours of the milestones that are covered count too.
-pub spec fn hours_that_count(client: Client) -> Int {
+// This checks `hours_counted`. A monthly fee counts in full, and so do the hours that it bought,
+// but not those carried over. Once a project pays, the earlier hours of the milestones that are
+// covered count too.
+pub spec fn hours_counted_spec(client: Client) -> Int {
   match client.deal {
     :retainer(retainer) => max(client.hours - retainer.carried, client.meetings + retainer.included)
     :milestones(all) if client.owes(client.hours) > 0 =>
@@ -50,7 +51,7 @@ pub spec fn hours_that_count(client: Client) -> Int {
 
 // What's left after the cost of waiting, over the hours that count. It's none if there are none.
 pub fn true_rate(clients: [Client], interest: Percent) -> Cents? {
-  spec hours = clients.sum(hours_that_count)
+  spec hours = clients.sum(hours_counted_spec)
   claim (result is none) == (hours == 0)
   claim if result is some(rate) {
     rate >= 0
@@ -76,12 +77,12 @@ pub proof fn shorting_a_monthly_fee_flatters_no_rate(
   claim true_rate(shorted, interest) == true_rate(exact, interest)
 
   prove every other, client in shorted {
-    hours_that_count(client) == hours_that_count(exact[other])
+    hours_counted_spec(client) == hours_counted_spec(exact[other])
       and client.pay() == exact[other].pay()
       and cost_of_waiting(client, interest) == cost_of_waiting(exact[other], interest)
   }
 
-  prove shorted.sum(hours_that_count) == exact.sum(hours_that_count)
+  prove shorted.sum(hours_counted_spec) == exact.sum(hours_counted_spec)
 }
 
 spec fn in_single_hours(client: Client) -> Client {

@@ -81,7 +81,9 @@ pub view DragInput(at: Size, client: Client) {
   }
 
   fn pointer_lifted() {
-    if @mover is :finger(finger) and finger.gesture is :tap | :drag and finger.hours is some(hours) {
+    if @mover is :finger(finger)
+        and finger.gesture is :tap | :drag
+        and finger.hours is some(hours) {
       plan.set_hours(at, hours)
     }
 

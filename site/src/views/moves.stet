@@ -1,9 +1,10 @@
 // The suggested moves.
 import locale
 import ../plan
-import ../rules/suggestions { Change, Suggestion, best_month, changes_between, single_moves }
+import ../rules/suggestions { Suggestion, best_month, single_moves }
 import ./amount { Amount }
 import ../words { hours, signed_hours }
+import ../rules/change
 
 const moves_shown = 3
 
@@ -58,7 +59,7 @@ view BestMonth(best: Suggestion) {
       "Use"
     </button>
     <ul class="changes">
-      for at, change in changes_between(best.before.clients, best.after.clients) key at {
+      for at, change in change.changes_between(best.before.clients, best.after.clients) key at {
         <li class="tint-{change.after.color.name}">
           <i class="dot"></i>"{change.after.name} {signed_hours(change.hours())}"
         </li>
@@ -74,8 +75,8 @@ view Gain(suggestion: Suggestion) {
 }
 
 // A move that helps always gives some client more hours.
-fn receiver(move: Suggestion) -> Change {
-  changes_between(move.before.clients, move.after.clients)[0]
+fn receiver(move: Suggestion) -> change.Change {
+  change.changes_between(move.before.clients, move.after.clients)[0]
 }
 
 fn headline(move: Suggestion) -> Text {
@@ -86,7 +87,7 @@ fn explain(move: Suggestion) -> Text {
   var sources = List<Text>()
   from_free = move.before.free_hours() - move.after.free_hours()
   if from_free > 0 { sources.push("{hours(from_free)} of free time") }
-  for change in changes_between(move.before.clients, move.after.clients) {
+  for change in change.changes_between(move.before.clients, move.after.clients) {
     if change.hours() < 0 {
       sources.push("{hours(-change.hours())} from {change.after.name}")
     }

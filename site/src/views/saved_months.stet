@@ -36,7 +36,11 @@ pub view SavedMonths(edit chosen: Text, on.open) {
             on.click={@chosen = saved.name}
           />
           <div class="row">
-            <button class="small" aria-label="Open {saved.name}" on.click={if month_actions.open(saved) { on.open() }}>
+            <button
+              class="small"
+              aria-label="Open {saved.name}"
+              on.click={if month_actions.open(saved) { on.open() }}
+            >
               "Open"
             </button>
             <button

@@ -2,12 +2,13 @@
 import ../rules/loss { Loss, lose, lose_biggest }
 import ../rules/loss_at_best { LossAtBest, losses_at_best }
 import ../rules/month { Month }
-import ../rules/suggestions { changes_between }
+import ../rules/suggestions
 import ../rules/units { Cents, divide_rounded }
 import ./amount { Amount }
 import ./figures { Figure }
 import ./hours_bar { HoursBar }
 import ../words { hours, percent_of, signed_hours }
+import ../rules/change
 
 pub view StressTest(month: Month, title: Str) {
   var chosen_name = ""
@@ -90,7 +91,7 @@ pub view Verdict(loss: Loss) {
 
 view Refill(loss: Loss) {
   <ul class="refill">
-    for at, change in changes_between(loss.emptied.clients, loss.refilled.clients) key at {
+    for at, change in change.changes_between(loss.emptied.clients, loss.refilled.clients) key at {
       <li class="tint-{change.after.color.name}">
         <i class="dot"></i>"{change.after.name} {signed_hours(change.hours())}, "
         <b><Amount cents={change.after.pay() - change.before.pay()} is_signed/></b>
