@@ -1,6 +1,6 @@
 // Turns a month's invoices into dated payments, and lists those with the ones that it awaits.
 import time { Date, YearMonth }
-import ./client { Client }
+import ./client { Client, total_owed }
 import ./invoices { Day, Invoice, invoices }
 import ./month { Month }
 import ./payment { Payment }
@@ -66,7 +66,7 @@ fn own_payments(month: Month) -> List<Payment> {
 }
 
 pub spec fn earned_or_awaited(month: Month) -> Int {
-  month.clients.sum(it => it.owes(it.hours)) + month.awaited.sum(it => it.amount)
+  total_owed(month.clients) + month.awaited.sum(it => it.amount)
 }
 
 // A payment in a month's list, which is either the month's own or awaited from an earlier one.

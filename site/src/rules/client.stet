@@ -37,6 +37,14 @@ pub spec fn Client.owes(self, hours: Int) -> Int {
   }
 }
 
+pub spec fn total_owed(clients: [Client]) -> Int { clients.sum(it => it.owes(it.hours)) }
+
+// They're the same clients, in the same order and on the same terms.
+pub spec fn differ_only_in_hours(after: [Client], before: [Client]) -> Bool {
+  after.size == before.size
+    and every at in 0..before.size { after[at] == Client { ..before[at], hours: after[at].hours } }
+}
+
 // A milestone is covered once the work is enough for it and for all those before it.
 pub spec fn fee_if_covered(milestones: [Milestone], at: Int, work: Int) -> Int {
   require 0 <= at < milestones.size

@@ -1,5 +1,5 @@
 // Divides hours among clients, within limits that depend on why it's being done.
-import ./client { Client, work_missed }
+import ./client { Client, differ_only_in_hours, total_owed, work_missed }
 import ./sharing { Options, Score, Total, best_share, fits, is_unbeaten, total_of }
 import ./units { Hours }
 
@@ -45,28 +45,20 @@ pub fn score_of(client: Client, hours: Hours) -> Score {
 
 // `after` has the same clients, with hours that are within the limits.
 pub spec fn Freedom.allows(self, before: [Client], after: [Client], budget: Int) -> Bool {
-  after.size == before.size and after.sum(it => it.hours) <= budget and every at in 0..before.size {
-    after[at] == Client { ..before[at], hours: after[at].hours }
-      and @least(before[at]) <= after[at].hours <= @most(before[at])
-  }
+  differ_only_in_hours(after, before)
+    and after.sum(it => it.hours) <= budget
+    and every at in 0..before.size { @least(before[at]) <= after[at].hours <= @most(before[at]) }
 }
 
 // The clients miss less promised work than the rivals, or as much and pay no less.
 pub spec fn do_as_well(clients: [Client], rivals: [Client]) -> Bool {
-  (-work_missed(clients), clients.sum(it => it.owes(it.hours)))
-    >= (-work_missed(rivals), rivals.sum(it => it.owes(it.hours)))
+  (-work_missed(clients), total_owed(clients)) >= (-work_missed(rivals), total_owed(rivals))
 }
 
 // Returns the same clients, with the hours that cover the most promised work and then pay the most.
 pub fn divide(clients: [Client], budget: Hours, freedom: Freedom) -> List<Client> {
   proved require clients.sum(it => freedom.least(it)) <= budget
-  claim result.size == clients.size
-  claim result.sum(it => it.hours) <= budget
-  claim every at in 0..clients.size {
-    result[at] == Client { ..clients[at], hours: result[at].hours }
-      and freedom.least(clients[at]) <= result[at].hours <= freedom.most(clients[at])
-  }
-
+  claim freedom.allows(clients, result, budget)
   claim every rivals: List<Client> {
     if freedom.allows(clients, rivals, budget) { do_as_well(result, rivals) }
   }
@@ -83,6 +75,7 @@ pub fn divide(clients: [Client], budget: Hours, freedom: Freedom) -> List<Client
     divided.push(Client { ..client, hours: freedom.least(client) + share[at] })
   }
 
+  prove is_shared_as(divided, share, clients, freedom)
   prove lists_options(options, clients, freedom)
   prove every rivals: List<Client> {
     if freedom.allows(clients, rivals, budget) { do_as_well(divided, rivals) }

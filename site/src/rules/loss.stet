@@ -1,5 +1,5 @@
 // Tests a month by taking a client away, and refilling their time with the others' spare work.
-import ./client { Client, more_time_never_pays_less, work_missed }
+import ./client { Client, differ_only_in_hours, more_time_never_pays_less, total_owed, work_missed }
 import ./division { do_as_well }
 import ./month { Month }
 import ./units { Cents }
@@ -9,15 +9,12 @@ part proofs/loss
 // `at` is the client's position in the month, and `emptied` is the month just after they've gone.
 pub data Loss { at: Size, client: Client, emptied: Month, refilled: Month }
 
-pub spec fn total_owed(clients: [Client]) -> Int { clients.sum(it => it.owes(it.hours)) }
-
 // Those who stay only gain time, for work that they have, and it comes to at most `hours` in all.
 spec fn is_refill(refill: [Client], staying: [Client], hours: Int) -> Bool {
-  refill.size == staying.size
+  differ_only_in_hours(refill, staying)
     and refill.sum(it => it.hours) <= hours
     and every at in 0..staying.size {
-      refill[at] == Client { ..staying[at], hours: refill[at].hours }
-        and staying[at].hours <= refill[at].hours <= staying[at].most_hours()
+      staying[at].hours <= refill[at].hours <= staying[at].most_hours()
     }
 }
 
@@ -37,18 +34,10 @@ pub fn lose(month: Month, at: Size) -> Loss {
   claim result.cost() == month.pay() - result.refilled.pay()
   claim result.refilled.pay() == month.pay() - result.client.pay() + result.recovered()
 
-  // Hours that were free already aren't used, since that would hide part of the cost.
-  claim result.refilled.used_hours() <= month.used_hours()
-  claim result.idle_hours() == month.used_hours() - result.refilled.used_hours()
-
-  // The others keep their terms, and every hour that they had.
-  claim result.refilled.clients.size == result.emptied.clients.size
-  claim every other in 0..result.emptied.clients.size {
-    (before, after) = (result.emptied.clients[other], result.refilled.clients[other])
-    after == Client { ..before, hours: after.hours } and after.hours >= before.hours
-  }
-
+  // The others keep their terms, and every hour that they had. Hours that were free already aren't
+  // used, since that would hide part of the cost.
   claim is_best_refill(result.refilled.clients, result.emptied.clients, month.used_hours())
+  claim result.idle_hours() == month.used_hours() - result.refilled.used_hours()
 
   // Losing a client never costs more than they paid.
   claim result.cost() <= result.client.pay()
@@ -63,12 +52,9 @@ pub fn lose(month: Month, at: Size) -> Loss {
 }
 
 proof fn adding_hours_never_pays_less(before: [Client], after: [Client]) {
-  require after.size == before.size
-  require every at, client in after {
-    client == Client { ..before[at], hours: client.hours } and client.hours >= before[at].hours
-  }
-
-  claim before.sum(it => it.owes(it.hours)) <= after.sum(it => it.owes(it.hours))
+  require differ_only_in_hours(after, before)
+  require every at in 0..before.size { after[at].hours >= before[at].hours }
+  claim total_owed(before) <= total_owed(after)
 
   if before.is_empty() { return }
   last = before.size - 1

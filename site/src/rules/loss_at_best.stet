@@ -1,9 +1,7 @@
 // What losing a client costs if she makes the best of the month, both with them and without them.
-import ./client { Client }
-import ./division { do_as_well }
-import ./loss { total_owed }
+import ./client { total_owed }
 import ./month { Month }
-import ./suggestions { best_month, is_fair }
+import ./suggestions { best_month, is_best_month_for }
 import ./units { Cents }
 
 pub data LossAtBest { with_them: Month, without_them: Month }
@@ -13,20 +11,6 @@ pub fn LossAtBest.cost(self) -> Cents {
   claim result == total_owed(@with_them.clients) - total_owed(@without_them.clients)
 
   @with_them.pay() - @without_them.pay()
-}
-
-// The month has just these clients, takes promised hours from none and stays within `capacity`.
-spec fn is_fair_month_for(month: Month, clients: [Client], capacity: Int) -> Bool {
-  month.capacity == capacity
-    and month.clients.sum(it => it.hours) <= capacity
-    and month.clients.size == clients.size
-    and every at in 0..clients.size { is_fair(clients[at], month.clients[at]) }
-}
-
-spec fn is_best_month_for(month: Month, clients: [Client], capacity: Int) -> Bool {
-  is_fair_month_for(month, clients, capacity) and every rival: Month {
-    if is_fair_month_for(rival, clients, capacity) { do_as_well(month.clients, rival.clients) }
-  }
 }
 
 fn best_of(month: Month) -> Month {

@@ -1,3 +1,4 @@
+import ./client { Client }
 import ./fixtures { Sketch, all_divisions, hourly, month_of, project, sketched_month }
 import ./model { time_promised, total_merit }
 

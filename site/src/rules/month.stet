@@ -1,7 +1,7 @@
 // A month's hours, and how they're divided among the clients.
 import json { Json }
 import time { YearMonth }
-import ./client { Client, work_missed }
+import ./client { Client, differ_only_in_hours, total_owed, work_missed }
 import ./division { Freedom, divide, do_as_well }
 import ./payment { Payment }
 import ./units { Cents, Hours, SomeHours }
@@ -44,7 +44,7 @@ pub fn Month.work_short(self) -> Int {
 }
 
 pub fn Month.pay(self) -> Cents {
-  claim result == @clients.sum(it => it.owes(it.hours))
+  claim result == total_owed(@clients)
 
   @clients.sum(it => it.pay())
 }
@@ -73,13 +73,6 @@ pub fn Month.slide(edit self, at: Size, wanted: Int) {
   @clients[at].hours = wanted.clamp(0, @reach(at))
 }
 
-// `other` has the same clients on the same terms, though their hours may differ.
-pub spec fn Month.has_clients_of(self, other: Month) -> Bool {
-  @clients.size == other.clients.size and every at, client in @clients {
-    client == Client { ..other.clients[at], hours: client.hours }
-  }
-}
-
 // The same month, with its unpromised hours put where they do most good.
 pub fn Month.at_its_best(self) -> Month {
   Month { ..self, clients: divide(@clients, @capacity, :keep_promised) }
@@ -100,7 +93,7 @@ pub fn Month.fill(edit self, hours: Hours) {
 }
 
 pub spec fn Month.is_cut_from(self, longer: Month) -> Bool {
-  @has_clients_of(longer)
+  differ_only_in_hours(@clients, longer.clients)
     and every at, client in @clients { client.hours <= longer.clients[at].hours }
 }
 

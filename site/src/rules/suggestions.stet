@@ -32,10 +32,19 @@ pub spec fn is_fair(before: Client, after: Client) -> Bool {
     and (after.hours >= before.hours or keeps_promise)
 }
 
-spec fn is_fair_to_all(before: Month, after: Month) -> Bool {
-  after.capacity == before.capacity
-    and after.clients.size == before.clients.size
-    and every at in 0..before.clients.size { is_fair(before.clients[at], after.clients[at]) }
+// The month has just these clients, takes promised hours from none and stays within `capacity`.
+spec fn is_fair_month_for(month: Month, clients: [Client], capacity: Int) -> Bool {
+  month.capacity == capacity
+    and month.clients.sum(it => it.hours) <= capacity
+    and month.clients.size == clients.size
+    and every at in 0..clients.size { is_fair(clients[at], month.clients[at]) }
+}
+
+// No fair way to arrange the hours does better.
+pub spec fn is_best_month_for(month: Month, clients: [Client], capacity: Int) -> Bool {
+  is_fair_month_for(month, clients, capacity) and every rival: Month {
+    if is_fair_month_for(rival, clients, capacity) { do_as_well(month.clients, rival.clients) }
+  }
 }
 
 pub fn Suggestion.gain(self) -> Int { @after.pay() - @before.pay() }
@@ -61,12 +70,8 @@ fn helps(before: Month, after: Month) -> Bool {
 pub fn best_month(month: Month) -> Suggestion? {
   claim if result is some(suggestion) { suggestion.before == month }
 
-  // No fair way to arrange the hours does better than this one, or than the month itself if there's
-  // none.
-  claim every rival: Month {
-    best = if result is some(suggestion) { suggestion.after } else { month }
-    if is_fair_to_all(month, rival) { do_as_well(best.clients, rival.clients) }
-  }
+  // If there's none, the month itself is the best.
+  claim is_best_month_for(result?.after else month, month.clients, month.capacity)
 
   after = month.at_its_best()
   if helps(month, after) { Suggestion { before: month, after } } else { none }

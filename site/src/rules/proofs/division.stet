@@ -18,9 +18,8 @@ spec fn lists_options(options: [Options], clients: [Client], freedom: Freedom) -
 
 // Each client has the least that they may, and their share on top.
 spec fn is_shared_as(after: [Client], share: [Size], before: [Client], freedom: Freedom) -> Bool {
-  after.size == before.size and share.size == before.size and every at in 0..before.size {
-    after[at] == Client { ..before[at], hours: after[at].hours }
-      and after[at].hours == freedom.least(before[at]) + share[at]
+  differ_only_in_hours(after, before) and share.size == before.size and every at in 0..before.size {
+    after[at].hours == freedom.least(before[at]) + share[at]
       and after[at].hours <= freedom.most(before[at])
   }
 }
@@ -49,7 +48,7 @@ proof fn total_is_the_gain(
 
   spec total = total_of(share, options)
   claim total.promised_work == work_missed(before) - work_missed(after)
-  claim total.pay == after.sum(it => it.owes(it.hours)) - before.sum(it => it.owes(it.hours))
+  claim total.pay == total_owed(after) - total_owed(before)
 
   if before.is_empty() { return }
   last = before.size - 1
