@@ -3,8 +3,7 @@ import time { YearMonth }
 import ./arrivals { Arrival, all_arrivals, earned_or_awaited }
 import ./carry { carry_over, follows, has_finished, time_next_month }
 import ./client { Client }
-import ./division { Freedom }
-import ./month { Month }
+import ./month { Month, is_cut_to_fit }
 import ./payment as receivable { Payment }
 import ./suggestions
 import ./units { Period, hours_in_longest_month }
@@ -59,11 +58,9 @@ pub fn Handover.of(month: Month) -> Handover {
 
   // The next month is as long, and takes hours from those who stay only if they don't fit.
   claim if succeeds {
-    (staying, opening) = (result.staying, result.opening)
-    month.period.months_until(opening.period) == 1
-      and opening.capacity == month.capacity
-      and Freedom.only_take.allows(staying, opening.clients, month.capacity)
-      and (staying.sum(it => it.hours) > month.capacity or opening.clients == staying)
+    month.period.months_until(result.opening.period) == 1
+      and result.opening.capacity == month.capacity
+      and is_cut_to_fit(result.opening.clients, result.staying, month.capacity)
   }
 
   claim if succeeds { result.ticks.map(it => it.arrival) == all_arrivals(month) }

@@ -2,7 +2,7 @@
 import json { Json }
 import time { YearMonth }
 import ./client { Client, differ_only_in_hours, total_owed, work_missed }
-import ./division { Freedom, divide, do_as_well }
+import ./division { divide, do_as_well }
 import ./payment { Payment }
 import ./units { Cents, Hours, SomeHours }
 
@@ -92,62 +92,64 @@ pub fn Month.fill(edit self, hours: Hours) {
   @clients = divide(@clients, @used_hours() + hours, :only_add)
 }
 
-pub spec fn Month.is_cut_from(self, longer: Month) -> Bool {
-  differ_only_in_hours(@clients, longer.clients)
-    and every at, client in @clients { client.hours <= longer.clients[at].hours }
+// It only takes hours away, and leaves at most `capacity`. It calls none of the code that it
+// checks.
+spec fn is_cut(after: [Client], before: [Client], capacity: Int) -> Bool {
+  differ_only_in_hours(after, before)
+    and after.sum(it => it.hours) <= capacity
+    and every at in 0..before.size { after[at].hours <= before[at].hours }
 }
 
-// If the hours no longer fit, those that she can best spare go, and promised work goes last.
-pub fn Month.resize(edit self, capacity: SomeHours) {
-  claim @capacity == capacity and @period == old @period and @awaited == old @awaited
-  claim if old @used_hours() <= capacity { @clients == old @clients }
-  claim @is_cut_from(old self)
-
-  // A client loses promised work only if all the free and unpromised hours together wouldn't get
-  // any of it done. Either there are none, or the client's meetings would use them up.
-  claim every at, client in @clients {
-    if client.misses(client.hours) > client.misses(old @clients[at].hours) {
-      capacity - @clients.sum(it => it.reserved_hours()) <= max(client.meetings - client.hours, 0)
-    }
+// No other cut would keep more promises, or as many for more pay.
+spec fn is_best_cut(after: [Client], before: [Client], capacity: Int) -> Bool {
+  is_cut(after, before, capacity) and every rivals: List<Client> {
+    if is_cut(rivals, before, capacity) { do_as_well(after, rivals) }
   }
-
-  // No other cuts would keep more promises, or as many for more pay.
-  claim every rival: Month {
-    if old @used_hours() > capacity and rival.capacity == capacity and rival.is_cut_from(old self) {
-      do_as_well(@clients, rival.clients)
-    }
-  }
-
-  if @used_hours() > capacity {
-    @clients = divide(@clients, capacity, :only_take)
-    prove every at, client in @clients {
-      if client.misses(client.hours) > client.misses(old @clients[at].hours) {
-        capacity - reserved(@clients) <= max(client.meetings - client.hours, 0)
-      }
-    } by {
-      the_best_cuts_take_promised_work_last(old @clients, @clients, capacity, at)
-    }
-  }
-
-  @capacity = capacity
 }
 
-// If the clients' hours don't fit, they're cut as in a month that's shortened.
+// A client loses promised work only if all the free and unpromised hours together wouldn't get any
+// of it done. Either there are none, or the client's meetings would use them up.
+spec fn takes_promised_work_last(after: [Client], before: [Client], capacity: Int) -> Bool {
+  require after.size == before.size
+
+  every at, client in after {
+    if client.misses(client.hours) > client.misses(before[at].hours) {
+      capacity - reserved(after) <= max(client.meetings - client.hours, 0)
+    }
+  }
+}
+
+pub spec fn is_cut_to_fit(after: [Client], before: [Client], capacity: Int) -> Bool {
+  if before.sum(it => it.hours) <= capacity { return after == before }
+  is_best_cut(after, before, capacity) and takes_promised_work_last(after, before, capacity)
+}
+
+// If the clients' hours don't fit, those that she can best spare go, and promised work goes last.
 pub fn Month.cut_to_fit(period: YearMonth, capacity: SomeHours, clients: [Client]) -> Month {
   proved require every client in clients { client.hours <= client.most_hours() }
   claim result.period == period and result.capacity == capacity
-  claim Freedom.only_take.allows(clients, result.clients, capacity)
-
-  spec fits = clients.sum(it => it.hours) <= capacity
-  claim if fits { result.clients == clients }
-  claim every rivals: List<Client> {
-    if not fits and Freedom.only_take.allows(clients, rivals, capacity) {
-      do_as_well(result.clients, rivals)
-    }
-  }
+  claim is_cut_to_fit(result.clients, clients, capacity)
 
   if clients.sum(it => it.hours) <= capacity { return Month { period, capacity, clients } }
-  Month { period, capacity, clients: divide(clients, capacity, :only_take) }
+  cut = divide(clients, capacity, :only_take)
+  prove is_best_cut(cut, clients, capacity)
+  prove every at, client in cut {
+    if client.misses(client.hours) > client.misses(clients[at].hours) {
+      capacity - reserved(cut) <= max(client.meetings - client.hours, 0)
+    }
+  } by {
+    the_best_cuts_take_promised_work_last(clients, cut, capacity, at)
+  }
+
+  Month { period, capacity, clients: cut }
+}
+
+pub fn Month.resize(edit self, capacity: SomeHours) {
+  claim @capacity == capacity and @period == old @period and @awaited == old @awaited
+  claim is_cut_to_fit(@clients, old @clients, capacity)
+
+  @clients = Month.cut_to_fit(@period, capacity, @clients).clients
+  @capacity = capacity
 }
 
 pub fn Month.position_of(self, name: Str) -> Size? { @clients.find_where(it => it.name == name) }

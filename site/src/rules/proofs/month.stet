@@ -33,10 +33,7 @@ proof fn the_best_cuts_take_promised_work_last(
   budget: Hours,
   at: Size,
 ) {
-  require Freedom.only_take.allows(before, after, budget) and at < after.size
-  require every rivals: List<Client> {
-    if Freedom.only_take.allows(before, rivals, budget) { do_as_well(after, rivals) }
-  }
+  require is_best_cut(after, before, budget) and at < after.size
 
   spec client = after[at]
   spec has_lost_work = client.misses(client.hours) > client.misses(before[at].hours)
@@ -46,7 +43,7 @@ proof fn the_best_cuts_take_promised_work_last(
   if has_lost_work and has_room {
     rivals = with_hours(promises_only(after), at, max(client.hours, client.meetings) + 1)
     prove work_missed(rivals) == work_missed(after) - 1
-    prove Freedom.only_take.allows(before, rivals, budget)
+    prove is_cut(rivals, before, budget)
     prove do_as_well(after, rivals)
   }
 }
