@@ -96,5 +96,11 @@ pub fn all_arrivals(month: Month) -> List<Arrival> {
   for payment in month.awaited { found.push(Arrival { payment, is_awaited: true }) }
   for payment in own_payments(month) { found.push(Arrival { payment, is_awaited: false }) }
 
+  // Stating this before the sort makes the proof quicker and steadier.
+  prove every payment: Payment {
+    found.count(it => it.is_awaited and it.payment == payment)
+      == month.awaited.count(it => it == payment)
+  }
+
   found.sorted_by(it => it.payment.expected)
 }

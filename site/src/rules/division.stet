@@ -69,6 +69,7 @@ pub fn divide(clients: [Client], budget: Hours, freedom: Freedom) -> List<Client
 
   var divided = List<Client>()
   for at, client in clients {
+    // The hours so far are each client's least, and their share on top.
     invariant divided.sum(it => it.hours)
       == clients[..at].sum(it => freedom.least(it)) + share[..at].sum()
 

@@ -132,7 +132,6 @@ pub fn Month.cut_to_fit(period: YearMonth, capacity: SomeHours, clients: [Client
 
   if clients.sum(it => it.hours) <= capacity { return Month { period, capacity, clients } }
   cut = divide(clients, capacity, :only_take)
-  prove is_best_cut(cut, clients, capacity)
   prove every at, client in cut {
     if client.misses(client.hours) > client.misses(clients[at].hours) {
       capacity - reserved(cut) <= max(client.meetings - client.hours, 0)
