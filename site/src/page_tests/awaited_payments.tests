@@ -15,7 +15,7 @@ fn open_awaiting() -> BrowserTab {
   ]))
 }
 
-test "carried payments are listed by date, marked and counted in the totals" {
+test "awaited payments are listed by date, marked and counted in the totals" {
   tab = open_awaiting()
   tab.reload()
   expect read(tab, ".to-come") == ["$1,034 is still to come from earlier months."]
@@ -34,7 +34,7 @@ test "they're no part of the pay, the rates, the suggestions or the stress test"
   expect read(tab, figures) == with_them
 }
 
-test "a carried payment's timeline begins with the planned month" {
+test "an awaited payment's timeline begins with the planned month" {
   tab = open_awaiting()
   timeline = ".payment:last-child .timeline"
   expect tab.name_of(css(timeline)) == "Invoiced Mar 31, due Mar 31, expected Jun 1"
@@ -60,7 +60,7 @@ test "a payment from a year ago shows its year" {
     == ["$5 is still to come from April 2026.", "Apr 30, 2026", "from April 2026 late"]
 }
 
-test "carried payments outlast their month's clients and the sample, until Clear all" {
+test "awaited payments outlast their month's clients and the sample, until Clear all" {
   tab = open_awaiting()
   for label in ["Edit Hourly", "Remove client", "Load the sample", "Undo"] {
     tab.click(label)

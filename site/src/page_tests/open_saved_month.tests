@@ -105,7 +105,7 @@ test "the copy takes the first name that's free" {
   ]
 }
 
-test "a plan that differs from a saved month only in its carried payments is set aside" {
+test "a plan that differs from a saved month only in its awaited payments is set aside" {
   set_time_limit(120s)
   tab = open_april()
   save_as(tab, "Draft")

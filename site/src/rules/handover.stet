@@ -4,7 +4,7 @@ import ./arrivals { Arrival, all_arrivals, earned_or_awaited }
 import ./carry { carry_over, follows, has_finished, time_next_month }
 import ./client { Client }
 import ./month { Month, is_cut_to_fit }
-import ./payment as receivable { Payment }
+import ./payment { Payment }
 import ./suggestions
 import ./units { Period, hours_in_longest_month }
 import ./change

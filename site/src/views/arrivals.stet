@@ -3,7 +3,7 @@ import time { Date, YearMonth }
 import ../plan
 import ../rules/arrivals { Arrival, all_arrivals }
 import ../rules/intakes { Intake, intakes }
-import ../rules/payment as receivable { Payment, total_amount }
+import ../rules/payment { Payment, total_amount }
 import ../rules/units { Period }
 import ./amount { Amount }
 import ../words { charge_name, day_name, long_month_name, percent_of, short_month_name }

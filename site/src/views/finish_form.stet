@@ -7,7 +7,7 @@ import ../plan
 import ../rules/client { Client }
 import ../rules/deal { Milestone }
 import ../rules/handover { Handover, Tick }
-import ../rules/payment as receivable { total_amount }
+import ../rules/payment { total_amount }
 import ../shelf
 import ./amount { Amount }
 import ./arrivals { Origin }
