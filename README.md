@@ -186,6 +186,7 @@ Tested:
 - Ctrl+Z in the field for the month's hours undoes only the typing, and not the hours that were cut. Undo, or those keys outside the field, brings back both.
 - Deleting a saved month doesn't ask first, and **Restore** is offered for only 10 seconds. Undo doesn't bring the month back, and takes back the plan's last change instead.
 - In high contrast (forced colors), the strip of hours, the sliders' tracks and the bars of rates are blank. The figures and controls still show.
+- If you move one slider by the keys while a finger is dragging another, Undo gives the hours that were under that finger, even if its drag was dropped.
 - A browser that's killed can lose its last minute of saves.
 - Storage that's edited by hand can have a name twice, or a promise of more work than there is. It can also give hours done to a later milestone, which count but aren't shown.
 - The stress test searches for a best month once for each client, so its time grows with the square of their number. Where each offers all of a 744-hour month, it opens in under a second for six clients, and in about 8 for 24. Finishing such a month takes under a second.
